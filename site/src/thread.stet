@@ -1,0 +1,127 @@
+// An unbroken length of water, and the rule for where it breaks.
+import math { pi }
+import ./load { Load, charge, total, water }
+import ./vector { Vector }
+
+// A neck gives way once its radius is less than this.
+pub const snapping_radius = 0.9
+
+// The boundary between two slices, or one end of a thread.
+pub data Joint { at: Vector, velocity: Vector = Vector {} }
+
+// A stack of round slices, from the top down. Slice i lies between joints i and i + 1, and keeps
+// its water as they move, so it gets thinner as they draw apart.
+pub type Thread { pub readonly slices: List<Load>, pub readonly joints: List<Joint> }
+  claim @slices.size >= 1 and @joints.size == @slices.size + 1
+  claim every slice in @slices { slice.water >= 1 }
+
+pub fn Thread.new(top: Joint, slice: Load, bottom: Joint) -> Thread {
+  require slice.water >= 1
+  claim result.slices == [slice]
+
+  Thread { slices: [slice], joints: [top, bottom] }
+}
+
+pub spec fn water_in(thread: Thread) -> Int { thread.slices.sum(water) }
+pub spec fn charge_in(thread: Thread) -> Int { thread.slices.sum(charge) }
+
+pub fn Thread.load(self) -> Load { total(@slices) }
+
+pub fn Thread.top(self) -> Joint { @joints[0] }
+pub fn Thread.bottom(self) -> Joint { @joints[@slices.size] }
+
+pub fn Thread.height(self, slice: Int) -> F64 {
+  require 0 <= slice < @slices.size
+
+  @joints[slice + 1].at.y - @joints[slice].at.y
+}
+
+pub fn Thread.middle(self, slice: Int) -> Vector {
+  require 0 <= slice < @slices.size
+
+  @joints[slice].at.toward(@joints[slice + 1].at, 0.5)
+}
+
+pub fn Thread.radius(self, slice: Int) -> F64 {
+  require 0 <= slice < @slices.size
+
+  (@slices[slice].volume() / (pi * @height(slice))).sqrt()
+}
+
+// Adds a slice above the others, as the faucet does.
+pub fn Thread.feed(edit self, top: Joint, slice: Load) {
+  require slice.water >= 1
+  claim water_in(self) == water_in(old self) + slice.water
+  claim charge_in(self) == charge_in(old self) + slice.charge
+
+  @slices.insert(0, slice)
+  @joints.insert(0, top)
+}
+
+spec fn is_thinnest(thread: Thread, slice: Int) -> Bool {
+  0 <= slice < thread.slices.size
+    and not (any other in 0..thread.slices.size { thread.radius(other) < thread.radius(slice) })
+}
+
+pub fn Thread.thinnest(self) -> Int {
+  claim is_thinnest(self, result)
+
+  var best = 0, least = @radius(0)
+  for slice in 1..@slices.size {
+    invariant 0 <= best < slice and identical(least, @radius(best))
+    invariant every other in 0..slice { not (@radius(other) < least) }
+
+    radius = @radius(slice)
+    if radius < least { (best, least) = (slice, radius) }
+  }
+
+  best
+}
+
+// Breaks the thread at its thinnest slice, if that's a neck that is ready to give way. This keeps
+// the upper piece and returns the lower one, and each gets half of what the neck held.
+pub fn Thread.pinch(edit self) -> Thread? {
+  // The pieces hold all the water and charge that the thread did.
+  claim if result is some(lower) {
+    water_in(self) + water_in(lower) == water_in(old self)
+      and charge_in(self) + charge_in(lower) == charge_in(old self)
+  }
+
+  // It breaks just below the slices that it keeps, and nowhere was thinner than that.
+  claim if result is not none {
+    is_thinnest(old self, @slices.size) and (old self).radius(@slices.size) < snapping_radius
+  }
+
+  // No water jumps from one place to another: the upper piece gains only its half of the neck.
+  claim if result is not none {
+    water_in(self)
+      == (old @slices)[..@slices.size].sum(water) + (old @slices)[@slices.size].water / 2
+  }
+
+  claim if result is none { identical(self, old self) }
+
+  // A neck that's thin enough, and thinner than all the rest, does break.
+  claim every slice in 1..(old @slices).size - 1 {
+    if is_only_neck(old self, slice) { result is not none }
+  }
+
+  neck = @thinnest()
+  is_between_others = 0 < neck < @slices.size - 1
+  if not (is_between_others and @radius(neck) < snapping_radius) { return none }
+
+  (upper_half, lower_half) = @slices[neck].halves()
+  var lower = Thread { slices: @slices[neck + 1..], joints: @joints[neck + 1..] }
+  lower.slices[0] = lower.slices[0].plus(lower_half)
+  @slices.truncate(neck)
+  @joints.truncate(neck + 1)
+  @slices[neck - 1] = @slices[neck - 1].plus(upper_half)
+  lower
+}
+
+spec fn is_only_neck(thread: Thread, slice: Int) -> Bool {
+  0 <= slice < thread.slices.size
+    and thread.radius(slice) < snapping_radius
+    and every other in 0..thread.slices.size {
+      other == slice or thread.radius(slice) < thread.radius(other)
+    }
+}
