@@ -1,10 +1,15 @@
 // An unbroken length of water, and the rule for where it breaks.
 import math { pi }
 import ./load { Load, charge, total, water }
+import ./motion
 import ./vector { Vector }
 
 // A neck gives way once its radius is less than this.
 pub const snapping_radius = 0.9
+
+// Slices are kept between these heights: fine enough for a neck, and not so fine that they jitter.
+const shortest_slice = 1.5
+const tallest_slice = 5.0
 
 // The boundary between two slices, or one end of a thread.
 pub data Joint { at: Vector, velocity: Vector = Vector {} }
@@ -56,6 +61,78 @@ pub fn Thread.feed(edit self, top: Joint, slice: Load) {
 
   @slices.insert(0, slice)
   @joints.insert(0, top)
+}
+
+// Moves the thread on by one tick. The part that's above `lip` is still in the spout.
+pub fn Thread.advance(edit self, lip: F64) {
+  claim water_in(self) == water_in(old self) and charge_in(self) == charge_in(old self)
+
+  motion.advance(edit @joints, @slices, lip)
+  @reslice()
+}
+
+fn Thread.reslice(edit self) {
+  claim water_in(self) == water_in(old self) and charge_in(self) == charge_in(old self)
+
+  var slice = 0
+  while slice < @slices.size {
+    if @slices.size > 1 and @is_sliver(slice) {
+      @join_at(@joint_to_remove(slice))
+    } else if @height(slice) > tallest_slice and @slices[slice].water >= 2 {
+      @subdivide(slice)
+    }
+
+    slice += 1
+  }
+}
+
+// A very thin tip is drawn back into the thread, so that it can't hide a neck from `pinch`.
+fn Thread.is_sliver(self, slice: Int) -> Bool {
+  require 0 <= slice < @slices.size
+
+  is_tip = slice == 0 or slice == @slices.size - 1
+  @height(slice) < shortest_slice or (is_tip and @radius(slice) < snapping_radius)
+}
+
+// A sliver joins its shorter neighbor.
+fn Thread.joint_to_remove(self, slice: Int) -> Int {
+  require @slices.size > 1, 0 <= slice < @slices.size
+
+  if slice == 0 { return 1 }
+  if slice == @slices.size - 1 or @height(slice - 1) < @height(slice + 1) {
+    slice
+  } else {
+    slice + 1
+  }
+}
+
+fn Thread.join_at(edit self, joint: Int) {
+  require 0 < joint < @slices.size
+  claim water_in(self) == water_in(old self) and charge_in(self) == charge_in(old self)
+
+  motion.hand_over(edit @joints, @slices, joint)
+  _ = @joints.remove(joint)
+  lower = @slices.remove(joint)
+  @slices[joint - 1] = @slices[joint - 1].plus(lower)
+}
+
+fn Thread.subdivide(edit self, slice: Int) {
+  require 0 <= slice < @slices.size, @slices[slice].water >= 2
+  claim water_in(self) == water_in(old self) and charge_in(self) == charge_in(old self)
+
+  // Where the thread tapers, the half at the thin end is the taller one.
+  widening = @radius(min(slice + 1, @slices.size - 1)) - @radius(max(slice - 1, 0))
+  share = 0.5 + (widening / (8.0 * @radius(slice))).clamp(-0.12, 0.12)
+  (top, bottom) = (@joints[slice], @joints[slice + 1])
+  (upper, lower) = @slices[slice].halves()
+  between = Joint {
+    at: top.at.toward(bottom.at, share),
+    velocity: top.velocity.toward(bottom.velocity, upper.volume() / @slices[slice].volume()),
+  }
+
+  @joints.insert(slice + 1, between)
+  @slices[slice] = upper
+  @slices.insert(slice + 1, lower)
 }
 
 spec fn is_thinnest(thread: Thread, slice: Int) -> Bool {

@@ -1,0 +1,79 @@
+import math { tau }
+import ./thread { Thread }
+
+const radius = 7.0
+const no_spout = -1000.0
+
+// A long thread at rest with no gravity, whose radius has a ripple of the given depth.
+fn rippled(wavelength: F64, depth: F64) -> Thread {
+  var made: Thread? = none
+  for index in reverse 0..400 {
+    y = 3.0 * F64(index)
+    local = radius * (1.0 + depth * (tau * (y + 1.5) / wavelength).cos())
+    slice = Load { water: (pi * local * local * 30.0).round().to_int_clamped(1, 99999), charge: 3 }
+    top = Joint { at: Vector { y } }
+    if edit made is some(thread) {
+      thread.feed(top, slice)
+    } else {
+      made = Thread(top, slice, Joint { at: Vector { y: y + 3.0 } })
+    }
+  }
+
+  made else panic("it has slices")
+}
+
+// Half the difference between the widest and the thinnest radius, well away from the ends.
+fn ripple_depth(thread: Thread) -> F64 {
+  var least = 99.0, most = 0.0
+  for slice in 0..thread.slices.size {
+    if 450.0 < thread.middle(slice).y < 750.0 {
+      (least, most) = (min(least, thread.radius(slice)), max(most, thread.radius(slice)))
+    }
+  }
+
+  (most - least) / 2.0
+}
+
+fn run(edit thread: Thread, ticks: Int) {
+  for _ in 0..ticks { thread.advance(no_spout) }
+}
+
+test "a long ripple grows at the rate that the theory of slender jets gives" {
+  wavelength = each(54.0, 63.0, 90.0)
+  var thread = rippled(wavelength, 0.004)
+  run(edit thread, 250)
+  before = ripple_depth(thread)
+  run(edit thread, 125)
+  measured = (ripple_depth(thread) / before).ln() / (125.0 * tick_seconds)
+
+  // This is the growth rate in Eggers and Dupont, "Drop formation in a one-dimensional
+  // approximation of the Navier-Stokes equation" (1994).
+  k = tau / wavelength
+  drive = surface_tension * k * k * (1.0 - k * k * radius * radius) / (2.0 * radius)
+  drag = 1.5 * viscosity * k * k
+  expected = (drive + drag * drag).sqrt() - drag
+  expect measured.is_near(expected, 0.06 * expected)
+}
+
+test "a ripple that's shorter than the thread's circumference dies away" {
+  var thread = rippled(30.0, 0.03)
+  before = ripple_depth(thread)
+  run(edit thread, 400)
+  expect ripple_depth(thread) < before / 3.0
+}
+
+test "a thread that beads up keeps its water, its charge and its momentum" {
+  var thread = rippled(63.0, 0.1)
+  before = thread.load()
+  run(edit thread, 250)
+  expect thread.slices.size != 400
+  expect thread.load() == before
+  expect mean_velocity(thread.joints, thread.slices).length() < 0.000001
+}
+
+test "water that's still in the spout keeps its speed" {
+  var thread = rippled(63.0, 0.1)
+  for _ in 0..50 { thread.advance(30.0) }
+  expect thread.top() == Joint { at: Vector {} }
+  expect thread.bottom().velocity.y < -10.0
+}
