@@ -1,4 +1,5 @@
 // Water and charge are counted in whole units, so that rounding can never make or lose any.
+import math { pi }
 
 // The room that one unit of water takes up, in cubic pixels of the scene.
 pub const unit_volume = 0.1
@@ -12,6 +13,13 @@ pub fn water(load: Load) -> Int { load.water }
 pub fn charge(load: Load) -> Int { load.charge }
 
 pub fn Load.volume(self) -> F64 { F64(@water) * unit_volume }
+
+// Enough uncharged water to fill a cylinder, to the nearest unit.
+pub fn cylinder(radius: F64, height: F64) -> Load {
+  claim result.water >= 1 and result.charge == 0
+
+  Load { water: (pi * radius * radius * height / unit_volume).round().to_int_clamped(low: 1) }
+}
 
 pub fn Load.plus(self, other: Load) -> Load {
   Load { water: @water + other.water, charge: @charge + other.charge }

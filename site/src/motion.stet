@@ -97,15 +97,16 @@ fn straighten(edit joints: [Joint], lip: F64) {
   }
 }
 
-// The velocity of a thread's center of mass.
-pub fn mean_velocity(joints: [Joint], slices: [Load]) -> Vector {
-  var momentum = Vector {}, mass = 0.0
+pub fn center_of_mass(joints: [Joint], slices: [Load]) -> Joint {
+  var moment = Vector {}, momentum = Vector {}, total = 0.0
   for index, joint in joints {
-    momentum += joint.velocity * joint_mass(slices, index)
-    mass += joint_mass(slices, index)
+    mass = joint_mass(slices, index)
+    moment += joint.at * mass
+    momentum += joint.velocity * mass
+    total += mass
   }
 
-  momentum / mass
+  Joint { at: moment / total, velocity: momentum / total }
 }
 
 // Before the slices on either side of a joint are made into one, this hands its momentum to the

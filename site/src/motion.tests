@@ -10,7 +10,7 @@ fn rippled(wavelength: F64, depth: F64) -> Thread {
   for index in reverse 0..400 {
     y = 3.0 * F64(index)
     local = radius * (1.0 + depth * (tau * (y + 1.5) / wavelength).cos())
-    slice = Load { water: (pi * local * local * 30.0).round().to_int_clamped(1, 99999), charge: 3 }
+    slice = Load { ..load.cylinder(local, 3.0), charge: 3 }
     top = Joint { at: Vector { y } }
     if edit made is some(thread) {
       thread.feed(top, slice)
@@ -68,7 +68,7 @@ test "a thread that beads up keeps its water, its charge and its momentum" {
   run(edit thread, 250)
   expect thread.slices.size != 400
   expect thread.load() == before
-  expect mean_velocity(thread.joints, thread.slices).length() < 0.000001
+  expect center_of_mass(thread.joints, thread.slices).velocity.length() < 0.000001
 }
 
 test "water that's still in the spout keeps its speed" {

@@ -30,7 +30,11 @@ pub fn Thread.new(top: Joint, slice: Load, bottom: Joint) -> Thread {
 pub spec fn water_in(thread: Thread) -> Int { thread.slices.sum(water) }
 pub spec fn charge_in(thread: Thread) -> Int { thread.slices.sum(charge) }
 
-pub fn Thread.load(self) -> Load { total(@slices) }
+pub fn Thread.load(self) -> Load {
+  claim result.water == water_in(self) and result.charge == charge_in(self)
+
+  total(@slices)
+}
 
 pub fn Thread.top(self) -> Joint { @joints[0] }
 pub fn Thread.bottom(self) -> Joint { @joints[@slices.size] }
@@ -61,6 +65,16 @@ pub fn Thread.feed(edit self, top: Joint, slice: Load) {
 
   @slices.insert(0, slice)
   @joints.insert(0, top)
+}
+
+// Takes off the lowest slice, as the sink does.
+pub fn Thread.drain(edit self) -> Load {
+  require @slices.size > 1
+  claim water_in(self) + result.water == water_in(old self)
+  claim charge_in(self) + result.charge == charge_in(old self)
+
+  @joints.truncate(@slices.size)
+  @slices.remove(@slices.size - 1)
 }
 
 // Moves the thread on by one tick. The part that's above `lip` is still in the spout.

@@ -1,0 +1,75 @@
+// A piece of the stream that has pulled itself into a ball.
+import math { pi }
+import ./load { Load }
+import ./motion { surface_tension, tick_seconds }
+import ./thread { Thread, charge_in, water_in }
+import ./vector { Vector }
+
+// A piece of thread counts as a drop once it's no more than this many times as tall as a ball.
+const roundness = 1.3
+
+// How quickly a drop stops quivering, as a share of its quiver in each second.
+const settling = 3.0
+
+// `stretch` is how much taller than a ball it is. It swings to and fro as the drop quivers.
+pub data Drop {
+  load: Load,
+  at: Vector,
+  velocity: Vector,
+  stretch: F64 = 0.0,
+  stretching: F64 = 0.0,
+}
+
+pub fn water_in_drop(drop: Drop) -> Int { drop.load.water }
+pub fn charge_in_drop(drop: Drop) -> Int { drop.load.charge }
+
+fn ball_radius(load: Load) -> F64 { (load.volume() * 0.75 / pi).cbrt() }
+
+pub fn Drop.radius(self) -> F64 { ball_radius(@load) }
+
+// The drop that a piece of thread has become, or none if it's still too long.
+pub fn from_thread(piece: Thread) -> Drop? {
+  claim if result is some(drop) {
+    drop.load.water == water_in(piece) and drop.load.charge == charge_in(piece)
+  }
+
+  load = piece.load()
+  tallness = (piece.bottom().at.y - piece.top().at.y) / (2.0 * ball_radius(load))
+  if piece.slices.size > 2 and tallness > roundness { return none }
+  center = motion.center_of_mass(piece.joints, piece.slices)
+  stretch = tallness.clamp(1.0, roundness) - 1.0
+  Drop { load, at: center.at, velocity: center.velocity, stretch }
+}
+
+pub fn Drop.advance(edit self) {
+  claim @load == old @load
+
+  @at += @velocity * tick_seconds
+
+  // This is Rayleigh's rate for a quivering drop, with a limit that keeps specks from buzzing.
+  stiffness = min(8.0 * surface_tension / (@load.volume() * 0.75 / pi), 900.0)
+  @stretching -= (stiffness * @stretch + settling * @stretching) * tick_seconds
+  @stretch += @stretching * tick_seconds
+}
+
+pub fn Drop.touches(self, other: Drop) -> Bool {
+  // Most drops are far apart, and this saves working out their sizes.
+  if (@at.y - other.at.y).abs() > 60.0 { return false }
+  @at.distance_to(other.at) < 0.8 * (@radius() + other.radius())
+}
+
+pub fn Drop.merged_with(self, other: Drop) -> Drop {
+  claim result.load.water == @load.water + other.load.water
+  claim result.load.charge == @load.charge + other.load.charge
+
+  load = @load.plus(other.load)
+  share = other.load.volume() / load.volume()
+  evenness = min(share, 1.0 - share)
+  Drop {
+    load,
+    at: @at.toward(other.at, share),
+    velocity: @velocity.toward(other.velocity, share),
+    stretch: min(@stretch + (other.stretch - @stretch) * share + 0.8 * evenness, 0.4),
+    stretching: @stretching + (other.stretching - @stretching) * share,
+  }
+}

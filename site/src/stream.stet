@@ -1,0 +1,129 @@
+// All the water that's in the air, and the books that account for it.
+import ./drop { Drop, charge_in_drop, water_in_drop }
+import ./load { Load }
+import ./thread { Joint, Thread, charge_in, water_in }
+import ./vector { Vector }
+
+// Where a thread broke, and what each piece was left with.
+pub type Pinch {
+  pub readonly at: Vector,
+  pub readonly whole: Load,
+  pub readonly upper: Load,
+  pub readonly lower: Load,
+}
+  claim @upper.water + @lower.water == @whole.water
+  claim @upper.charge + @lower.charge == @whole.charge
+
+// If a thread is hanging from the spout, it's the first of `threads`.
+pub type Stream {
+  pub readonly threads: List<Thread> = [],
+  pub readonly drops: List<Drop> = [],
+  pub readonly water_poured: Int = 0,
+  pub readonly charge_drawn: Int = 0,
+  pub readonly landed: Load = Load {},
+  pub readonly starts: Int = 0,
+  pub readonly pinches: Int = 0,
+  pub readonly last_pinch: Pinch? = none,
+}
+  // Every unit that has come from the faucet is in a thread, is in a drop or has landed.
+  claim @water_poured == @threads.sum(water_in) + @drops.sum(water_in_drop) + @landed.water
+  claim @charge_drawn == @threads.sum(charge_in) + @drops.sum(charge_in_drop) + @landed.charge
+  // Nothing but a pinch, or the faucet starting up, ever makes another piece.
+  claim @threads.size + @drops.size <= @starts + @pinches
+
+pub fn Stream.new() -> Stream { Stream {} }
+
+// Adds up the threads and the drops, without looking at the books.
+pub fn Stream.falling(self) -> Load {
+  claim result.water == @water_poured - @landed.water
+  claim result.charge == @charge_drawn - @landed.charge
+
+  load.total(@threads.map(thread => thread.load())).plus(load.total(@drops.map(drop => drop.load)))
+}
+
+// Whether a thread still reaches up into the spout.
+pub fn Stream.is_attached(self, lip: F64) -> Bool {
+  @threads.size > 0 and @threads[0].top().at.y < lip
+}
+
+// Adds one slice of the given radius, inside the spout. It goes on top of the thread that's there,
+// or else starts a new one.
+pub fn Stream.pour(edit self, top: Joint, radius: F64, lip: F64) {
+  if @is_attached(lip) {
+    slice = load.cylinder(radius, @threads[0].top().at.y - top.at.y)
+    @threads[0].feed(top, slice)
+    @water_poured += slice.water
+  } else {
+    bottom = Joint { ..top, at: Vector { x: top.at.x, y: (top.at.y + lip) / 2.0 } }
+    slice = load.cylinder(radius, bottom.at.y - top.at.y)
+    @threads.insert(0, Thread(top, slice, bottom))
+    @water_poured += slice.water
+    @starts += 1
+  }
+}
+
+// Moves everything on by one tick.
+pub fn Stream.advance(edit self, lip: F64) {
+  for index in 0..@drops.size { @drops[index].advance() }
+  for index in 0..@threads.size { @threads[index].advance(lip) }
+  for index in reverse 0..@threads.size {
+    @pinch(index)
+    @round_off(index, lip)
+  }
+}
+
+fn Stream.pinch(edit self, index: Int) {
+  require 0 <= index < @threads.size
+
+  whole = @threads[index].load()
+  lower = @threads[index].pinch() else return
+  at = @threads[index].bottom().at.toward(lower.top().at, 0.5)
+  @last_pinch = Pinch { at, whole, upper: @threads[index].load(), lower: lower.load() }
+  @threads.push(lower)
+  @pinches += 1
+}
+
+fn Stream.round_off(edit self, index: Int, lip: F64) {
+  require 0 <= index < @threads.size
+
+  if @threads[index].top().at.y < lip { return }
+  ball = drop.from_thread(@threads[index]) else return
+  _ = @threads.remove(index)
+  @drops.push(ball)
+}
+
+// Drops that have run into each other become one.
+pub fn Stream.merge_drops(edit self) {
+  for later in reverse 1..@drops.size {
+    earlier = @drops[..later].find_where(other => other.touches(@drops[later])) else continue
+    absorbed = @drops.remove(later)
+    @drops[earlier] = @drops[earlier].merged_with(absorbed)
+  }
+}
+
+// Takes out the water that has reached somewhere, and returns how much it was. A thread is only
+// ever taken from its lower end, so this can't cut one in two.
+pub fn Stream.collect(edit self, has_landed: fn(Vector) -> Bool) -> Int {
+  claim result == @landed.water - old @landed.water and result >= 0
+
+  before = @landed.water
+  for index in reverse 0..@drops.size {
+    if has_landed(@drops[index].at) { @landed = @landed.plus(@drops.remove(index).load) }
+  }
+
+  for index in reverse 0..@threads.size {
+    if has_landed(@threads[index].bottom().at) { @land_lowest_slice(index) }
+  }
+
+  @landed.water - before
+}
+
+fn Stream.land_lowest_slice(edit self, index: Int) {
+  require 0 <= index < @threads.size
+
+  if @threads[index].slices.size == 1 {
+    @landed = @landed.plus(@threads.remove(index).load())
+  } else {
+    @landed = @landed.plus(@threads[index].drain())
+  }
+}

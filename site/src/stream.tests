@@ -1,0 +1,59 @@
+import math
+
+const lip = 0.0
+
+// Pours for a number of slices at 200 pixels a second, with a wobble in every 20 of them.
+fn pour_for(edit stream: Stream, slices: Int) {
+  for slice in 0..slices {
+    speed = 200.0 + 6.0 * (F64(slice) * 0.1 * math.pi).sin()
+    stream.pour(Joint { at: Vector { y: -6.0 }, velocity: Vector { y: speed } }, 7.0, lip)
+    for _ in 0..8 { stream.advance(lip) }
+  }
+}
+
+fn drop_at(y: F64, speed: F64, water: Int, charge: Int) -> Drop {
+  Drop { load: Load { water, charge }, at: Vector { y }, velocity: Vector { y: speed } }
+}
+
+fn holding(drops: List<Drop>) -> Stream {
+  water_poured = drops.sum(water_in_drop)
+  Stream { drops, water_poured, charge_drawn: drops.sum(charge_in_drop), starts: drops.size }
+}
+
+test "a wobbling thread pinches into one large drop for each wobble" {
+  var stream = Stream()
+  pour_for(edit stream, 300)
+
+  // Twenty slices with a radius of 7 and a height of 3.2 hold 98,520 units.
+  large = stream.drops.filter(drop => drop.at.y < 500.0 and drop.load.water > 20_000)
+  expect large.size >= 5 and large.all(drop => 90_000 < drop.load.water <= 98_520)
+  expect stream.falling().water == stream.water_poured
+  expect stream.starts == 1 and stream.is_attached(lip)
+}
+
+test "drops that meet become one, which has their water, charge and momentum" {
+  var stream = holding([
+    drop_at(100.0, 200.0, 90_000, 30),
+    drop_at(160.0, 200.0, 90_000, 1),
+    drop_at(110.0, 100.0, 10_000, 7),
+  ])
+  stream.merge_drops()
+  expect stream.drops.map(drop => (drop.load.water, drop.load.charge))
+    == [(100_000, 37), (90_000, 1)]
+  expect stream.drops[0].velocity.y == 190.0
+}
+
+test "only what has reached the floor lands" {
+  var stream = holding([drop_at(100.0, 0.0, 500, 3), drop_at(300.0, 0.0, 70, 2)])
+  expect stream.collect(at => at.y > 200.0) == 70
+  expect stream.landed == Load { water: 70, charge: 2 }
+  expect stream.falling() == Load { water: 500, charge: 3 }
+}
+
+test "something in the middle of a thread takes no water from it" {
+  var stream = Stream()
+  pour_for(edit stream, 30)
+  expect stream.collect(at => 20.0 < at.y < 40.0) == 0
+  expect stream.collect(at => at.y > 20.0) > 0
+  expect stream.threads.size == 1
+}
