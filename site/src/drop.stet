@@ -11,6 +11,11 @@ const roundness = 1.3
 // How quickly a drop stops quivering, as a share of its quiver in each second.
 const settling = 3.0
 
+// Drops that meet more gently than this bounce off the film of air between them, as Rayleigh saw in
+// fountains. That's what keeps the little ones from being swallowed.
+const merging_speed = 110.0
+const bounciness = 0.55
+
 // `stretch` is how much taller than a ball it is. It swings to and fro as the drop quivers.
 pub data Drop {
   load: Load,
@@ -55,7 +60,23 @@ pub fn Drop.advance(edit self) {
 pub fn Drop.touches(self, other: Drop) -> Bool {
   // Most drops are far apart, and this saves working out their sizes.
   if (@at.y - other.at.y).abs() > 60.0 { return false }
-  @at.distance_to(other.at) < 0.8 * (@radius() + other.radius())
+  @at.distance_to(other.at) < @radius() + other.radius()
+}
+
+// This is negative if they're moving apart.
+fn Drop.closing_speed(self, other: Drop) -> F64 {
+  (@velocity - other.velocity).dot((other.at - @at).direction())
+}
+
+pub fn Drop.would_merge(self, other: Drop) -> Bool {
+  is_swallowed = @at.distance_to(other.at) < 0.7 * max(@radius(), other.radius())
+  is_swallowed or @closing_speed(other) > merging_speed
+}
+
+// The change in this drop's velocity as it bounces off the other.
+pub fn Drop.rebound(self, other: Drop) -> Vector {
+  share = other.load.volume() / (@load.volume() + other.load.volume())
+  (@at - other.at).direction() * (max(@closing_speed(other), 0.0) * (1.0 + bounciness) * share)
 }
 
 pub fn Drop.merged_with(self, other: Drop) -> Drop {

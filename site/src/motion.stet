@@ -11,8 +11,8 @@ import ./vector { Vector }
 // Lengths are in pixels of the scene, times are in seconds of slow motion, and water's density
 // is 1.
 pub const tick_seconds = 0.002
-pub const surface_tension = 34000.0
-const viscosity = 26.0
+pub const surface_tension = 18000.0
+const viscosity = 14.0
 
 // Joints never come closer than this, so a slice can't be turned inside out.
 const least_height = 0.25

@@ -41,7 +41,9 @@ fn run(edit thread: Thread, ticks: Int) {
 test "a long ripple grows at the rate that the theory of slender jets gives" {
   wavelength = each(54.0, 63.0, 90.0)
   var thread = rippled(wavelength, 0.004)
-  run(edit thread, 250)
+
+  // It starts from rest, and takes a while to reach its full rate.
+  run(edit thread, 450)
   before = ripple_depth(thread)
   run(edit thread, 125)
   measured = (ripple_depth(thread) / before).ln() / (125.0 * tick_seconds)
@@ -58,7 +60,7 @@ test "a long ripple grows at the rate that the theory of slender jets gives" {
 test "a ripple that's shorter than the thread's circumference dies away" {
   var thread = rippled(30.0, 0.03)
   before = ripple_depth(thread)
-  run(edit thread, 400)
+  run(edit thread, 750)
   expect ripple_depth(thread) < before / 3.0
 }
 
@@ -73,7 +75,7 @@ test "a thread that beads up keeps its water, its charge and its momentum" {
 
 test "water that's still in the spout keeps its speed" {
   var thread = rippled(63.0, 0.1)
-  for _ in 0..50 { thread.advance(30.0) }
+  for _ in 0..100 { thread.advance(30.0) }
   expect thread.top() == Joint { at: Vector {} }
   expect thread.bottom().velocity.y < -10.0
 }

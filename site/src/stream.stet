@@ -62,6 +62,20 @@ pub fn Stream.pour(edit self, top: Joint, radius: F64, lip: F64) {
   }
 }
 
+// Speeds up all the water that has left the spout. `acceleration` is given a place, and the water
+// there.
+pub fn Stream.accelerate(
+  edit self,
+  seconds: F64,
+  lip: F64,
+  acceleration: fn(Vector, Load) -> Vector,
+) {
+  for index in 0..@threads.size { @threads[index].accelerate(seconds, lip, acceleration) }
+  for index in 0..@drops.size {
+    @drops[index].velocity += acceleration(@drops[index].at, @drops[index].load) * seconds
+  }
+}
+
 // Moves everything on by one tick.
 pub fn Stream.advance(edit self, lip: F64) {
   for index in 0..@drops.size { @drops[index].advance() }
@@ -92,12 +106,18 @@ fn Stream.round_off(edit self, index: Int, lip: F64) {
   @drops.push(ball)
 }
 
-// Drops that have run into each other become one.
-pub fn Stream.merge_drops(edit self) {
+// Drops that have run into each other either become one or bounce apart.
+pub fn Stream.collide(edit self) {
   for later in reverse 1..@drops.size {
     earlier = @drops[..later].find_where(other => other.touches(@drops[later])) else continue
-    absorbed = @drops.remove(later)
-    @drops[earlier] = @drops[earlier].merged_with(absorbed)
+    (first, second) = (@drops[earlier], @drops[later])
+    if first.would_merge(second) {
+      @drops[earlier] = first.merged_with(second)
+      _ = @drops.remove(later)
+    } else {
+      @drops[earlier].velocity += first.rebound(second)
+      @drops[later].velocity += second.rebound(first)
+    }
   }
 }
 

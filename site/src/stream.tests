@@ -31,16 +31,24 @@ test "a wobbling thread pinches into one large drop for each wobble" {
   expect stream.starts == 1 and stream.is_attached(lip)
 }
 
-test "drops that meet become one, which has their water, charge and momentum" {
+test "drops that meet hard become one, which has their water, charge and momentum" {
   var stream = holding([
     drop_at(100.0, 200.0, 90_000, 30),
     drop_at(160.0, 200.0, 90_000, 1),
-    drop_at(110.0, 100.0, 10_000, 7),
+    drop_at(110.0, 50.0, 10_000, 7),
   ])
-  stream.merge_drops()
+  stream.collide()
   expect stream.drops.map(drop => (drop.load.water, drop.load.charge))
     == [(100_000, 37), (90_000, 1)]
-  expect stream.drops[0].velocity.y == 190.0
+  expect stream.drops[0].velocity.y == 185.0
+}
+
+test "drops that meet gently bounce apart, and keep their momentum" {
+  var stream = holding([drop_at(100.0, 200.0, 90_000, 0), drop_at(116.0, 180.0, 10_000, 0)])
+  stream.collide()
+  [large, little] = stream.drops[..] else panic("they merged")
+  expect little.velocity.y > large.velocity.y
+  expect (0.9 * large.velocity.y + 0.1 * little.velocity.y).is_near(198.0, 0.000001)
 }
 
 test "only what has reached the floor lands" {

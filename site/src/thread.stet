@@ -8,8 +8,8 @@ import ./vector { Vector }
 pub const snapping_radius = 0.9
 
 // Slices are kept between these heights: fine enough for a neck, and not so fine that they jitter.
-const shortest_slice = 1.5
-const tallest_slice = 5.0
+const shortest_slice = 1.2
+const tallest_slice = 3.0
 
 // The boundary between two slices, or one end of a thread.
 pub data Joint { at: Vector, velocity: Vector = Vector {} }
@@ -75,6 +75,23 @@ pub fn Thread.drain(edit self) -> Load {
 
   @joints.truncate(@slices.size)
   @slices.remove(@slices.size - 1)
+}
+
+// Speeds up the part that's below `lip`. `acceleration` is given a place, and the water there.
+pub fn Thread.accelerate(
+  edit self,
+  seconds: F64,
+  lip: F64,
+  acceleration: fn(Vector, Load) -> Vector,
+) {
+  claim @slices == old @slices
+
+  for joint in 0..@joints.size {
+    at = @joints[joint].at
+    if at.y < lip { continue }
+    around = @slices[max(joint - 1, 0)].plus(@slices[min(joint, @slices.size - 1)])
+    @joints[joint].velocity += acceleration(at, around) * seconds
+  }
 }
 
 // Moves the thread on by one tick. The part that's above `lip` is still in the spout.

@@ -6,6 +6,13 @@ pub fn Vector.length(self) -> F64 { (@x * @x + @y * @y).sqrt() }
 
 pub fn Vector.distance_to(self, other: Vector) -> F64 { (other - self).length() }
 
+pub fn Vector.dot(self, other: Vector) -> F64 { @x * other.x + @y * other.y }
+
+// The same direction with a length of 1. A vector of zero has no direction, and stays zero.
+pub fn Vector.direction(self) -> Vector {
+  if @length() == 0.0 { self } else { self / @length() }
+}
+
 // The same direction, shortened if it's longer than `limit`.
 pub fn Vector.limited_to(self, limit: F64) -> Vector {
   length = @length()
