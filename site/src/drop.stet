@@ -16,6 +16,11 @@ const settling = 3.0
 const merging_speed = 110.0
 const bounciness = 0.55
 
+const repulsion = 520.0
+
+// A drop's charge is spread over its skin, so the push between two levels off within this distance.
+const repulsion_core = 34.0
+
 // `stretch` is how much taller than a ball it is. It swings to and fro as the drop quivers.
 pub data Drop {
   load: Load,
@@ -55,6 +60,13 @@ pub fn Drop.advance(edit self) {
   stiffness = min(8.0 * surface_tension / (@load.volume() * 0.75 / pi), 900.0)
   @stretching -= (stiffness * @stretch + settling * @stretching) * tick_seconds
   @stretch += @stretching * tick_seconds
+}
+
+// The force on this drop from the other's charge.
+pub fn Drop.repulsion_from(self, other: Drop) -> Vector {
+  apart = @at - other.at
+  square = apart.dot(apart) + repulsion_core * repulsion_core
+  apart * (repulsion * F64(@load.charge) * F64(other.load.charge) / (square * square.sqrt()))
 }
 
 pub fn Drop.touches(self, other: Drop) -> Bool {

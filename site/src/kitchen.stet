@@ -1,6 +1,7 @@
 // The whole experiment, which knows nothing about the page.
+import ./comb { Comb, Weather }
 import ./faucet { Faucet, Percent, ticks_per_slice }
-import ./layout { lip }
+import ./layout { Area, lip }
 import ./motion { tick_seconds }
 import ./stream { Stream }
 import ./vector { Vector }
@@ -8,11 +9,16 @@ import ./vector { Vector }
 // This is far weaker than the real thing, so that many beads fit in the picture.
 const gravity = 35.0
 
-// Gravity changes the water's speed slowly, so it needn't be applied at every tick.
+// Gravity and charge change the water's speed slowly, so they needn't be applied at every tick.
 const ticks_per_push = 4
+
+// The comb moves less than its own length in this many pixels, so it can't jump over the stream.
+const longest_comb_step = 120.0
 
 pub type Kitchen {
   pub faucet: Faucet,
+  pub weather: Weather = :dry,
+  pub readonly comb: Comb = Comb(layout.comb_rest),
   pub readonly stream: Stream = Stream(),
   pub readonly ticks: Int = 0,
 }
@@ -26,6 +32,7 @@ pub fn Kitchen.flow(edit self, ticks: Int) {
     if @ticks % ticks_per_push == 0 {
       @push()
       @stream.collide()
+      @wet_comb()
       @collect()
     }
 
@@ -40,7 +47,35 @@ fn Kitchen.pour(edit self) {
 }
 
 fn Kitchen.push(edit self) {
-  @stream.accelerate(F64(ticks_per_push) * tick_seconds, lip.y, (_, _) => Vector { y: gravity })
+  seconds = F64(ticks_per_push) * tick_seconds
+  held = copy @comb
+  @stream.recharge(lip.y, (at, radius, height) => held.induced_charge(at, radius, height))
+  @stream.accelerate(seconds, lip.y, (at, water) => held.pull(at, water) + Vector { y: gravity })
+  @stream.repel(seconds)
+}
+
+// A thread slips between the comb's teeth, so only thinning ever breaks it. Drops stick.
+fn Kitchen.wet_comb(edit self) {
+  held = copy @comb
+  if not @stream.touches((at, radius) => held.touches(at, radius)) { return }
+  @comb.soak()
+  _ = @stream.collect(at => held.touches(at, 0.0))
 }
 
 fn Kitchen.collect(edit self) { _ = @stream.collect(at => at.y > layout.sink_level) }
+
+// The comb is worked by hand, so it goes by real time and not by the water's.
+pub fn Kitchen.carry_comb(edit self, toward: Vector, ms: u16) {
+  goal = layout.scene.grown(-comb.half_length, -50.0).nearest(toward)
+  step = (goal - @comb.at).limited_to(longest_comb_step)
+  @comb.at += step
+  pixels = u16(step.length().round().to_int_clamped(0, 999))
+  if @is_comb_on(layout.sleeve) { @comb.rub_on_wool(pixels, @weather) }
+  if @is_comb_on(layout.towel) { @comb.wipe(pixels) }
+  @comb.air(ms, @weather)
+  @wet_comb()
+}
+
+pub fn Kitchen.is_comb_on(self, cloth: Area) -> Bool {
+  cloth.grown(comb.half_length - 15.0, comb.half_height).has(@comb.at)
+}

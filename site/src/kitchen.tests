@@ -1,5 +1,6 @@
 import ./drop { Drop }
 import ./faucet { Beat }
+import ./thread { Thread }
 
 // It takes a little under 1,500 ticks for water to fall from the spout to the sink.
 pub const settling_ticks = 2500
@@ -91,4 +92,113 @@ test "a tapped stream looks the same after each beat" {
   after = from_the_top(kitchen)
   expect after.size == before.size >= 4
   expect every i in 0..after.size { after[i].at.distance_to(before[i].at) < 0.5 }
+}
+
+// Carries the comb somewhere in no time.
+pub fn hold(edit kitchen: Kitchen, x: F64, y: F64) {
+  for _ in 0..10 { kitchen.carry_comb(Vector { x, y }, 0) }
+}
+
+pub fn rub(edit kitchen: Kitchen, cloth: Area) {
+  for stroke in 0..14 {
+    hold(edit kitchen, 90.0 + 100.0 * F64(stroke % 2), cloth.center().y)
+  }
+}
+
+// A tapped stream, with a full comb that has been held at this place for a while.
+pub fn teased(x: F64, y: F64) -> Kitchen {
+  var kitchen = running(55, beat: 18)
+  rub(edit kitchen, layout.sleeve)
+  hold(edit kitchen, x, y)
+  kitchen.flow(settling_ticks)
+  kitchen
+}
+
+// How far the lowest large drop is to the left of the spout.
+fn deflection(kitchen: Kitchen) -> F64 {
+  lip.x - (from_the_top(kitchen).last_where(is_large) else panic("there are no drops")).at.x
+}
+
+test "an uncharged comb leaves the stream straight" {
+  var kitchen = running(55, beat: 18)
+  hold(edit kitchen, 370.0, 230.0)
+  kitchen.flow(settling_ticks)
+  expect deflection(kitchen).abs() < 0.001 and kitchen.stream.charge_drawn == 0
+}
+
+test "a charged comb bends the stream, and bends it more from nearby" {
+  near = deflection(teased(360.0, 230.0))
+  far = deflection(teased(290.0, 230.0))
+  expect near > 100.0 and 10.0 < far < near / 2.0
+}
+
+test "held on the other side, the comb bends the stream the other way" {
+  var kitchen = running(0, beat: 18)
+  rub(edit kitchen, layout.sleeve)
+  hold(edit kitchen, 640.0, 230.0)
+  kitchen.faucet.opening = 55
+  kitchen.flow(settling_ticks)
+  expect deflection(kitchen) < -100.0
+}
+
+test "a comb that touches the stream loses its pull, and doesn't cut the thread" {
+  var kitchen = teased(360.0, 230.0)
+  hold(edit kitchen, 480.0, 230.0)
+  expect kitchen.comb.is_wet() and kitchen.comb.charge == 0
+  kitchen.flow(2 * settling_ticks)
+  expect kitchen.stream.threads[0].bottom().at.y > 300.0
+  expect deflection(kitchen).abs() < 0.001 and kitchen.stream.falling().charge == 0
+}
+
+test "the comb can't be flicked across the stream and stay dry" {
+  var kitchen = running(55)
+  hold(edit kitchen, each(200.0, 290.0, 380.0), 230.0)
+  hold(edit kitchen, 700.0, 230.0)
+  expect kitchen.comb.is_wet()
+}
+
+test "the sleeve doesn't dry the comb, and the towel doesn't charge it" {
+  var kitchen = teased(480.0, 230.0)
+  hold(edit kitchen, 200.0, 420.0)
+  rub(edit kitchen, layout.sleeve)
+  expect kitchen.comb.is_wet()
+  rub(edit kitchen, layout.towel)
+  expect not kitchen.comb.is_wet() and kitchen.comb.charge == 0
+}
+
+test "a comb that rests on the sleeve gains nothing" {
+  var kitchen = Kitchen(0)
+  hold(edit kitchen, 120.0, 570.0)
+  before = kitchen.comb.charge
+  hold(edit kitchen, 120.0, 570.0)
+  expect kitchen.comb.charge == before
+}
+
+type Pixel = Int where 0 <= it <= 900
+type Move = open(Percent) | keep(Beat?) | tap | charge | dry | hold(Pixel, Pixel) | wait(u8)
+
+fn is_sound(thread: Thread) -> Bool {
+  thread.joints.all(joint => joint.at.length() < 3000.0 and joint.velocity.length() < 1500.0)
+    and every slice in 0..thread.slices.size { 0.0 < thread.radius(slice) < 40.0 }
+}
+
+test "whatever is done to it, the water stays calm and accounted for" (moves: List<Move>) {
+  var kitchen = Kitchen(55)
+  for move in moves[..min(moves.size, 24)] {
+    match move {
+      :open(opening) => kitchen.faucet.opening = opening
+      :keep(beat) => kitchen.faucet.beat = beat
+      :tap => kitchen.faucet.tap()
+      :charge => rub(edit kitchen, layout.sleeve)
+      :dry => rub(edit kitchen, layout.towel)
+      :hold(x, y) => hold(edit kitchen, F64(x), F64(y))
+      :wait(ticks) => kitchen.flow(4 * Int(ticks))
+    }
+
+    kitchen.flow(40)
+    stream = kitchen.stream
+    expect stream.falling().water + stream.landed.water == stream.water_poured
+    expect stream.threads.all(is_sound) and stream.drops.size < 150
+    expect stream.drops.all(drop => drop.velocity.length() < 1500.0)
+  }
 }

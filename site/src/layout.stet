@@ -10,3 +10,24 @@ pub const lip = Vector { x: 500.0, y: 150.0 }
 
 // Water that falls this far is in the sink.
 pub const sink_level = 868.0
+
+pub data Area { left: F64, top: F64, right: F64, bottom: F64 }
+
+pub fn Area.has(self, at: Vector) -> Bool { @left <= at.x <= @right and @top <= at.y <= @bottom }
+
+pub fn Area.center(self) -> Vector { Vector { x: @left + @right, y: @top + @bottom } / 2.0 }
+
+pub fn Area.nearest(self, at: Vector) -> Vector {
+  Vector { x: at.x.clamp(@left, @right), y: at.y.clamp(@top, @bottom) }
+}
+
+pub fn Area.grown(self, across: F64, down: F64) -> Area {
+  Area { left: @left - across, top: @top - down, right: @right + across, bottom: @bottom + down }
+}
+
+pub const scene = Area { left: 0.0, top: 0.0, right: width, bottom: height }
+pub const sleeve = Area { left: 0.0, top: 520.0, right: 195.0, bottom: 630.0 }
+pub const towel = Area { left: 40.0, top: 95.0, right: 175.0, bottom: 325.0 }
+
+// Where the comb is to begin with.
+pub const comb_rest = Vector { x: 210.0, y: 425.0 }

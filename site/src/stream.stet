@@ -1,6 +1,6 @@
 // All the water that's in the air, and the books that account for it.
 import ./drop { Drop, charge_in_drop, water_in_drop }
-import ./load { Load }
+import ./load { Load, Units }
 import ./thread { Joint, Thread, charge_in, water_in }
 import ./vector { Vector }
 
@@ -60,6 +60,41 @@ pub fn Stream.pour(edit self, top: Joint, radius: F64, lip: F64) {
     @water_poured += slice.water
     @starts += 1
   }
+}
+
+// Water conducts, so the thread that hangs from the faucet can draw charge from the pipes and give
+// it back. A piece that has broken off is cut off from them, and keeps what it had.
+pub fn Stream.recharge(edit self, lip: F64, wanted: fn(Vector, F64, F64) -> Units) {
+  claim identical(@drops, old @drops) and @threads.size == (old @threads).size
+  claim every i in 1..@threads.size { identical(@threads[i], (old @threads)[i]) }
+
+  if not @is_attached(lip) { return }
+  before = @threads[0].load().charge
+  @threads[0].recharge(wanted)
+  @charge_drawn += Int(@threads[0].load().charge) - before
+}
+
+// Charged drops push each other apart.
+pub fn Stream.repel(edit self, seconds: F64) {
+  for later in 1..@drops.size {
+    if @drops[later].load.charge == 0 { continue }
+    for earlier in 0..later {
+      impulse = @drops[earlier].repulsion_from(@drops[later]) * seconds
+      @drops[earlier].velocity += impulse / @drops[earlier].load.volume()
+      @drops[later].velocity -= impulse / @drops[later].load.volume()
+    }
+  }
+}
+
+// Whether `is_touched` is true of any slice or drop, given its middle and its radius.
+pub fn Stream.touches(self, is_touched: fn(Vector, F64) -> Bool) -> Bool {
+  for thread in @threads {
+    for slice in 0..thread.slices.size {
+      if is_touched(thread.middle(slice), thread.radius(slice)) { return true }
+    }
+  }
+
+  @drops.any(drop => is_touched(drop.at, drop.radius()))
 }
 
 // Speeds up all the water that has left the spout. `acceleration` is given a place, and the water

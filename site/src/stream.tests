@@ -65,3 +65,16 @@ test "something in the middle of a thread takes no water from it" {
   expect stream.collect(at => at.y > 20.0) > 0
   expect stream.threads.size == 1
 }
+
+test "charged drops push each other apart, and the little one gives way more" {
+  var stream = holding([drop_at(100.0, 0.0, 90_000, 900), drop_at(150.0, 0.0, 10_000, 300)])
+  stream.repel(0.1)
+  [large, little] = stream.drops[..] else panic("there are two")
+  expect large.velocity.y < 0.0 and little.velocity.y.is_near(-9.0 * large.velocity.y, 0.000001)
+}
+
+test "an uncharged drop isn't pushed" {
+  var stream = holding([drop_at(100.0, 0.0, 90_000, 0), drop_at(150.0, 0.0, 10_000, 300)])
+  stream.repel(0.1)
+  expect stream.drops.all(drop => drop.velocity == Vector {})
+}

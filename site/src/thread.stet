@@ -1,6 +1,6 @@
 // An unbroken length of water, and the rule for where it breaks.
 import math { pi }
-import ./load { Load, charge, total, water }
+import ./load { Load, Units, charge, total, water }
 import ./motion
 import ./vector { Vector }
 
@@ -75,6 +75,15 @@ pub fn Thread.drain(edit self) -> Load {
 
   @joints.truncate(@slices.size)
   @slices.remove(@slices.size - 1)
+}
+
+// Gives each slice the charge that `wanted` asks for, from its middle, its radius and its height.
+pub fn Thread.recharge(edit self, wanted: fn(Vector, F64, F64) -> Units) {
+  claim water_in(self) == water_in(old self)
+
+  for slice in 0..@slices.size {
+    @slices[slice].charge = wanted(@middle(slice), @radius(slice), @height(slice))
+  }
 }
 
 // Speeds up the part that's below `lip`. `acceleration` is given a place, and the water there.
