@@ -20,7 +20,7 @@ const thickest_stream = 6.6
 const valve_speed = 0.12
 
 // How much the water's speed trembles by itself, and how much a tap shakes it.
-const tremble = 2.4
+const tremble = 1.2
 const tap_strength = 5.5
 
 // A tap that has no beat to follow shakes the faucet for this many slices.
@@ -41,6 +41,7 @@ pub type Faucet {
   pub beat: Beat? = none,
   pub readonly radius: F64 = 0.0,
   pub readonly since_tap: Int = slowest_beat,
+  tremor: F64 = 0.0,
   noise: random.Rng = random.new(1),
 }
 
@@ -78,6 +79,8 @@ fn Faucet.shake(self) -> F64 {
 }
 
 // The spoon steadies the pipe as well as tapping it, so that each beat pours the same as the last.
+// The tremor changes gradually, which keeps the thread smooth until its ripples have grown.
 fn Faucet.trembling(edit self) -> F64 {
-  if @beat is none { @noise.normal() * tremble } else { 0.0 }
+  @tremor = if @beat is none { 0.7 * @tremor + @noise.normal() * tremble } else { 0.0 }
+  @tremor
 }
