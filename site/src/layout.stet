@@ -8,6 +8,9 @@ pub const height = 900.0
 // The middle of the spout's opening.
 pub const lip = Vector { x: 500.0, y: 150.0 }
 
+// What the faucet's lever turns on.
+pub const valve = Vector { x: 655.0, y: 78.0 }
+
 // Water that falls this far is in the sink.
 pub const sink_level = 868.0
 

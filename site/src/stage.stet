@@ -3,6 +3,9 @@ import browser
 import ./bench
 import ./lens { Lens }
 import ./paint/brush { Pen }
+import ./paint/faucet
+import ./paint/room
+import ./paint/sleeve
 import ./paint/water
 
 // After a longer gap between frames, as when the tab was hidden, the water carries on from where it
@@ -14,6 +17,7 @@ const sharpest_ratio = 2.5
 
 pub view Stage() {
   <div class="stage">
+    <canvas id="room" aria-hidden="true" on.mount={await keep_room_painted(element)}></canvas>
     <canvas
       id="scene"
       role="img"
@@ -23,6 +27,25 @@ pub view Stage() {
   </div>
 }
 
+// The room is on a canvas of its own, behind the water. It's only painted when its size changes, or
+// when the window is zoomed or moved to a sharper screen.
+fn keep_room_painted(canvas: HTMLCanvasElement) {
+  pen = canvas.get_context("2d") else return
+  var painted_for = (0, 0, 0.0)
+  loop {
+    size = (Int(canvas.client_width), Int(canvas.client_height), window.device_pixel_ratio)
+    if size != painted_for { paint_room(canvas, pen) }
+    painted_for = size
+    _ = await Window.next_frame()
+  }
+}
+
+fn paint_room(canvas: HTMLCanvasElement, pen: Pen) {
+  visible = start_picture(canvas, pen).visible()
+  room.paint(pen, visible)
+  sleeve.paint(pen, visible)
+}
+
 fn animate(canvas: HTMLCanvasElement) {
   pen = canvas.get_context("2d") else return
   var last_frame = await Window.next_frame()
@@ -30,9 +53,15 @@ fn animate(canvas: HTMLCanvasElement) {
     now = await Window.next_frame()
     bench.advance((now - last_frame).clamp(0.0, longest_frame_ms))
     last_frame = now
-    _ = start_picture(canvas, pen)
-    water.paint(pen, bench.kitchen.stream)
+    paint_scene(canvas, pen)
   }
+}
+
+fn paint_scene(canvas: HTMLCanvasElement, pen: Pen) {
+  visible = start_picture(canvas, pen).visible()
+  water.paint(pen, bench.kitchen.stream)
+  faucet.paint(pen, bench.kitchen.faucet)
+  room.paint_sink_edge(pen, visible)
 }
 
 // Wipes a canvas, gives it as many pixels as it covers, and has its pen draw in the scene's units.
