@@ -13,6 +13,9 @@
   --night: #0b1c21;
 }
 
+/* The look's controls take the kitchen's colors in place of its grays. */
+main { --background: var(--night); --card: #15303a; --muted: #132a31; --secondary: #183540; --accent: #1d3e49 }
+
 body { background: var(--night); color: var(--ink) }
 
 main {
@@ -29,6 +32,10 @@ h1 em { color: var(--water) }
 .stage { grid-area: stage; position: relative; overflow: hidden; background: #041013 }
 .stage canvas { position: absolute; inset: 0; width: 100%; height: 100% }
 
+#scene { touch-action: none; user-select: none; -webkit-tap-highlight-color: transparent }
+#scene.over-comb, #scene.over-lever { cursor: grab }
+#scene.holding { cursor: grabbing }
+
 .panel { grid-area: panel; overflow-y: auto; padding: 0 22px 16px }
 .panel section { display: grid; gap: 7px; padding: 11px 0; border-top: 1px solid var(--line) }
 .panel input[type="range"] { width: 100%; accent-color: var(--brass) }
@@ -36,6 +43,14 @@ h1 em { color: var(--water) }
 .heading { display: flex; justify-content: space-between; align-items: baseline; gap: 12px }
 .heading > :first-child { font: 600 0.95rem var(--font-sans); color: var(--ink) }
 .heading > span:last-child { color: var(--faint); font-size: 0.9rem; font-variant-numeric: tabular-nums }
+
+.heading > span.wet { color: var(--water) }
+
+.controls { display: flex; flex-wrap: wrap; justify-content: space-between; align-items: center; gap: 8px }
+
+.gauge { height: 5px; margin-bottom: 3px; border-radius: 3px; background: var(--line); overflow: hidden }
+.gauge > div { height: 100%; background: var(--water) }
+.gauge.charge > div { background: #c49bff }
 
 @media (max-width: 720px) {
   main { grid-template: "title" auto "stage" auto "panel" auto / minmax(0, 1fr); height: auto }

@@ -9,6 +9,7 @@ view Page() {
     <stage.Stage/>
     <div class="panel">
       <panel.FaucetControls/>
+      <panel.CombControls/>
     </div>
   </main>
 }

@@ -66,8 +66,7 @@ fn Kitchen.collect(edit self) { _ = @stream.collect(at => at.y > layout.sink_lev
 
 // The comb is worked by hand, so it goes by real time and not by the water's.
 pub fn Kitchen.carry_comb(edit self, toward: Vector, ms: u16) {
-  goal = layout.scene.grown(-comb.half_length, -50.0).nearest(toward)
-  step = (goal - @comb.at).limited_to(longest_comb_step)
+  step = (toward - @comb.at).limited_to(longest_comb_step)
   @comb.at += step
   pixels = u16(step.length().round().to_int_clamped(0, 999))
   if @is_comb_on(layout.sleeve) { @comb.rub_on_wool(pixels, @weather) }

@@ -1,5 +1,6 @@
 // The controls beside the picture.
 import ./bench
+import ./comb { Weather }
 
 pub view FaucetControls() {
   live opening = bench.kitchen.faucet.opening
@@ -20,5 +21,39 @@ pub view FaucetControls() {
       value={@opening}
       on.input={bench.set_opening(value)}
     />
+  </section>
+}
+
+pub view CombControls() {
+  live is_wet = bench.kitchen.comb.is_wet()
+  live percent = bench.kitchen.comb.percent_charged()
+  live weather = bench.kitchen.weather
+
+  <section aria-label="The comb">
+    <div class="heading">
+      <h2>"Comb"</h2>
+      <span id="comb-words" class.wet={@is_wet}>
+        if @is_wet {
+          "Wet, with no pull"
+        } else if @percent == 0 {
+          "No charge"
+        } else {
+          "{@percent}% charged"
+        }
+      </span>
+    </div>
+    <div class="gauge charge" aria-hidden="true"><div style.width="{@percent}%"></div></div>
+    <div class="controls">
+      <button on.click={bench.tend_comb()}>
+        if @is_wet { "Dry on towel" } else { "Rub on sleeve" }
+      </button>
+      <div class="segmented" role="group" aria-label="Weather">
+        for choice in Weather.all {
+          <button aria-pressed={choice == @weather} on.click={bench.set_weather(choice)}>
+            {choice.label}
+          </button>
+        }
+      </div>
+    </div>
   </section>
 }

@@ -1,5 +1,5 @@
 // What the page tests share: a tab, and ways to read its picture.
-import test_tabs { BrowserTab, TestColor, css, open_blank_tab }
+import test_tabs { BrowserTab, TestColor, css, open_blank_tab, wait }
 
 pub fn scene() -> Text { css("#scene") }
 
@@ -32,4 +32,41 @@ pub fn stream_width(tab: BrowserTab) -> Int {
   }
 
   width
+}
+
+pub fn is_comb_at(tab: BrowserTab, x: Int, y: Int) -> Bool {
+  // This is on the comb's spine, between two of the marks that show its charge.
+  seen = color(tab, x + 74, y - 11)
+  seen.a == 255 and seen.r > 200 and seen.g < 150 and seen.b < 130
+}
+
+pub fn press_at(tab: BrowserTab, x: F64, y: F64) {
+  tab.point_at(scene(), x, y)
+  tab.pointer_down()
+}
+
+pub fn click_at(tab: BrowserTab, x: F64, y: F64) {
+  press_at(tab, x, y)
+  tab.pointer_up()
+}
+
+// Clicking on the wall brings the comb there.
+pub fn hold_comb_at(tab: BrowserTab, x: F64, y: F64) {
+  click_at(tab, x, y)
+  wait(500ms)
+}
+
+pub fn charge_comb(tab: BrowserTab) {
+  tab.click("Rub on sleeve")
+  wait(3s)
+}
+
+// The middle of the water that crosses this level, between two distances from the left.
+pub fn water_across(tab: BrowserTab, y: Int, from: Int, to: Int) -> Int? {
+  var found = List<Int>()
+  for x in from..to by 3 {
+    if is_water_at(tab, x, y) { found.push(x) }
+  }
+
+  (try found.first() + try found.last()) / 2
 }

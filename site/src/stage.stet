@@ -1,12 +1,15 @@
 // The canvas, and the loop that keeps it moving.
 import browser
 import ./bench
+import ./layout { Area }
 import ./lens { Lens }
 import ./paint/brush { Pen }
+import ./paint/comb
 import ./paint/faucet
 import ./paint/room
 import ./paint/sleeve
 import ./paint/water
+import ./pointers
 
 // After a longer gap between frames, as when the tab was hidden, the water carries on from where it
 // was.
@@ -22,6 +25,12 @@ pub view Stage() {
       id="scene"
       role="img"
       aria-label="A stream of water"
+      class="over-{pointers.hovered.name}"
+      class.holding={pointers.is_holding}
+      on.pointerdown={pointers.press(event)}
+      on.pointermove={pointers.move(event)}
+      on.pointerup={pointers.release(event)}
+      on.pointercancel={pointers.let_go(event)}
       on.mount={await animate(element)}
     ></canvas>
   </div>
@@ -51,17 +60,18 @@ fn animate(canvas: HTMLCanvasElement) {
   var last_frame = await Window.next_frame()
   loop {
     now = await Window.next_frame()
-    bench.advance((now - last_frame).clamp(0.0, longest_frame_ms))
+    visible = start_picture(canvas, pen).visible()
+    bench.advance((now - last_frame).clamp(0.0, longest_frame_ms), visible)
     last_frame = now
-    paint_scene(canvas, pen)
+    paint_scene(pen, visible)
   }
 }
 
-fn paint_scene(canvas: HTMLCanvasElement, pen: Pen) {
-  visible = start_picture(canvas, pen).visible()
+fn paint_scene(pen: Pen, visible: Area) {
   water.paint(pen, bench.kitchen.stream)
   faucet.paint(pen, bench.kitchen.faucet)
   room.paint_sink_edge(pen, visible)
+  comb.paint(pen, bench.kitchen.comb)
 }
 
 // Wipes a canvas, gives it as many pixels as it covers, and has its pen draw in the scene's units.

@@ -1,0 +1,64 @@
+// The unseen hand that holds the comb. It goes where the player points, or runs an errand.
+import ./comb { Comb }
+import ./layout { Area, lip }
+import ./vector { Vector }
+
+// The comb trails a little behind the pointer, which smooths out a shaky hand.
+const lag_ms = 30.0
+
+// In pixels a millisecond.
+const errand_speed = 1.15
+
+const strokes = 14
+const stroke_length = 100.0
+
+// At this height the comb clears the spout, and can cross to the other side without getting wet.
+const over_the_faucet = 70.0
+
+pub type Hand { pub readonly target: Vector = layout.comb_rest, route: List<Vector> = [] }
+
+pub fn Hand.new() -> Hand { Hand {} }
+
+pub fn Hand.is_on_errand(self) -> Bool { not @route.is_empty() }
+
+// This calls off any errand.
+pub fn Hand.point_to(edit self, target: Vector) {
+  @target = target
+  @route.clear()
+}
+
+// Takes a wet comb to the towel, or a dry one to the sleeve and back.
+pub fn Hand.tend(edit self, held: Comb) {
+  if @is_on_errand() { return }
+  is_beyond_stream = held.at.x > lip.x
+  @target = held.at
+  if is_beyond_stream and not held.is_wet() {
+    @route.push(Vector { x: held.at.x, y: over_the_faucet })
+    @route.push(Vector { x: layout.comb_rest.x, y: over_the_faucet })
+  }
+
+  cloth = if held.is_wet() { layout.towel } else { layout.sleeve }
+  for stroke in 0..strokes {
+    @route.push(Vector { x: cloth.right - stroke_length * F64(stroke % 2), y: cloth.center().y })
+  }
+
+  @route.push(if held.is_wet() or is_beyond_stream { layout.comb_rest } else { held.at })
+}
+
+// Where the comb should be after this much time. It's kept within `reach`.
+pub fn Hand.guide(edit self, from: Vector, ms: F64, reach: Area) -> Vector {
+  @follow_route(errand_speed * ms)
+  inside = reach.grown(-comb.half_length, -60.0)
+  for edit stop in @route { stop = inside.nearest(stop) }
+  @target = inside.nearest(@target)
+  from.toward(@target, 1.0 - (-ms / lag_ms).exp())
+}
+
+fn Hand.follow_route(edit self, distance: F64) {
+  next = @route.first() else return
+  if @target.distance_to(next) > distance {
+    @target += (next - @target).limited_to(distance)
+  } else {
+    @target = @route.remove(0)
+  }
+}

@@ -1,0 +1,44 @@
+import ./kitchen { Kitchen }
+
+// Has the hand tend the comb, at 60 frames a second, until the comb has come to rest again.
+fn run_errand(edit scene: Kitchen, edit hand: Hand, reach: Area = layout.scene) {
+  hand.tend(scene.comb)
+  for _ in 0..240 {
+    scene.carry_comb(hand.guide(scene.comb.at, 16.0, reach), 16)
+    scene.flow(8)
+  }
+}
+
+fn holding_at(x: F64, y: F64) -> Kitchen {
+  var scene = Kitchen(0)
+  for _ in 0..10 { scene.carry_comb(Vector { x, y }, 0) }
+  scene.faucet.opening = 55
+  scene.flow(2000)
+  scene
+}
+
+test "an errand charges a dry comb, and brings it back to where it was" {
+  var scene = holding_at(300.0, 250.0), hand = Hand()
+  run_errand(edit scene, edit hand)
+  expect not hand.is_on_errand() and scene.comb.percent_charged() >= 98
+  expect scene.comb.at.distance_to(Vector { x: 300.0, y: 250.0 }) < 0.1
+}
+
+test "an errand from beyond the stream keeps the comb dry" {
+  var scene = holding_at(650.0, each(230.0, 600.0)), hand = Hand()
+  run_errand(edit scene, edit hand)
+  expect not scene.comb.is_wet() and scene.comb.percent_charged() >= 98
+}
+
+test "an errand dries a wet comb, and doesn't put it back in the water" {
+  var scene = holding_at(480.0, 250.0), hand = Hand()
+  expect scene.comb.is_wet()
+  run_errand(edit scene, edit hand)
+  expect not scene.comb.is_wet() and scene.comb.at.distance_to(layout.comb_rest) < 0.1
+}
+
+test "an errand ends even if the window has shrunk, and left its way home out of reach" {
+  var scene = holding_at(-200.0, 250.0), hand = Hand()
+  run_errand(edit scene, edit hand)
+  expect not hand.is_on_errand() and scene.comb.at.x.is_near(comb.half_length, 0.1)
+}

@@ -1,0 +1,74 @@
+// What each finger, or the mouse, has hold of. One can hold the comb while another works the
+// faucet.
+import ./bench
+import ./lens
+import ./lever
+import ./vector { Vector }
+
+// The comb can be picked up from this far outside its edge, without jumping to the pointer.
+const grabbing_margin = 26.0
+
+// A press on the lever that moves less than this is a click.
+const click_distance = 8.0
+
+data CombHold { pointer: Int, offset: Vector }
+data LeverHold { pointer: Int, pressed_at: Vector, has_moved: Bool = false }
+
+var comb_hold: CombHold? = none
+var lever_hold: LeverHold? = none
+
+pub type Thing = comb | lever | nothing
+
+// What the mouse is over, which decides how its cursor looks.
+pub var hovered = Thing.nothing
+pub live is_holding = @comb_hold is not none or @lever_hold is not none
+
+fn place_of(event: PointerEvent) -> Vector {
+  lens.fit(event.width, event.height).to_scene(Vector { x: event.x, y: event.y })
+}
+
+fn thing_at(at: Vector) -> Thing {
+  if bench.kitchen.comb.touches(at, grabbing_margin) { return :comb }
+  if lever.is_near(at) { :lever } else { :nothing }
+}
+
+pub fn press(event: PointerEvent) {
+  if event.button != 0 { return }
+  at = place_of(event)
+  match thing_at(at) {
+    :comb => pick_up_comb(event.id, at, bench.kitchen.comb.at - at)
+    :lever => @lever_hold = LeverHold { pointer: event.id, pressed_at: at }
+    :nothing => pick_up_comb(event.id, at, Vector {})
+  }
+}
+
+fn pick_up_comb(pointer: Int, at: Vector, offset: Vector) {
+  // A second finger that misses the faucet shouldn't snatch the comb from the first.
+  if @comb_hold is some(hold) and hold.pointer != pointer { return }
+  @comb_hold = CombHold { pointer, offset }
+  bench.point_comb_to(at + offset)
+}
+
+pub fn move(event: PointerEvent) {
+  at = place_of(event)
+  @hovered = thing_at(at)
+  if @comb_hold is some(hold) and hold.pointer == event.id { bench.point_comb_to(at + hold.offset) }
+  if @lever_hold is some(hold) and hold.pointer == event.id {
+    if not hold.has_moved and at.distance_to(hold.pressed_at) < click_distance { return }
+    @lever_hold = LeverHold { ..hold, has_moved: true }
+    bench.set_opening(lever.opening_toward(at))
+  }
+}
+
+pub fn release(event: PointerEvent) {
+  if @lever_hold is some(hold) and hold.pointer == event.id and not hold.has_moved {
+    bench.toggle_faucet()
+  }
+
+  let_go(event)
+}
+
+pub fn let_go(event: PointerEvent) {
+  if @comb_hold?.pointer == event.id { @comb_hold = none }
+  if @lever_hold?.pointer == event.id { @lever_hold = none }
+}

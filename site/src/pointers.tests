@@ -1,0 +1,107 @@
+import test_tabs { wait }
+import ./player {
+  charge_comb, click_at, hold_comb_at, is_comb_at, open_page, press_at, reading, scene,
+  water_across,
+}
+
+with test_tabs
+
+test "dragging the comb to and fro on the sleeve charges it, and it stays where it's left" {
+  tab = open_page()
+  press_at(tab, 210.0, 425.0)
+  expect reading(tab, "comb-words") == "No charge"
+  for stroke in 0..12 {
+    tab.point_at(scene(), 90.0 + 110.0 * F64(stroke % 2), 575.0)
+    wait(150ms)
+  }
+
+  tab.pointer_up()
+  tab.point_at(scene(), 300.0, 300.0)
+  wait(300ms)
+  expect reading(tab, "comb-words") == "100% charged"
+  expect is_comb_at(tab, 200, 575) and not is_comb_at(tab, 300, 300)
+}
+
+test "a comb that's picked up by its end doesn't jump to the pointer" {
+  tab = open_page()
+  press_at(tab, 270.0, 425.0)
+  tab.point_at(scene(), 370.0, 300.0)
+  wait(500ms)
+  expect is_comb_at(tab, 310, 300)
+}
+
+test "the comb can't be dragged out of the picture" {
+  tab = open_page()
+  press_at(tab, 210.0, 425.0)
+  tab.point_at(scene(), 1000.0, 20.0)
+  wait(500ms)
+  expect is_comb_at(tab, 700, 60)
+}
+
+test "a charged comb bends the stream until it gets wet, and then needs the towel" {
+  tab = open_page()
+  tab.type("Faucet", "100")
+  charge_comb(tab)
+  hold_comb_at(tab, 365.0, 220.0)
+  wait(2s)
+  expect (water_across(tab, 340, 420, 520) else 999) < 485
+
+  hold_comb_at(tab, 490.0, 220.0)
+  wait(2s)
+  expect reading(tab, "comb-words") == "Wet, with no pull"
+  expect 497 <= (water_across(tab, 340, 420, 520) else 999) <= 502
+
+  tab.click("Dry on towel")
+  wait(3s)
+  expect reading(tab, "comb-words") == "No charge" and tab.is_visible("Rub on sleeve")
+}
+
+test "on a damp day the charge is gone in seconds" {
+  tab = open_page()
+  charge_comb(tab)
+  tab.click("Damp day")
+  wait(9s)
+  expect reading(tab, "comb-words") == "5% charged"
+}
+
+test "grabbing the comb calls off its errand" {
+  tab = open_page()
+  tab.click("Rub on sleeve")
+  wait(50ms)
+  hold_comb_at(tab, 300.0, 200.0)
+  wait(2s)
+  expect is_comb_at(tab, 300, 200) and reading(tab, "comb-words") == "No charge"
+}
+
+test "the lever opens and shuts at a click, and follows a drag" {
+  tab = open_page()
+  click_at(tab, 710.0, 125.0)
+  expect reading(tab, "opening-words") == "60% open"
+  click_at(tab, 725.0, 75.0)
+  expect reading(tab, "opening-words") == "Shut"
+  press_at(tab, 705.0, 135.0)
+  tab.point_at(scene(), 700.0, 5.0)
+  tab.pointer_up()
+  expect reading(tab, "opening-words") == "100% open" and tab.value("Faucet") == "100"
+}
+
+test "an interrupted touch isn't a click, and frees the comb for the next finger" {
+  tab = open_page()
+  tab.finger_down(scene(), 210.0, 425.0)
+  tab.finger_down(scene(), 710.0, 125.0, finger: 2)
+  tab.cancel_touch()
+  expect reading(tab, "opening-words") == "10% open"
+  tab.finger_down(scene(), 300.0, 200.0, finger: 3)
+  wait(500ms)
+  expect is_comb_at(tab, 300, 200)
+}
+
+test "a second finger doesn't take the comb from the first" {
+  tab = open_page()
+  tab.finger_down(scene(), 210.0, 425.0)
+  tab.finger_down(scene(), 300.0, 700.0, finger: 2)
+  tab.finger_up(finger: 2)
+  tab.finger_move(scene(), 300.0, 200.0)
+  wait(500ms)
+  expect is_comb_at(tab, 300, 200)
+}
