@@ -34,11 +34,15 @@ h1 em { color: var(--water) }
 
 #scene { touch-action: none; user-select: none; -webkit-tap-highlight-color: transparent }
 #scene.over-comb, #scene.over-lever { cursor: grab }
+#scene.over-spout { cursor: pointer }
 #scene.holding { cursor: grabbing }
 
 .panel { grid-area: panel; overflow-y: auto; padding: 0 22px 16px }
 .panel section { display: grid; gap: 7px; padding: 11px 0; border-top: 1px solid var(--line) }
 .panel input[type="range"] { width: 100%; accent-color: var(--brass) }
+
+.panel input.idle { filter: saturate(0.15) }
+.panel button { touch-action: manipulation }
 
 .heading { display: flex; justify-content: space-between; align-items: baseline; gap: 12px }
 .heading > :first-child { font: 600 0.95rem var(--font-sans); color: var(--ink) }

@@ -10,6 +10,7 @@ view Page() {
     <div class="panel">
       <panel.FaucetControls/>
       <panel.CombControls/>
+      <panel.TapControls/>
     </div>
   </main>
 }

@@ -1,5 +1,5 @@
 import test_tabs { css, wait }
-import ./player { open_page, reading, stream_width }
+import ./player { click_at, open_page, reading, stream_width }
 
 with test_tabs
 
@@ -27,4 +27,30 @@ test "the sleeve and the towel are painted where the comb finds them, at any siz
   wait(200ms)
   expect tab.color_at(css("#room"), 100.0, 200.0).r < 60
   expect tab.color_at(css("#room"), 200.0, 200.0).r > 160
+}
+
+test "tapping the spout in rhythm sets the spoon going at that beat, and leaves the comb alone" {
+  tab = open_page()
+  click_at(tab, 540.0, 80.0)
+  expect reading(tab, "beat-words") == "Left to chance"
+  for _ in 0..3 {
+    wait(400ms)
+    click_at(tab, 540.0, 80.0)
+  }
+
+  expect reading(tab, "beat-words") == "2.5 taps a second" and tab.is_checked("Keep the beat")
+  expect tab.value("Spacing") == "25" and player.is_comb_at(tab, 210, 425)
+}
+
+test "the spoon follows its slider and its switch, and remembers its beat" {
+  tab = open_page()
+  tab.type("Spacing", "20")
+  wait(100ms)
+  expect reading(tab, "beat-words") == "3.1 taps a second"
+  expect player.color(tab, 372, 92).a == 255
+  tab.click("Keep the beat")
+  wait(100ms)
+  expect reading(tab, "beat-words") == "Left to chance" and player.color(tab, 372, 92).a == 0
+  tab.click("Keep the beat")
+  expect reading(tab, "beat-words") == "3.1 taps a second"
 }

@@ -1,10 +1,11 @@
 // The state of the experiment, and what the page can do to it.
 import ./comb { Weather }
-import ./faucet { Percent }
+import ./faucet { Beat, Percent }
 import ./hand { Hand }
 import ./kitchen { Kitchen }
 import ./layout { Area }
 import ./motion { tick_seconds }
+import ./rhythm { Rhythm }
 import ./vector { Vector }
 
 // The faucet has been left trickling, so that there's something to watch from the start.
@@ -13,6 +14,10 @@ const steady_flow = 60
 
 pub var kitchen = left_trickling()
 pub var hand = Hand()
+var rhythm = Rhythm()
+
+// The beat that the spoon keeps, or will keep when it's next switched on.
+pub var beat: Beat = 18
 
 // The part of a tick that earlier frames had no room for.
 var spare_ticks = 0.0
@@ -28,6 +33,21 @@ pub fn set_opening(opening: Percent) { @kitchen.faucet.opening = opening }
 // A click on the lever opens a faucet that's shut or trickling, and otherwise shuts it.
 pub fn toggle_faucet() {
   set_opening(if @kitchen.faucet.opening <= trickle { steady_flow } else { 0 })
+}
+
+// One tap sends one ripple down the stream, and a run of them sets the spoon going at that beat.
+pub fn tap(now_ms: F64) {
+  @kitchen.faucet.tap()
+  if @rhythm.hear(now_ms) is some(heard) { keep_beat(heard) }
+}
+
+pub fn keep_beat(chosen: Beat) {
+  @beat = chosen
+  set_spoon(true)
+}
+
+pub fn set_spoon(is_tapping: Bool) {
+  @kitchen.faucet.beat = if is_tapping { @beat } else { none }
 }
 
 pub fn set_weather(weather: Weather) { @kitchen.weather = weather }

@@ -17,10 +17,13 @@ const wetness_wiped_per_pixel = 28
 // The charge is spread over the comb's thickness, so its field levels off within this distance.
 const core = 40.0
 
-// A full comb draws this many units into water that it nearly touches, for each pixel of the
-// water's radius and each of its height.
-const induction = 10.0
-const pull_strength = 62_000.0
+// How much charge the comb draws into the water, and how hard it then pulls on that charge.
+const induction = 84.0
+const pull_strength = 68_000.0
+
+// A neck is sheltered by the beads on either side, so it takes less charge than its skin would
+// suggest. Otherwise specks would fly to the comb from across the room.
+const shelter = 40.0
 
 // Damp air lets charge creep away. `leak_ms` is how long it takes to lose about two thirds of it.
 pub table Weather | label: Str | charge_per_pixel: Size | leak_ms: Size | drying_delay: Size {
@@ -92,7 +95,8 @@ pub fn Comb.induced_charge(self, at: Vector, radius: F64, height: F64) -> Units 
 
   if @charge == 0 { return 0 }
   potential = @strength() * nearness(@offset_from(at))
-  (induction * potential * radius * height).round().to_int_clamped(low: 0)
+  exposure = radius / (radius + shelter)
+  (induction * potential * exposure * radius * height).round().to_int_clamped(low: 0)
 }
 
 // The acceleration that the comb gives to some water.

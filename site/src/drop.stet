@@ -16,10 +16,13 @@ const settling = 3.0
 const merging_speed = 110.0
 const bounciness = 0.55
 
-const repulsion = 520.0
+const repulsion = 7000.0
 
-// A drop's charge is spread over its skin, so the push between two levels off within this distance.
-const repulsion_core = 34.0
+// The push between two drops levels off within this distance, so that specks aren't shot away.
+const repulsion_core = 55.0
+
+// The picture squeezes a long fall into a short one, so a push along the fall counts for less.
+const foreshortening = 0.1
 
 // `stretch` is how much taller than a ball it is. It swings to and fro as the drop quivers.
 pub data Drop {
@@ -66,7 +69,8 @@ pub fn Drop.advance(edit self) {
 pub fn Drop.repulsion_from(self, other: Drop) -> Vector {
   apart = @at - other.at
   square = apart.dot(apart) + repulsion_core * repulsion_core
-  apart * (repulsion * F64(@load.charge) * F64(other.load.charge) / (square * square.sqrt()))
+  Vector { x: apart.x, y: apart.y * foreshortening }
+    * (repulsion * F64(@load.charge) * F64(other.load.charge) / (square * square.sqrt()))
 }
 
 pub fn Drop.touches(self, other: Drop) -> Bool {

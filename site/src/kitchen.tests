@@ -132,6 +132,27 @@ test "a charged comb bends the stream, and bends it more from nearby" {
   expect near > 100.0 and 10.0 < far < near / 2.0
 }
 
+// How widely the large drops are spread as they near the sink, over ten seconds.
+fn fan_width(edit kitchen: Kitchen) -> F64 {
+  var places = List<F64>()
+  for _ in 0..50 {
+    kitchen.flow(100)
+    low = kitchen.stream.drops.filter(drop => is_large(drop) and 720.0 < drop.at.y < 780.0)
+    places.extend(low.map(drop => drop.at.x))
+  }
+
+  places.sort()
+  places[places.size * 9 / 10] - places[places.size / 10]
+}
+
+test "beside the break the comb fans the drops out, and near the spout it keeps them together" {
+  var high = teased(340.0, 220.0), low = teased(340.0, 430.0)
+  high.faucet.beat = none
+  low.faucet.beat = none
+  expect fan_width(edit high) < 45.0 and fan_width(edit low) > 80.0
+  expect not high.comb.is_wet() and not low.comb.is_wet()
+}
+
 test "held on the other side, the comb bends the stream the other way" {
   var kitchen = running(0, beat: 18)
   rub(edit kitchen, layout.sleeve)

@@ -1,6 +1,7 @@
 // The controls beside the picture.
 import ./bench
 import ./comb { Weather }
+import ./faucet { quickest_beat, slowest_beat }
 
 pub view FaucetControls() {
   live opening = bench.kitchen.faucet.opening
@@ -54,6 +55,42 @@ pub view CombControls() {
           </button>
         }
       </div>
+    </div>
+  </section>
+}
+
+pub view TapControls() {
+  live is_tapping = bench.kitchen.faucet.beat is not none
+  live pace = "{faucet.taps_a_second(bench.beat).to_fixed(1)} taps a second"
+
+  <section aria-label="Tapping">
+    <div class="heading">
+      <label for="beat">"Spacing"</label>
+      <span id="beat-words">
+        if @is_tapping { {@pace} } else { "Left to chance" }
+      </span>
+    </div>
+    <input
+      id="beat"
+      type="range"
+      min={quickest_beat}
+      max={slowest_beat}
+      class.idle={not @is_tapping}
+      aria-valuetext={@pace}
+      value={bench.beat}
+      on.input={bench.keep_beat(value)}
+    />
+    <div class="controls">
+      <button class="tap" on.click={bench.tap(event.time_stamp)}>"Tap the faucet"</button>
+      <label>
+        <input
+          type="checkbox"
+          role="switch"
+          checked={@is_tapping}
+          on.change={bench.set_spoon(checked)}
+        />
+        "Keep the beat"
+      </label>
     </div>
   </section>
 }

@@ -1,6 +1,7 @@
 // What each finger, or the mouse, has hold of. One can hold the comb while another works the
 // faucet.
 import ./bench
+import ./layout
 import ./lens
 import ./lever
 import ./vector { Vector }
@@ -17,7 +18,7 @@ data LeverHold { pointer: Int, pressed_at: Vector, has_moved: Bool = false }
 var comb_hold: CombHold? = none
 var lever_hold: LeverHold? = none
 
-pub type Thing = comb | lever | nothing
+pub type Thing = comb | lever | spout | nothing
 
 // What the mouse is over, which decides how its cursor looks.
 pub var hovered = Thing.nothing
@@ -28,8 +29,10 @@ fn place_of(event: PointerEvent) -> Vector {
 }
 
 fn thing_at(at: Vector) -> Thing {
-  if bench.kitchen.comb.touches(at, grabbing_margin) { return :comb }
-  if lever.is_near(at) { :lever } else { :nothing }
+  if bench.kitchen.comb.touches(at, 0.0) { return :comb }
+  if lever.is_near(at) { return :lever }
+  if layout.spout.has(at) { return :spout }
+  if bench.kitchen.comb.touches(at, grabbing_margin) { :comb } else { :nothing }
 }
 
 pub fn press(event: PointerEvent) {
@@ -38,6 +41,7 @@ pub fn press(event: PointerEvent) {
   match thing_at(at) {
     :comb => pick_up_comb(event.id, at, bench.kitchen.comb.at - at)
     :lever => @lever_hold = LeverHold { pointer: event.id, pressed_at: at }
+    :spout => bench.tap(event.time_stamp)
     :nothing => pick_up_comb(event.id, at, Vector {})
   }
 }

@@ -8,6 +8,7 @@ import ./paint/comb
 import ./paint/faucet
 import ./paint/room
 import ./paint/sleeve
+import ./paint/spoon
 import ./paint/water
 import ./pointers
 
@@ -70,6 +71,7 @@ fn animate(canvas: HTMLCanvasElement) {
 fn paint_scene(pen: Pen, visible: Area) {
   water.paint(pen, bench.kitchen.stream)
   faucet.paint(pen, bench.kitchen.faucet)
+  spoon.paint(pen, bench.kitchen.faucet)
   room.paint_sink_edge(pen, visible)
   comb.paint(pen, bench.kitchen.comb)
 }
