@@ -32,6 +32,9 @@ h1 em { color: var(--water) }
 .stage { grid-area: stage; position: relative; overflow: hidden; background: #041013 }
 .stage canvas { position: absolute; inset: 0; width: 100%; height: 100% }
 
+#room { transition: opacity 0.6s }
+.darkened #room { opacity: 0.36 }
+
 #scene { touch-action: none; user-select: none; -webkit-tap-highlight-color: transparent }
 #scene.over-comb, #scene.over-lever { cursor: grab }
 #scene.over-spout { cursor: pointer }

@@ -11,6 +11,7 @@ view Page() {
       <panel.FaucetControls/>
       <panel.CombControls/>
       <panel.TapControls/>
+      <panel.SightControls/>
     </div>
   </main>
 }

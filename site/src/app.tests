@@ -54,3 +54,42 @@ test "the spoon follows its slider and its switch, and remembers its beat" {
   tab.click("Keep the beat")
   expect reading(tab, "beat-words") == "3.1 taps a second"
 }
+
+test "the strobe starts the spoon and holds the beads still, until the beat is stopped" {
+  tab = open_page()
+  tab.type("Faucet", "60")
+  tab.click("Strobe")
+  wait(3s)
+  expect tab.is_checked("Keep the beat") and reading(tab, "drift-words") == "On the beat"
+  held = player.beads(tab)
+  expect 8 <= held.count(is_water => is_water) <= 24
+  wait(730ms)
+  expect player.beads(tab) == held
+
+  tab.type("Flash timing", "-6")
+  wait(400ms)
+  expect reading(tab, "drift-words") == "Early: beads climb" and player.beads(tab) != held
+  tab.click("Keep the beat")
+  expect reading(tab, "drift-words") == "No beat to follow"
+}
+
+test "the water stands still while it's paused, and choosing a view starts it again" {
+  tab = open_page()
+  tab.click("Pause")
+  wait(100ms)
+  held = player.beads(tab)
+  wait(500ms)
+  expect held.has(true) and player.beads(tab) == held and tab.is_visible("Play")
+  tab.click("Slow motion")
+  wait(500ms)
+  expect player.beads(tab) != held and tab.is_visible("Pause")
+}
+
+test "to the naked eye, the beads blur into a streak with no gaps" {
+  tab = open_page()
+  tab.type("Faucet", "60")
+  tab.type("Spacing", "18")
+  tab.click("Naked eye")
+  wait(2s)
+  for y in 480..760 by 14 { expect 20 < player.color(tab, 500, y).a < 200 }
+}

@@ -1,10 +1,10 @@
 // The state of the experiment, and what the page can do to it.
+import ./camera { Camera, Drift, Sight }
 import ./comb { Weather }
 import ./faucet { Beat, Percent }
 import ./hand { Hand }
 import ./kitchen { Kitchen }
 import ./layout { Area }
-import ./motion { tick_seconds }
 import ./rhythm { Rhythm }
 import ./vector { Vector }
 
@@ -13,14 +13,13 @@ const trickle = 10
 const steady_flow = 60
 
 pub var kitchen = left_trickling()
+pub var camera = Camera(@kitchen)
+pub var is_paused = false
 pub var hand = Hand()
 var rhythm = Rhythm()
 
 // The beat that the spoon keeps, or will keep when it's next switched on.
 pub var beat: Beat = 18
-
-// The part of a tick that earlier frames had no room for.
-var spare_ticks = 0.0
 
 fn left_trickling() -> Kitchen {
   var fresh = Kitchen(trickle)
@@ -50,6 +49,17 @@ pub fn set_spoon(is_tapping: Bool) {
   @kitchen.faucet.beat = if is_tapping { @beat } else { none }
 }
 
+// A strobe can only hold a stream that keeps a beat, so it starts the spoon.
+pub fn look_with(sight: Sight) {
+  if sight == :strobe { set_spoon(true) }
+  @camera.switch_to(sight)
+  @is_paused = false
+}
+
+pub fn set_drift(drift: Drift) { @camera.drift = drift }
+
+pub fn toggle_pause() { @is_paused = not @is_paused }
+
 pub fn set_weather(weather: Weather) { @kitchen.weather = weather }
 
 pub fn point_comb_to(target: Vector) { @hand.point_to(target) }
@@ -60,7 +70,5 @@ pub fn tend_comb() { @hand.tend(@kitchen.comb) }
 pub fn advance(ms: F64, visible: Area) {
   toward = @hand.guide(@kitchen.comb.at, ms, visible)
   @kitchen.carry_comb(toward, u16(ms.round().to_int_clamped(0, 1000)))
-  due = @spare_ticks + ms / 1000.0 / tick_seconds
-  @spare_ticks = due - due.floor()
-  @kitchen.flow(due.to_int_clamped())
+  if not @is_paused { @camera.watch(edit @kitchen, ms, @beat) }
 }

@@ -1,5 +1,7 @@
 // The controls beside the picture.
+import icons { Icon }
 import ./bench
+import ./camera { Drift, Sight }
 import ./comb { Weather }
 import ./faucet { quickest_beat, slowest_beat }
 
@@ -93,4 +95,53 @@ pub view TapControls() {
       </label>
     </div>
   </section>
+}
+
+pub view SightControls() {
+  live sight = bench.camera.sight
+  live drift = bench.camera.drift
+
+  <section aria-label="The view">
+    <div class="controls">
+      <div class="segmented" role="group" aria-label="View">
+        for choice in Sight.all {
+          <button aria-pressed={choice == @sight} on.click={bench.look_with(choice)}>
+            {choice.label}
+          </button>
+        }
+      </div>
+      <button
+        class="icon"
+        aria-label={if bench.is_paused { "Play" } else { "Pause" }}
+        on.click={bench.toggle_pause()}
+      >
+        <Icon name={if bench.is_paused { icons.play } else { icons.pause }}/>
+      </button>
+    </div>
+    if @sight == :strobe {
+      <div class="heading">
+        <label for="drift">"Flash timing"</label>
+        <span id="drift-words">{drift_words(@drift, bench.kitchen.faucet.beat is not none)}</span>
+      </div>
+      <input
+        id="drift"
+        type="range"
+        min="-8"
+        max="8"
+        value={@drift}
+        on.input={bench.set_drift(value)}
+      />
+    }
+  </section>
+}
+
+fn drift_words(drift: Drift, is_tapping: Bool) -> Str {
+  if not is_tapping { return "No beat to follow" }
+  if drift < 0 {
+    "Early: beads climb"
+  } else if drift > 0 {
+    "Late: beads sink"
+  } else {
+    "On the beat"
+  }
 }

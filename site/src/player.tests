@@ -70,3 +70,8 @@ pub fn water_across(tab: BrowserTab, y: Int, from: Int, to: Int) -> Int? {
 
   (try found.first() + try found.last()) / 2
 }
+
+// Which points on the line below the spout show water, from the break down to the sink.
+pub fn beads(tab: BrowserTab) -> List<Bool> {
+  List.filled_by(40, i => is_water_at(tab, 500, 480 + 7 * i))
+}

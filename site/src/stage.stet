@@ -20,7 +20,7 @@ const longest_frame_ms = 50.0
 const sharpest_ratio = 2.5
 
 pub view Stage() {
-  <div class="stage">
+  <div class="stage" class.darkened={bench.camera.sight == :strobe}>
     <canvas id="room" aria-hidden="true" on.mount={await keep_room_painted(element)}></canvas>
     <canvas
       id="scene"
@@ -69,9 +69,16 @@ fn animate(canvas: HTMLCanvasElement) {
 }
 
 fn paint_scene(pen: Pen, visible: Area) {
-  water.paint(pen, bench.kitchen.stream)
+  seen = bench.camera.latest()
+  if bench.camera.sight == :eye {
+    for exposure in bench.camera.exposures { water.paint_glimpse(pen, exposure.stream) }
+  } else {
+    water.paint(pen, seen.stream)
+    water.paint_charges(pen, seen.stream)
+  }
+
   faucet.paint(pen, bench.kitchen.faucet)
-  spoon.paint(pen, bench.kitchen.faucet)
+  spoon.paint(pen, seen.faucet)
   room.paint_sink_edge(pen, visible)
   comb.paint(pen, bench.kitchen.comb)
 }

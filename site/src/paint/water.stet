@@ -23,7 +23,7 @@ const gleams: List<Gleam> = [
 ]
 
 pub fn paint(pen: Pen, stream: Stream) {
-  shapes = stream.threads.map(outline.of_thread) + stream.drops.map(outline.of_drop)
+  shapes = outlines(stream)
   pen.save()
   pen.begin_path()
   for ribs in shapes { trace_outline(pen, ribs) }
@@ -43,6 +43,30 @@ pub fn paint(pen: Pen, stream: Stream) {
     pen.fill_style = gleam.color
     pen.fill()
   }
+}
+
+// One of the many faint glimpses that the eye blurs together.
+pub fn paint_glimpse(pen: Pen, stream: Stream) {
+  pen.begin_path()
+  for ribs in outlines(stream) { trace_outline(pen, ribs) }
+  pen.fill_style = "rgb(150 214 240 / 0.13)"
+  pen.fill()
+}
+
+// The comb draws positive charge into the water, which is shown as a plus sign on each large drop.
+pub fn paint_charges(pen: Pen, stream: Stream) {
+  pen.line_width = 1.8
+  for drop in stream.drops {
+    if drop.load.charge == 0 or drop.radius() < 6.0 { continue }
+    pen.stroke_style = "rgb(255 214 120 / {min(F64(drop.load.charge) / 600.0, 1.0).to_fixed(2)})"
+    for arm in [Vector { x: 3.6 }, Vector { y: 3.6 }] {
+      brush.stroke_line(pen, drop.at - arm, drop.at + arm)
+    }
+  }
+}
+
+fn outlines(stream: Stream) -> List<List<Rib>> {
+  stream.threads.map(outline.of_thread) + stream.drops.map(outline.of_drop)
 }
 
 fn trace_outline(pen: Pen, ribs: [Rib]) {
