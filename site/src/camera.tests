@@ -19,6 +19,7 @@ fn curving() -> Kitchen {
 // The frames are uneven, as a browser's are.
 fn film(edit camera: Camera, edit scene: Kitchen, frames: Int) {
   for frame in 0..frames {
+    scene.carry_comb(copy scene.comb.at, 16)
     camera.watch(edit scene, if frame % 3 == 0 { 21.3 } else { 14.35 }, beat)
   }
 }

@@ -25,10 +25,11 @@ const pull_strength = 68_000.0
 // suggest. Otherwise specks would fly to the comb from across the room.
 const shelter = 40.0
 
-// Damp air lets charge creep away. `leak_ms` is how long it takes to lose about two thirds of it.
-pub table Weather | label: Str | charge_per_pixel: Size | leak_ms: Size | drying_delay: Size {
-  dry             | "Dry day"  | 1100                   | 400_000       | 1
-  damp            | "Damp day" | 220                    | 3000          | 3
+// Damp air lets charge creep away. `leak` is the share that goes in each millisecond, in
+// millionths. Dry air takes none, since even a slow leak would make the strobe's picture twitch.
+pub table Weather | label: Str | charge_per_pixel: Size | leak: Size | drying_delay: Size {
+  dry             | "Dry day"  | 1100                   | 0          | 1
+  damp            | "Damp day" | 220                    | 333        | 3
 }
 
 pub type Comb { pub at: Vector, pub readonly charge: Charge = 0, pub readonly wetness: Wetness = 0 }
@@ -69,7 +70,7 @@ pub fn Comb.soak(edit self) {
 pub fn Comb.air(edit self, ms: u16, weather: Weather) {
   claim @charge <= old @charge and @wetness <= old @wetness
 
-  @charge = max(@charge - (@charge * Int(ms)).ceil_div(weather.leak_ms), 0)
+  @charge = max(@charge - (@charge * Int(ms) * weather.leak).ceil_div(1_000_000), 0)
   @wetness = max(@wetness - Int(ms).ceil_div(weather.drying_delay), 0)
 }
 

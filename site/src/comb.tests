@@ -10,14 +10,14 @@ test "wool charges a comb five times as fast on a dry day as on a damp one" {
   expect dry.percent_charged() == 55 and damp.percent_charged() == 11
 }
 
-test "ten seconds of damp air take nearly all the charge, and dry air hardly any" {
+test "ten seconds of damp air take nearly all the charge, and dry air none" {
   var dry = charged(), damp = charged()
   for _ in 0..625 {
     dry.air(16, :dry)
     damp.air(16, :damp)
   }
 
-  expect dry.percent_charged() == 98 and damp.percent_charged() == 4
+  expect dry.charge == full_charge and damp.percent_charged() == 4
 }
 
 test "a wet comb takes no charge until it's been dried" {

@@ -20,14 +20,14 @@ fn holding_at(x: F64, y: F64) -> Kitchen {
 test "an errand charges a dry comb, and brings it back to where it was" {
   var scene = holding_at(300.0, 250.0), hand = Hand()
   run_errand(edit scene, edit hand)
-  expect not hand.is_on_errand() and scene.comb.percent_charged() >= 98
+  expect not hand.is_on_errand() and scene.comb.percent_charged() == 100
   expect scene.comb.at.distance_to(Vector { x: 300.0, y: 250.0 }) < 0.1
 }
 
 test "an errand from beyond the stream keeps the comb dry" {
   var scene = holding_at(650.0, each(230.0, 600.0)), hand = Hand()
   run_errand(edit scene, edit hand)
-  expect not scene.comb.is_wet() and scene.comb.percent_charged() >= 98
+  expect not scene.comb.is_wet() and scene.comb.percent_charged() == 100
 }
 
 test "an errand dries a wet comb, and doesn't put it back in the water" {

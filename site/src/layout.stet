@@ -11,7 +11,8 @@ pub const lip = Vector { x: 500.0, y: 150.0 }
 // What the faucet's lever turns on.
 pub const valve = Vector { x: 655.0, y: 78.0 }
 
-// Water that falls this far is in the sink.
+// Water goes out of sight behind the sink's near edge, and lands a little lower.
+pub const sink_edge = 850.0
 pub const sink_level = 868.0
 
 pub data Area { left: F64, top: F64, right: F64, bottom: F64 }

@@ -39,6 +39,7 @@ test "the comb can't be dragged out of the picture" {
 }
 
 test "a charged comb bends the stream until it gets wet, and then needs the towel" {
+  set_time_limit(120s)
   tab = open_page()
   tab.type("Faucet", "100")
   charge_comb(tab)

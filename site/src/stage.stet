@@ -79,7 +79,7 @@ fn paint_scene(pen: Pen, visible: Area) {
 
   faucet.paint(pen, bench.kitchen.faucet)
   spoon.paint(pen, seen.faucet)
-  room.paint_sink_edge(pen, visible)
+  pen.clear_rect(visible.left, layout.sink_edge - 1.0, visible.right - visible.left, layout.height)
   comb.paint(pen, bench.kitchen.comb)
 }
 

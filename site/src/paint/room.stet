@@ -16,6 +16,7 @@ pub fn paint(pen: Pen, visible: Area) {
   paint_tiles(pen, visible)
   paint_lamplight(pen, visible)
   paint_basin(pen, visible)
+  paint_sink_edge(pen, visible)
   paint_towel(pen)
 }
 
@@ -60,9 +61,8 @@ fn paint_basin(pen: Pen, visible: Area) {
   fill_rounded(pen, sink_left + 13.0, counter_level + 11.0, sink_width - 26.0, 120.0, 26.0)
 }
 
-// The near edge of the counter and the sink goes over the water, and hides where it lands.
-pub fn paint_sink_edge(pen: Pen, visible: Area) {
-  top = layout.sink_level - 18.0
+fn paint_sink_edge(pen: Pen, visible: Area) {
+  top = layout.sink_edge
   pen.fill_style = down(pen, top, layout.height, ["#452d19", "#24170d"])
   fill_area(pen, Area { ..visible, top })
   pen.fill_style = "#7a5532"
