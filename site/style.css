@@ -53,7 +53,7 @@ h1 em { color: var(--water) }
 
 .heading > span.wet { color: var(--water) }
 
-.controls { display: flex; flex-wrap: wrap; justify-content: space-between; align-items: center; gap: 8px }
+.controls, .panel section.controls { display: flex; flex-wrap: wrap; justify-content: space-between; align-items: center; gap: 8px }
 
 .gauge { height: 5px; margin-bottom: 3px; border-radius: 3px; background: var(--line); overflow: hidden }
 .gauge > div { height: 100%; background: var(--water) }

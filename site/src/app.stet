@@ -12,6 +12,7 @@ view Page() {
       <panel.CombControls/>
       <panel.TapControls/>
       <panel.SightControls/>
+      <panel.GlassControls/>
     </div>
   </main>
 }

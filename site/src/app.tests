@@ -93,3 +93,25 @@ test "to the naked eye, the beads blur into a streak with no gaps" {
   wait(2s)
   for y in 480..760 by 14 { expect 20 < player.color(tab, 500, y).a < 200 }
 }
+
+test "bending the stream fills the glass, which is painted as full as it says" {
+  set_time_limit(120s)
+  tab = open_page()
+  tab.type("Faucet", "60")
+  player.charge_comb(tab)
+  expect reading(tab, "glass-words") == "0% full" and not player.is_water_at(tab, 368, 836)
+  player.hold_comb_at(tab, 365.0, 220.0)
+  tab.click("Naked eye")
+  wait(1500ms)
+  tab.click("Pause")
+  wait(100ms)
+
+  // The glass is 105 pixels deep, and its bottom is at 842. The surface is 10 pixels across.
+  percent = reading(tab, "glass-words").cut('%').0.to_int() else 0
+  surface = 842 - percent * 105 / 100
+  expect 20 < percent < 80
+  expect player.is_water_at(tab, 410, surface + 7) and not player.is_water_at(tab, 410, surface - 8)
+  tab.click("Empty it")
+  wait(100ms)
+  expect reading(tab, "glass-words") == "0% full" and not player.is_water_at(tab, 410, 836)
+}

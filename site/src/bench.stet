@@ -60,6 +60,8 @@ pub fn set_drift(drift: Drift) { @camera.drift = drift }
 
 pub fn toggle_pause() { @is_paused = not @is_paused }
 
+pub fn empty_glass() { @kitchen.empty_glass() }
+
 pub fn set_weather(weather: Weather) { @kitchen.weather = weather }
 
 pub fn point_comb_to(target: Vector) { @hand.point_to(target) }

@@ -65,6 +65,17 @@ pub fn Drop.advance(edit self) {
   @stretch += @stretching * tick_seconds
 }
 
+// Bounces the drop off either side of an upright wall, if it's about to hit it.
+pub fn Drop.bounce_off(edit self, wall_top: Vector) {
+  claim @load == old @load
+
+  gap = wall_top.x - @at.x
+  is_closing = gap * @velocity.x > 0.0
+  if @at.y > wall_top.y and is_closing and gap.abs() < max(@radius(), 5.0) {
+    @velocity.x *= -bounciness
+  }
+}
+
 // The force on this drop from the other's charge.
 pub fn Drop.repulsion_from(self, other: Drop) -> Vector {
   apart = @at - other.at

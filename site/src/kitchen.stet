@@ -1,6 +1,7 @@
 // The whole experiment, which knows nothing about the page.
 import ./comb { Comb, Weather }
 import ./faucet { Faucet, Percent, ticks_per_slice }
+import ./glass { Glass }
 import ./layout { Area, lip }
 import ./motion { tick_seconds }
 import ./stream { Stream }
@@ -20,8 +21,11 @@ pub type Kitchen {
   pub weather: Weather = :dry,
   pub readonly comb: Comb = Comb(layout.comb_rest),
   pub readonly stream: Stream = Stream(),
+  pub readonly glass: Glass = Glass(),
   pub readonly ticks: Int = 0,
 }
+  // The glass only ever holds water that has come from the stream.
+  claim @glass.water <= @stream.landed.water
 
 pub fn Kitchen.new(opening: Percent) -> Kitchen { Kitchen { faucet: Faucet(opening) } }
 
@@ -62,7 +66,17 @@ fn Kitchen.wet_comb(edit self) {
   _ = @stream.collect(at => held.touches(at, 0.0))
 }
 
-fn Kitchen.collect(edit self) { _ = @stream.collect(at => at.y > layout.sink_level) }
+fn Kitchen.collect(edit self) {
+  for x in [layout.glass.left, layout.glass.right] {
+    @stream.bounce_off(Vector { x, y: layout.glass.top })
+  }
+
+  tumbler = copy @glass
+  @glass.fill(@stream.collect(at => tumbler.catches(at)))
+  _ = @stream.collect(at => at.y > layout.sink_level)
+}
+
+pub fn Kitchen.empty_glass(edit self) { @glass = Glass() }
 
 // The comb is worked by hand, so it goes by real time and not by the water's.
 pub fn Kitchen.carry_comb(edit self, toward: Vector, ms: u16) {

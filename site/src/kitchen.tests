@@ -114,9 +114,12 @@ pub fn teased(x: F64, y: F64) -> Kitchen {
   kitchen
 }
 
-// How far the lowest large drop is to the left of the spout.
+// How far to the left of the spout the large drops are headed, at the level of the sink. It goes by
+// the lowest one that's still clear of the glass.
 fn deflection(kitchen: Kitchen) -> F64 {
-  lip.x - (from_the_top(kitchen).last_where(is_large) else panic("there are no drops")).at.x
+  clear = from_the_top(kitchen).filter(drop => drop.at.y < layout.glass.top)
+  lowest = clear.last_where(is_large) else panic("there are no drops")
+  lip.x - lowest.at.x - lowest.velocity.x / lowest.velocity.y * (layout.sink_level - lowest.at.y)
 }
 
 test "an uncharged comb leaves the stream straight" {
@@ -193,6 +196,30 @@ test "a comb that rests on the sleeve gains nothing" {
   before = kitchen.comb.charge
   hold(edit kitchen, 120.0, 570.0)
   expect kitchen.comb.charge == before
+}
+
+test "a straight stream misses the glass, and a bent one fills it to the brim and no further" {
+  expect running(55).glass.water == 0
+  var kitchen = teased(375.0, 220.0)
+  expect 0 < kitchen.glass.percent_full() < 100
+  kitchen.flow(5 * settling_ticks)
+  expect kitchen.glass.water == glass.capacity
+  kitchen.empty_glass()
+  expect kitchen.glass.water == 0
+}
+
+test "no drop gets into the glass through its side" {
+  var kitchen = teased(each(330.0, 345.0, 360.0), each(220.0, 430.0))
+  kitchen.faucet.beat = none
+  inside = layout.glass.grown(0.0, -4.0)
+  for _ in 0..1500 {
+    before = copy kitchen.stream.drops
+    kitchen.flow(ticks_per_push)
+    for drop in kitchen.stream.drops.filter(drop => inside.has(drop.at)) {
+      was = before.min_by(other => other.at.distance_to(drop.at)) else panic("it came from nowhere")
+      expect inside.left <= was.at.x <= inside.right
+    }
+  }
 }
 
 type Pixel = Int where 0 <= it <= 900

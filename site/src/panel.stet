@@ -145,3 +145,15 @@ fn drift_words(drift: Drift, is_tapping: Bool) -> Str {
     "On the beat"
   }
 }
+
+pub view GlassControls() {
+  live percent = bench.kitchen.glass.percent_full()
+
+  <section aria-label="The glass" class="controls">
+    <div class="heading">
+      <h2>"Glass"</h2>
+      <span id="glass-words">"{@percent}% full"</span>
+    </div>
+    <button class="small" on.click={bench.empty_glass()}>"Empty it"</button>
+  </section>
+}

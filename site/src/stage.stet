@@ -6,6 +6,7 @@ import ./lens { Lens }
 import ./paint/brush { Pen }
 import ./paint/comb
 import ./paint/faucet
+import ./paint/glass
 import ./paint/room
 import ./paint/sleeve
 import ./paint/spoon
@@ -77,6 +78,7 @@ fn paint_scene(pen: Pen, visible: Area) {
     water.paint_charges(pen, seen.stream)
   }
 
+  glass.paint(pen, bench.kitchen.glass)
   faucet.paint(pen, bench.kitchen.faucet)
   spoon.paint(pen, seen.faucet)
   pen.clear_rect(visible.left, layout.sink_edge - 1.0, visible.right - visible.left, layout.height)

@@ -156,6 +156,10 @@ pub fn Stream.collide(edit self) {
   }
 }
 
+pub fn Stream.bounce_off(edit self, wall_top: Vector) {
+  for index in 0..@drops.size { @drops[index].bounce_off(wall_top) }
+}
+
 // Takes out the water that has reached somewhere, and returns how much it was. A thread is only
 // ever taken from its lower end, so this can't cut one in two.
 pub fn Stream.collect(edit self, has_landed: fn(Vector) -> Bool) -> Int {
