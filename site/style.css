@@ -59,6 +59,12 @@ h1 em { color: var(--water) }
 .gauge > div { height: 100%; background: var(--water) }
 .gauge.charge > div { background: #c49bff }
 
+.panel section.books { gap: 2px }
+.books dl { display: grid; grid-template-columns: auto 1fr; gap: 0 8px; margin: 0 0 4px; font-size: 0.85rem; color: var(--faint) }
+.books dd { margin: 0; text-align: right; white-space: nowrap; font-variant-numeric: tabular-nums }
+.books dd > * { display: inline-block; min-width: 8ch; font-weight: 400; color: var(--ink) }
+.books dd > b { color: var(--water) }
+
 @media (max-width: 720px) {
   main { grid-template: "title" auto "stage" auto "panel" auto / minmax(0, 1fr); height: auto }
   main > header { padding: 12px 16px }

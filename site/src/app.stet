@@ -1,3 +1,4 @@
+import ./books
 import ./panel
 import ./stage
 
@@ -13,6 +14,7 @@ view Page() {
       <panel.TapControls/>
       <panel.SightControls/>
       <panel.GlassControls/>
+      <books.Books/>
     </div>
   </main>
 }

@@ -5,6 +5,7 @@ import ./faucet { Beat, Percent }
 import ./hand { Hand }
 import ./kitchen { Kitchen }
 import ./layout { Area }
+import ./loupe { Loupe }
 import ./rhythm { Rhythm }
 import ./vector { Vector }
 
@@ -14,6 +15,7 @@ const steady_flow = 60
 
 pub var kitchen = left_trickling()
 pub var camera = Camera(@kitchen)
+pub var loupe = Loupe()
 pub var is_paused = false
 pub var hand = Hand()
 var rhythm = Rhythm()
@@ -73,4 +75,5 @@ pub fn advance(ms: F64, visible: Area) {
   toward = @hand.guide(@kitchen.comb.at, ms, visible)
   @kitchen.carry_comb(toward, u16(ms.round().to_int_clamped(0, 1000)))
   if not @is_paused { @camera.watch(edit @kitchen, ms, @beat) }
+  @loupe.follow(@camera.latest().stream, ms)
 }

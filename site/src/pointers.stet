@@ -4,6 +4,7 @@ import ./bench
 import ./layout
 import ./lens
 import ./lever
+import ./loupe
 import ./vector { Vector }
 
 // The comb can be picked up from this far outside its edge, without jumping to the pointer.
@@ -18,7 +19,7 @@ data LeverHold { pointer: Int, pressed_at: Vector, has_moved: Bool = false }
 var comb_hold: CombHold? = none
 var lever_hold: LeverHold? = none
 
-pub type Thing = comb | lever | spout | nothing
+pub type Thing = comb | lever | spout | loupe | nothing
 
 // What the mouse is over, which decides how its cursor looks.
 pub var hovered = Thing.nothing
@@ -32,7 +33,12 @@ fn thing_at(at: Vector) -> Thing {
   if bench.kitchen.comb.touches(at, 0.0) { return :comb }
   if lever.is_near(at) { return :lever }
   if layout.spout.has(at) { return :spout }
-  if bench.kitchen.comb.touches(at, grabbing_margin) { :comb } else { :nothing }
+  if bench.kitchen.comb.touches(at, grabbing_margin) { return :comb }
+  if bench.camera.sight != :eye and at.distance_to(loupe.center) < loupe.radius {
+    :loupe
+  } else {
+    :nothing
+  }
 }
 
 pub fn press(event: PointerEvent) {
@@ -42,6 +48,7 @@ pub fn press(event: PointerEvent) {
     :comb => pick_up_comb(event.id, at, bench.kitchen.comb.at - at)
     :lever => @lever_hold = LeverHold { pointer: event.id, pressed_at: at }
     :spout => bench.tap(event.time_stamp)
+    :loupe => return
     :nothing => pick_up_comb(event.id, at, Vector {})
   }
 }

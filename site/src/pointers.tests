@@ -106,3 +106,9 @@ test "a second finger doesn't take the comb from the first" {
   wait(500ms)
   expect is_comb_at(tab, 300, 200)
 }
+
+test "a click on the loupe doesn't drag the comb through the stream" {
+  tab = open_page()
+  hold_comb_at(tab, 660.0, 385.0)
+  expect is_comb_at(tab, 210, 425) and reading(tab, "comb-words") == "No charge"
+}

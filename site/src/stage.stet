@@ -7,6 +7,7 @@ import ./paint/brush { Pen }
 import ./paint/comb
 import ./paint/faucet
 import ./paint/glass
+import ./paint/loupe
 import ./paint/room
 import ./paint/sleeve
 import ./paint/spoon
@@ -69,15 +70,21 @@ fn animate(canvas: HTMLCanvasElement) {
   }
 }
 
-fn paint_scene(pen: Pen, visible: Area) {
-  seen = bench.camera.latest()
+fn paint_water(pen: Pen) {
   if bench.camera.sight == :eye {
     for exposure in bench.camera.exposures { water.paint_glimpse(pen, exposure.stream) }
   } else {
-    water.paint(pen, seen.stream)
-    water.paint_charges(pen, seen.stream)
+    water.paint(pen, bench.camera.latest().stream)
+    water.paint_charges(pen, bench.camera.latest().stream)
   }
+}
 
+fn paint_scene(pen: Pen, visible: Area) {
+  seen = bench.camera.latest()
+  paint_water(pen)
+
+  // To the naked eye the break is only a blur, so there's nothing for the loupe to show.
+  if bench.camera.sight != :eye { loupe.paint(pen, bench.loupe, seen.stream) }
   glass.paint(pen, bench.kitchen.glass)
   faucet.paint(pen, bench.kitchen.faucet)
   spoon.paint(pen, seen.faucet)

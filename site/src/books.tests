@@ -1,0 +1,62 @@
+import test_tabs { BrowserTab, css, wait }
+import ./player { charge_comb, hold_comb_at, open_page }
+
+with test_tabs
+
+// The three numbers in each of a list's sums.
+fn sums(tab: BrowserTab, list: Str) -> List<List<Int>> {
+  tab.texts(css("#{list} dd"))
+    .map(line => line.replace(",", "").split(' ').list().filter_map(word => word.to_int()))
+}
+
+test "every sum on the page adds up, whenever it's read" {
+  set_time_limit(120s)
+  tab = open_page()
+  expect sums(tab, "pinch")[1] == [0, 0, 0]
+  charge_comb(tab)
+  hold_comb_at(tab, 320.0, 220.0)
+  wait(1s)
+  for _ in 0..8 {
+    wait(170ms)
+    lines = sums(tab, "pinch") + sums(tab, "totals")
+    expect lines.size == 4
+    for line in lines {
+      expect line[0] == line[1] + line[2] and line[1] > 0 and line[2] > 0
+    }
+  }
+}
+
+test "the books count what the faucet pours, and it has all landed after it's shut" {
+  tab = open_page()
+  tab.type("Faucet", "100")
+  wait(1s)
+  before = sums(tab, "totals")[0][0]
+  wait(2s)
+
+  // A radius of 6.6 at 200 pixels a second is 547,000 units in two seconds.
+  expect 535_000 < sums(tab, "totals")[0][0] - before < 560_000
+  tab.type("Faucet", "0")
+  tab.click("Naked eye")
+  wait(1s)
+  water = sums(tab, "totals")[0]
+  expect water[1] == water[0] and water[2] == 0
+}
+
+test "the upper piece of a pinch is listed first" {
+  tab = open_page()
+  tab.type("Faucet", "60")
+  tab.type("Spacing", "18")
+  wait(3s)
+
+  // The thread that hangs from the faucet holds 150,000 units or more, and a bead holds about
+  // 54,000.
+  var seen_whole_thread = false
+  for _ in 0..12 {
+    wait(50ms)
+    water = sums(tab, "pinch")[0]
+    expect water[2] < 60_000
+    if water[1] > 150_000 { seen_whole_thread = true }
+  }
+
+  expect seen_whole_thread
+}
