@@ -61,7 +61,7 @@ h1 em { color: var(--water) }
 
 .panel section.books { gap: 2px }
 .books dl { display: grid; grid-template-columns: auto 1fr; gap: 0 8px; margin: 0 0 4px; font-size: 0.85rem; color: var(--faint) }
-.books dd { margin: 0; text-align: right; white-space: nowrap; font-variant-numeric: tabular-nums }
+.books dd { margin: 0; text-align: right; font-variant-numeric: tabular-nums }
 .books dd > * { display: inline-block; min-width: 8ch; font-weight: 400; color: var(--ink) }
 .books dd > b { color: var(--water) }
 

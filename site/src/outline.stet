@@ -4,7 +4,7 @@ import ./drop { Drop }
 import ./thread { Thread }
 import ./vector { Vector }
 
-const ribs_in_a_drop = 14
+const ribs_in_a_drop = 20
 
 // A line across the water. `reach` goes from its middle to its right edge.
 pub data Rib { at: Vector, reach: Vector = Vector {} }
@@ -13,16 +13,24 @@ pub data Rib { at: Vector, reach: Vector = Vector {} }
 pub fn Rib.point(self, across: F64) -> Vector { @at + @reach * across }
 
 pub fn of_thread(thread: Thread) -> List<Rib> {
-  var ribs: List<Rib> = [Rib { at: thread.top().at }]
-  count = thread.slices.size
-  for slice in 0..count {
-    along = thread.joints[min(slice + 4, count)].at - thread.joints[max(slice - 3, 0)].at
-    square_to_it = Vector { x: along.y, y: -along.x }.direction()
-    ribs.push(Rib { at: thread.middle(slice), reach: square_to_it * thread.radius(slice) })
-  }
+  middles = List.filled_by(thread.slices.size, slice => rib_of(thread, slice))
+  top = rounded_tip(thread.top().at, middles[0])
+  bottom = rounded_tip(thread.bottom().at, middles[middles.size - 1])
+  top + middles + bottom.reversed()
+}
 
-  ribs.push(Rib { at: thread.bottom().at })
-  ribs
+// A slice's radius is blended with its neighbors', so that the steps between them don't show.
+fn rib_of(thread: Thread, slice: Int) -> Rib {
+  last = thread.slices.size - 1
+  beside = thread.radius(max(slice - 1, 0)) + thread.radius(min(slice + 1, last))
+  radius = 0.6 * thread.radius(slice) + 0.2 * beside
+  along = thread.joints[min(slice + 3, last) + 1].at - thread.joints[max(slice - 3, 0)].at
+  Rib { at: thread.middle(slice), reach: Vector { x: along.y, y: -along.x }.direction() * radius }
+}
+
+// The ribs from a thread's very end to the slice that's nearest to it.
+fn rounded_tip(end: Vector, nearest: Rib) -> List<Rib> {
+  [Rib { at: end }, Rib { at: end.toward(nearest.at, 0.25), reach: nearest.reach * 0.55 }]
 }
 
 // A drop that's stretched is narrower too, so that it holds the same water.

@@ -13,13 +13,13 @@ const rims: List<(F64, Literal)> = [
   (1.5, "rgb(226 247 255 / 0.9)"),
 ]
 
-// A streak of light, which is widest where the water's radius changes at the rate `slope`. That
+// A streak of light, which swells where the water's radius changes at about the rate `slope`. That
 // makes it a fine line on a smooth thread, and a spot on a bead.
-data Gleam { across: F64, width: F64, slope: F64, color: Literal }
+data Gleam { across: F64, line: F64, spot: F64, slope: F64, color: Literal }
 
 const gleams: List<Gleam> = [
-  Gleam { across: 0.3, width: 0.38, slope: -0.75, color: "rgb(170 232 252 / 0.6)" },
-  Gleam { across: -0.42, width: 0.2, slope: 0.45, color: "#fff" },
+  Gleam { across: 0.25, line: 0.0, spot: 0.42, slope: -0.7, color: "rgb(170 232 252 / 0.4)" },
+  Gleam { across: -0.4, line: 0.09, spot: 0.22, slope: 0.5, color: "rgb(255 255 255 / 0.92)" },
 ]
 
 pub fn paint(pen: Pen, stream: Stream) {
@@ -81,11 +81,13 @@ fn trace_gleam(pen: Pen, ribs: [Rib], gleam: Gleam) {
   for index in 1..ribs.size - 1 {
     (above, below) = (ribs[index - 1], ribs[index + 1])
     slope = (below.reach.length() - above.reach.length()) / above.at.distance_to(below.at)
-    miss = (slope - gleam.slope) / 0.48
-    width = gleam.width * (-miss * miss).exp()
+    width = max(gleam.line * swell(slope / 0.2), gleam.spot * swell((slope - gleam.slope) / 0.42))
     left.push(ribs[index].point(gleam.across - width))
     right.push(ribs[index].point(gleam.across + width))
   }
 
   brush.trace_loop(pen, left + right.reversed())
 }
+
+// Half of a circle, which is 1 when `miss` is 0, and nothing once it's beyond 1 either way.
+fn swell(miss: F64) -> F64 { max(1.0 - miss * miss, 0.0).sqrt() }
