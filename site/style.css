@@ -59,6 +59,17 @@ h1 em { color: var(--water) }
 .gauge > div { height: 100%; background: var(--water) }
 .gauge.charge > div { background: #c49bff }
 
+/* The coach keeps one height, so that the controls under it don't move when its words change. */
+.panel section.coach { position: relative; display: block; min-height: 7.1rem; padding: 11px 14px; border: 1px solid #e9b55a55; border-radius: 10px; background: #e9b55a14 }
+.panel section.coach.snag { border-color: #9bdcf466; background: #9bdcf414 }
+.panel .coach + section { border-top: 0 }
+.coach h2 { margin-bottom: 3px; font-size: 1.2rem; font-weight: 500; color: #ffe2a3 }
+.coach.snag h2 { color: var(--water) }
+.coach p { font-size: 0.92rem; line-height: 1.38 }
+.beads { position: absolute; top: 19px; right: 14px; display: flex; gap: 3px }
+.beads span { width: 8px; height: 8px; border: 1px solid var(--faint); border-radius: 50% }
+.beads .done { border-color: var(--water); background: var(--water) }
+
 .panel section.books { gap: 2px }
 .books dl { display: grid; grid-template-columns: auto 1fr; gap: 0 8px; margin: 0 0 4px; font-size: 0.85rem; color: var(--faint) }
 .books dd { margin: 0; text-align: right; font-variant-numeric: tabular-nums }

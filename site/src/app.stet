@@ -1,4 +1,5 @@
 import ./books
+import ./coach
 import ./panel
 import ./stage
 
@@ -9,6 +10,7 @@ view Page() {
     </header>
     <stage.Stage/>
     <div class="panel">
+      <coach.Coach/>
       <panel.FaucetControls/>
       <panel.CombControls/>
       <panel.TapControls/>

@@ -5,6 +5,7 @@ import ./faucet { Beat, Percent }
 import ./hand { Hand }
 import ./kitchen { Kitchen }
 import ./layout { Area }
+import ./lessons { Progress }
 import ./loupe { Loupe }
 import ./rhythm { Rhythm }
 import ./vector { Vector }
@@ -18,7 +19,11 @@ pub var camera = Camera(@kitchen)
 pub var loupe = Loupe()
 pub var is_paused = false
 pub var hand = Hand()
+pub var progress = Progress()
 var rhythm = Rhythm()
+
+pub live lesson = @progress.next()
+pub live snag = lessons.snag(@kitchen, @is_paused)
 
 // The beat that the spoon keeps, or will keep when it's next switched on.
 pub var beat: Beat = 18
@@ -76,4 +81,5 @@ pub fn advance(ms: F64, visible: Area) {
   @kitchen.carry_comb(toward, u16(ms.round().to_int_clamped(0, 1000)))
   if not @is_paused { @camera.watch(edit @kitchen, ms, @beat) }
   @loupe.follow(@camera.latest().stream, ms)
+  @progress.note(@kitchen, @camera)
 }

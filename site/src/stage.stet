@@ -1,7 +1,7 @@
 // The canvas, and the loop that keeps it moving.
 import browser
 import ./bench
-import ./layout { Area }
+import ./layout
 import ./lens { Lens }
 import ./paint/brush { Pen }
 import ./paint/comb
@@ -9,6 +9,7 @@ import ./paint/faucet
 import ./paint/glass
 import ./paint/loupe
 import ./paint/room
+import ./paint/signs { Sign }
 import ./paint/sleeve
 import ./paint/spoon
 import ./paint/water
@@ -63,10 +64,10 @@ fn animate(canvas: HTMLCanvasElement) {
   var last_frame = await Window.next_frame()
   loop {
     now = await Window.next_frame()
-    visible = start_picture(canvas, pen).visible()
-    bench.advance((now - last_frame).clamp(0.0, longest_frame_ms), visible)
+    fitted = start_picture(canvas, pen)
+    bench.advance((now - last_frame).clamp(0.0, longest_frame_ms), fitted.visible())
     last_frame = now
-    paint_scene(pen, visible)
+    paint_scene(pen, fitted)
   }
 }
 
@@ -79,7 +80,13 @@ fn paint_water(pen: Pen) {
   }
 }
 
-fn paint_scene(pen: Pen, visible: Area) {
+fn current_sign() -> Sign? {
+  if bench.snag is some(snag) { return signs.for_snag(snag) }
+  signs.for_lesson(try bench.lesson, bench.loupe.focus.y)
+}
+
+fn paint_scene(pen: Pen, fitted: Lens) {
+  visible = fitted.visible()
   seen = bench.camera.latest()
   paint_water(pen)
 
@@ -89,6 +96,7 @@ fn paint_scene(pen: Pen, visible: Area) {
   faucet.paint(pen, bench.kitchen.faucet)
   spoon.paint(pen, seen.faucet)
   pen.clear_rect(visible.left, layout.sink_edge - 1.0, visible.right - visible.left, layout.height)
+  if current_sign() is some(sign) { signs.paint(pen, sign, fitted.scale) }
   comb.paint(pen, bench.kitchen.comb)
 }
 

@@ -1,0 +1,68 @@
+// Things to try, in order, and how to tell that each has been done.
+import ./camera { Camera }
+import ./drop { Drop }
+import ./kitchen { Kitchen }
+import ./layout { lip }
+
+pub table Lesson | title: Str          | advice: Str {
+  open           | "Open the faucet"   | "It's only trickling. Click or drag its lever, and watch ripples grow until they pinch."
+  charge         | "Charge the comb"   | "Drag the comb to the wool sleeve, and rub it to and fro until it glows."
+  bend           | "Bend the stream"   | "Hold the comb just below the spout, and edge it toward the water. Don't touch!"
+  scatter        | "Scatter the drops" | "Ease the comb down to where the thread breaks. The drops leave charged, and repel each other."
+  tap            | "Tap out a beat"    | "Click the spout in rhythm. Each tap makes one large drop, and a spoon keeps your beat."
+  strobe         | "Stop time"         | "Choose Strobe. It flashes once for each tap, so every bead is caught where the last one was."
+  climb          | "Make water climb"  | "Slide the flash timing to the left. Each flash comes early, and the beads seem to rise."
+  fill           | "Fill the glass"    | "Hold the comb high and close, and steer the string of beads into the glass."
+}
+
+// Something that's in the way of the experiment. Its advice is given in place of a lesson's.
+pub table Snag | title: Str            | advice: Str {
+  paused       | "The water is paused" | "Press Play to let it fall again."
+  wet          | "The comb got wet"    | "Its charge has drained away. Rub it dry on the towel, and then charge it again."
+  shut         | "The faucet is shut"  | "Click or drag its lever to get the water going."
+  damp         | "It's a damp day"     | "The charge creeps away almost as fast as you can rub. That's why it never worked at home."
+}
+
+pub fn snag(scene: Kitchen, is_paused: Bool) -> Snag? {
+  if is_paused { return :paused }
+  if scene.comb.is_wet() { return :wet }
+  if scene.faucet.opening == 0 { return :shut }
+  if scene.weather == :damp { :damp } else { none }
+}
+
+pub fn Lesson.is_met(self, scene: Kitchen, watcher: Camera) -> Bool {
+  is_strobing =
+    watcher.sight == :strobe and scene.faucet.beat is not none and scene.faucet.opening > 0
+  match self {
+    :open => scene.faucet.opening >= 25
+    :charge => scene.comb.percent_charged() >= 85
+    :bend => scene.stream.drops.any(is_far_aside)
+    :scatter => scene.stream.drops.count(is_highly_charged) >= 5
+    :tap => scene.faucet.beat is not none
+    :strobe => is_strobing
+    :climb => is_strobing and watcher.drift < 0
+    :fill => scene.glass.percent_full() == 100
+  }
+}
+
+fn is_far_aside(drop: Drop) -> Bool { drop.radius() > 6.0 and (drop.at.x - lip.x).abs() > 60.0 }
+
+// A drop only gets this much charge if the comb is near it when it breaks off.
+fn is_highly_charged(drop: Drop) -> Bool {
+  drop.radius() > 6.0 and drop.load.charge * 1000 >= drop.load.water * 17
+}
+
+// The lessons can be done in any order, and one that's done stays done.
+pub type Progress { done: List<Lesson> = [] }
+
+pub fn Progress.new() -> Progress { Progress {} }
+
+pub fn Progress.has_done(self, lesson: Lesson) -> Bool { @done.has(lesson) }
+
+pub fn Progress.next(self) -> Lesson? { Lesson.all.first_where(lesson => not @has_done(lesson)) }
+
+pub fn Progress.note(edit self, scene: Kitchen, watcher: Camera) {
+  for lesson in Lesson.all {
+    if not @has_done(lesson) and lesson.is_met(scene, watcher) { @done.push(lesson) }
+  }
+}
