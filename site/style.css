@@ -25,8 +25,8 @@ main {
   background: var(--night);
 }
 
-main > header { grid-area: title; padding: 18px 22px 10px }
-h1 { font-size: 1.6rem; font-weight: 500; line-height: 1.15; letter-spacing: -0.01em }
+main > header { grid-area: title; display: flex; justify-content: space-between; align-items: center; margin: 0; padding: 14px 14px 10px 22px }
+h1 { margin: 0; font-size: 1.6rem; font-weight: 500; line-height: 1.15; letter-spacing: -0.01em }
 h1 em { color: var(--water) }
 
 .stage { grid-area: stage; position: relative; overflow: hidden; background: #041013 }
@@ -75,6 +75,12 @@ h1 em { color: var(--water) }
 .books dd { margin: 0; text-align: right; font-variant-numeric: tabular-nums }
 .books dd > * { display: inline-block; min-width: 8ch; font-weight: 400; color: var(--ink) }
 .books dd > b { color: var(--water) }
+
+dialog.help { width: min(38rem, 100% - 24px); max-width: none; background: #10262d }
+.help header { display: flex; justify-content: space-between; align-items: center }
+.help b { color: var(--water) }
+.help dl.shortcuts { display: block; columns: 15rem; column-gap: 2rem; font-size: 0.9rem }
+.help dl.shortcuts > * { break-inside: avoid }
 
 @media (max-width: 720px) {
   main { grid-template: "title" auto "stage" auto "panel" auto / minmax(0, 1fr); height: auto }

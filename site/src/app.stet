@@ -1,12 +1,15 @@
 import ./books
 import ./coach
+import ./help
+import ./keys
 import ./panel
 import ./stage
 
 view Page() {
-  <main class="dark">
+  <main class="dark" on.keydown={keys.press(event)}>
     <header>
       <h1>"Teasing a " <em>"Thread of Water"</em></h1>
+      <help.Help/>
     </header>
     <stage.Stage/>
     <div class="panel">

@@ -73,6 +73,8 @@ pub fn set_weather(weather: Weather) { @kitchen.weather = weather }
 
 pub fn point_comb_to(target: Vector) { @hand.point_to(target) }
 
+pub fn nudge_comb(step: Vector) { @hand.point_to(@hand.target + step) }
+
 pub fn tend_comb() { @hand.tend(@kitchen.comb) }
 
 // Moves everything on by one frame. `visible` is as much of the kitchen as the window shows.

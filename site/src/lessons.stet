@@ -7,7 +7,7 @@ import ./layout { lip }
 pub table Lesson | title: Str          | advice: Str {
   open           | "Open the faucet"   | "It's only trickling. Click or drag its lever, and watch ripples grow until they pinch."
   charge         | "Charge the comb"   | "Drag the comb to the wool sleeve, and rub it to and fro until it glows."
-  bend           | "Bend the stream"   | "Hold the comb just below the spout, and edge it toward the water. Don't touch!"
+  bend           | "Bend the stream"   | "Hold the comb beside the top of the stream, and edge it closer. Don't touch!"
   scatter        | "Scatter the drops" | "Ease the comb down to where the thread breaks. The drops leave charged, and repel each other."
   tap            | "Tap out a beat"    | "Click the spout in rhythm. Each tap makes one large drop, and a spoon keeps your beat."
   strobe         | "Stop time"         | "Choose Strobe. It flashes once for each tap, so every bead is caught where the last one was."

@@ -4,6 +4,7 @@ import ./bench
 import ./camera { Drift, Sight }
 import ./comb { Weather }
 import ./faucet { quickest_beat, slowest_beat }
+import ./keys
 
 pub view FaucetControls() {
   live opening = bench.kitchen.faucet.opening
@@ -23,6 +24,7 @@ pub view FaucetControls() {
       step="5"
       value={@opening}
       on.input={bench.set_opening(value)}
+      on.keydown={keys.keep_arrows(event)}
     />
   </section>
 }
@@ -81,6 +83,7 @@ pub view TapControls() {
       aria-valuetext={@pace}
       value={bench.beat}
       on.input={bench.keep_beat(value)}
+      on.keydown={keys.keep_arrows(event)}
     />
     <div class="controls">
       <button class="tap" on.click={bench.tap(event.time_stamp)}>"Tap the faucet"</button>
@@ -130,6 +133,7 @@ pub view SightControls() {
         max="8"
         value={@drift}
         on.input={bench.set_drift(value)}
+        on.keydown={keys.keep_arrows(event)}
       />
     }
   </section>

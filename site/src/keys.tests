@@ -1,0 +1,53 @@
+import test_tabs { role, wait }
+import ./player { is_comb_at, open_page, reading }
+
+with test_tabs
+
+test "the experiment can be done with keys alone" {
+  tab = open_page()
+  tab.press("f")
+  tab.press("r")
+  wait(3s)
+  expect reading(tab, "opening-words") == "60% open"
+    and reading(tab, "comb-words") == "100% charged"
+  for key in ["right", "right", "right", "left", "up", "up", "up", "up", "down"] { tab.press(key) }
+  wait(400ms)
+  expect is_comb_at(tab, 234, 389)
+  tab.press("t")
+  wait(320ms)
+  tab.press("t")
+  expect reading(tab, "beat-words") == "3.1 taps a second"
+  for (key, sight) in [("1", "Naked eye"), ("3", "Strobe"), ("2", "Slow motion")] {
+    tab.press(key)
+    expect tab.attribute(sight, "aria-pressed") == "true"
+  }
+
+  tab.press("p")
+  expect tab.is_visible("Play")
+}
+
+test "a key that's held down doesn't flap the faucet" {
+  tab = open_page()
+  tab.key_down("f")
+  tab.key_repeat("f")
+  tab.key_up("f")
+  expect reading(tab, "opening-words") == "60% open"
+}
+
+test "the arrows move a slider that has the focus, and not the comb" {
+  tab = open_page()
+  tab.press_in("Faucet", "right")
+  tab.press_in("Spacing", "right")
+  wait(400ms)
+  expect reading(tab, "opening-words") == "15% open" and tab.value("Spacing") == "19"
+  expect is_comb_at(tab, 210, 425)
+}
+
+test "the help lists the keys, and takes them while it's open" {
+  tab = open_page()
+  tab.click("How it works")
+  expect tab.has_text(role(:dialog), "Rub or dry the comb")
+  tab.press("f")
+  tab.press("escape")
+  expect not tab.is_visible(role(:dialog)) and reading(tab, "opening-words") == "10% open"
+}
