@@ -82,10 +82,12 @@ dialog.help { width: min(38rem, 100% - 24px); max-width: none; background: #1026
 .help dl.shortcuts { display: block; columns: 15rem; column-gap: 2rem; font-size: 0.9rem }
 .help dl.shortcuts > * { break-inside: avoid }
 
-@media (max-width: 720px) {
-  main { grid-template: "title" auto "stage" auto "panel" auto / minmax(0, 1fr); height: auto }
-  main > header { padding: 12px 16px }
+/* On a phone, the picture stays in sight while the controls scroll under it. */
+@media (max-width: 820px) and (orientation: portrait) {
+  :root { --stage-height: min(100vw * 900 / 780, 60svh); scroll-padding-top: var(--stage-height) }
+  main { display: block; height: auto; min-height: 100dvh }
+  main > header { padding: 6px 8px 6px 16px }
   h1 { font-size: 1.4rem }
-  .stage { width: 100%; aspect-ratio: 780 / 900; max-height: 80dvh }
-  .panel { overflow: visible; padding: 0 16px 24px }
+  .stage { position: sticky; top: 0; z-index: 1; height: var(--stage-height) }
+  .panel { overflow: visible; padding: 12px 16px 24px }
 }

@@ -17,7 +17,7 @@ const steady_flow = 60
 pub var kitchen = left_trickling()
 pub var camera = Camera(@kitchen)
 pub var loupe = Loupe()
-pub var is_paused = false
+pub var is_paused = Window.matches_media("(prefers-reduced-motion: reduce)")
 pub var hand = Hand()
 pub var progress = Progress()
 var rhythm = Rhythm()

@@ -14,6 +14,7 @@ import ./paint/sleeve
 import ./paint/spoon
 import ./paint/water
 import ./pointers
+import ./stream { Stream }
 
 // After a longer gap between frames, as when the tab was hidden, the water carries on from where it
 // was.
@@ -28,7 +29,7 @@ pub view Stage() {
     <canvas
       id="scene"
       role="img"
-      aria-label="A stream of water"
+      aria-label={description(bench.camera.latest().stream)}
       class="over-{pointers.hovered.name}"
       class.holding={pointers.is_holding}
       on.pointerdown={pointers.press(event)}
@@ -38,6 +39,21 @@ pub view Stage() {
       on.mount={await animate(element)}
     ></canvas>
   </div>
+}
+
+// What a screen reader says of the picture.
+fn description(seen: Stream) -> Str {
+  if not seen.is_attached(layout.lip.y) { return "A faucet that isn't running" }
+  aside = seen.threads[0].bottom().at.x - layout.lip.x
+  if aside < -8.0 {
+    return "A stream that bends to the left, and breaks into drops"
+  }
+
+  if aside > 8.0 {
+    return "A stream that bends to the right, and breaks into drops"
+  }
+
+  "A stream that falls straight down, and breaks into drops"
 }
 
 // The room is on a canvas of its own, behind the water. It's only painted when its size changes, or

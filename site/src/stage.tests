@@ -1,0 +1,60 @@
+import test_tabs { css, open_blank_tab, wait }
+import ./player { charge_comb, hold_comb_at, open_page, reading, scene }
+
+with test_tabs
+
+test "the picture is described as it changes" {
+  tab = open_page()
+  expect tab.name_of(scene()) == "A stream that falls straight down, and breaks into drops"
+  charge_comb(tab)
+  hold_comb_at(tab, 335.0, 200.0)
+  wait(1500ms)
+  expect tab.name_of(scene()) == "A stream that bends to the left, and breaks into drops"
+  tab.type("Faucet", "0")
+  wait(500ms)
+  expect tab.name_of(scene()) == "A faucet that isn't running"
+}
+
+test "on a phone it fits, a finger reaches the lever, and the picture stays above the controls" {
+  tab = open_blank_tab()
+  tab.add_touch_screen()
+  tab.resize(390, 800, pixel_ratio: 2.0)
+  tab.set_frame_rate(10)
+  tab.visit("/")
+  expect not tab.overflows_horizontally(css("html"))
+
+  // The scene is at half its size here.
+  tab.finger_down(scene(), 355.0, 62.0)
+  tab.finger_up()
+  expect reading(tab, "opening-words") == "60% open"
+  tab.tap("Strobe")
+  picture = tab.bounding_box(scene())
+  expect picture.y == 0.0 and picture.height == 450.0
+  expect not picture.overlaps(tab.bounding_box("Strobe"))
+}
+
+test "for someone who asks for less motion, it waits to be played" {
+  tab = open_blank_tab()
+  tab.set_reduced_motion(true)
+  tab.visit("/")
+  expect tab.is_visible("Play") and tab.is_visible("The water is paused")
+}
+
+test "the water doesn't leap ahead after the tab has been hidden" {
+  tab = open_page()
+  wait(100ms)
+  tab.click("Rub on sleeve")
+  tab.hide()
+  wait(10m)
+  tab.show()
+  wait(100ms)
+  poured = tab.texts(css("#totals b"))[0].replace(",", "").to_int() else 0
+
+  // It starts with three seconds of a trickle, which pours 105,000 units a second.
+  expect 315_000 < poured < 360_000
+}
+
+test "random use doesn't break it" {
+  set_time_limit(120s)
+  open_page().run_random_steps(30)
+}
