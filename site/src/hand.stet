@@ -30,7 +30,7 @@ pub fn Hand.point_to(edit self, target: Vector) {
 // Takes a wet comb to the towel, or a dry one to the sleeve and back.
 pub fn Hand.tend(edit self, held: Comb) {
   if @is_on_errand() { return }
-  is_beyond_stream = held.at.x > lip.x
+  is_beyond_stream = held.at.x + comb.half_length > lip.x
   @target = held.at
   if is_beyond_stream and not held.is_wet() {
     @route.push(Vector { x: held.at.x, y: over_the_faucet })

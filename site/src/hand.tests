@@ -24,8 +24,9 @@ test "an errand charges a dry comb, and brings it back to where it was" {
   expect scene.comb.at.distance_to(Vector { x: 300.0, y: 250.0 }) < 0.1
 }
 
-test "an errand from beyond the stream keeps the comb dry" {
-  var scene = holding_at(650.0, each(230.0, 600.0)), hand = Hand()
+test "an errand from beyond the stream or above it keeps the comb dry" {
+  (x, y) = each((650.0, 230.0), (650.0, 600.0), (490.0, 70.0))
+  var scene = holding_at(x, y), hand = Hand()
   run_errand(edit scene, edit hand)
   expect not scene.comb.is_wet() and scene.comb.percent_charged() == 100
 }
