@@ -1,3 +1,4 @@
+import ./loupe
 import ./vector { Vector }
 
 fn hold(edit scene: Kitchen, x: F64, y: F64) {
@@ -40,4 +41,21 @@ test "following each lesson's advice finishes that lesson, and no other" {
   expect watch(edit progress, edit scene, edit watcher, 1) == :fill
   hold(edit scene, 372.0, 215.0)
   expect watch(edit progress, edit scene, edit watcher, 5) is none
+}
+
+test "the drops scatter when the comb is where its sign points, whatever the flow and the beat" {
+  var scene = Kitchen(each(25, 60, 100)), watcher = Camera(scene), progress = Progress()
+  scene.faucet.beat = each(none, some(14), some(30))
+
+  // The sign stands a little above the place that the loupe has settled on.
+  var follower = loupe.Loupe()
+  for _ in 0..500 {
+    scene.flow(10)
+    follower.follow(scene.stream, 20.0)
+  }
+
+  for stroke in 0..12 { hold(edit scene, 90.0 + 100.0 * F64(stroke % 2), 570.0) }
+  hold(edit scene, 330.0, follower.focus.y - 30.0)
+  _ = watch(edit progress, edit scene, edit watcher, 10)
+  expect progress.has_done(:scatter)
 }

@@ -58,3 +58,31 @@ test "random use doesn't break it" {
   set_time_limit(120s)
   open_page().run_random_steps(30)
 }
+
+test "the loupe shows the water by the break, and the naked eye has no loupe" {
+  tab = open_page()
+  tab.type("Faucet", "60")
+  tab.click("Strobe")
+  wait(3s)
+
+  // Nothing but the loupe is painted here, and its middle is in line with the stream.
+  in_line = List.filled_by(18, i => player.is_water_at(tab, 660, 300 + 10 * i))
+  expect 4 <= in_line.count(is_water => is_water) < 18
+  expect player.color(tab, 720, 385).a == 255 and not player.is_water_at(tab, 720, 385)
+  tab.click("Naked eye")
+  wait(100ms)
+  expect player.color(tab, 720, 385).a == 0
+}
+
+test "the comb's gauge and its glow show its charge" {
+  tab = open_page()
+  wait(100ms)
+  expect player.color(tab, 210, 385).a == 0
+  tab.click("Rub on sleeve")
+  wait(600ms)
+  hold_comb_at(tab, 250.0, 400.0)
+  percent = reading(tab, "comb-words").cut('%').0.to_int() else 0
+  expect 10 < percent < 90 and player.color(tab, 250, 360).a > 0
+  share = tab.bounding_box(css(".gauge > div")).width / tab.bounding_box(css(".gauge")).width
+  expect (100.0 * share).is_near(F64(percent), 0.5)
+}

@@ -113,6 +113,10 @@ pub fn Stream.accelerate(
 
 // Moves everything on by one tick.
 pub fn Stream.advance(edit self, lip: F64) {
+  // The books are left alone, so however it pinches, just as much is still in the air.
+  claim @water_poured == old @water_poured and @charge_drawn == old @charge_drawn
+  claim @landed == old @landed
+
   for index in 0..@drops.size { @drops[index].advance() }
   for index in 0..@threads.size { @threads[index].advance(lip) }
   for index in reverse 0..@threads.size {
