@@ -186,6 +186,7 @@ pub fn Thread.thinnest(self) -> Int {
   var best = 0, least = @radius(0)
   for slice in 1..@slices.size {
     invariant 0 <= best < slice and identical(least, @radius(best))
+
     // None of the slices so far is thinner than the best one.
     invariant every other in 0..slice { not (@radius(other) < least) }
 

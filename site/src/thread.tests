@@ -1,6 +1,8 @@
 // A thread that hangs straight down from the origin, in slices that are 3 pixels high. Such a slice
 // is thin enough to snap if it has 76 units of water or fewer.
 pub fn stack(loads: [(Int, Int)]) -> Thread {
+  require not loads.is_empty(), loads.all(((units, held)) => units >= 1 and held >= 0)
+
   Thread {
     slices: loads.map(((units, held)) => Load { water: units, charge: held }),
     joints: List.filled_by(loads.size + 1, i => Joint { at: Vector { y: 3.0 * F64(i) } }),
