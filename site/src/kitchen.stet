@@ -26,54 +26,69 @@ pub type Kitchen {
 }
   // The glass only ever holds water that has come from the stream.
   claim @glass.water <= @stream.landed.water
+  // A comb that water is touching is wet, whichever of the two moved last.
+  claim if is_in_water(@comb, @stream) { @comb.is_wet() }
 
 pub fn Kitchen.new(opening: Percent) -> Kitchen { Kitchen { faucet: Faucet(opening) } }
+
+// Whether any drop, or any slice of any thread, is touching the comb.
+spec fn is_in_water(held: Comb, water: Stream) -> Bool {
+  (any drop in water.drops { held.touches(drop.at, drop.radius()) })
+    or any thread in water.threads {
+      any slice in 0..thread.slices.size {
+        held.touches(thread.middle(slice), thread.radius(slice))
+      }
+    }
+}
 
 // Moves the water on.
 pub fn Kitchen.flow(edit self, ticks: Int) {
   for _ in 0..ticks {
-    if @ticks % ticks_per_slice == 0 { @pour() }
+    if @ticks % ticks_per_slice == 0 { pour(edit @stream, edit @faucet) }
     if @ticks % ticks_per_push == 0 {
-      @push()
+      push(edit @stream, @comb)
       @stream.collide()
-      @wet_comb()
-      @collect()
+      collect(edit @stream, edit @glass)
     }
 
     @stream.advance(lip.y)
+    wet(edit @comb, edit @stream)
     @ticks += 1
   }
 }
 
-fn Kitchen.pour(edit self) {
-  top = @faucet.next_slice() else return
-  @stream.pour(top, @faucet.radius, lip.y)
+fn pour(edit water: Stream, edit source: Faucet) {
+  top = source.next_slice() else return
+  water.pour(top, source.radius, lip.y)
 }
 
-fn Kitchen.push(edit self) {
+fn push(edit water: Stream, held: Comb) {
   seconds = F64(ticks_per_push) * tick_seconds
-  held = copy @comb
-  @stream.recharge(lip.y, (at, radius, height) => held.induced_charge(at, radius, height))
-  @stream.accelerate(seconds, lip.y, (at, water) => held.pull(at, water) + Vector { y: gravity })
-  @stream.repel(seconds)
+  water.recharge(lip.y, (at, radius, height) => held.induced_charge(at, radius, height))
+  water.accelerate(seconds, lip.y, (at, load) => held.pull(at, load) + Vector { y: gravity })
+  water.repel(seconds)
 }
 
 // A thread slips between the comb's teeth, so only thinning ever breaks it. Drops stick.
-fn Kitchen.wet_comb(edit self) {
-  held = copy @comb
-  if not @stream.touches((at, radius) => held.touches(at, radius)) { return }
-  @comb.soak()
-  _ = @stream.collect(at => held.touches(at, 0.0))
-}
-
-fn Kitchen.collect(edit self) {
-  for x in [layout.glass.left, layout.glass.right] {
-    @stream.bounce_off(Vector { x, y: layout.glass.top })
+fn wet(edit held: Comb, edit water: Stream) {
+  claim if is_in_water(old held, old water) {
+    held.wetness == comb.soaked
+  } else {
+    identical(held, old held) and identical(water, old water)
   }
 
-  tumbler = copy @glass
-  @glass.fill(@stream.collect(at => tumbler.catches(at)))
-  _ = @stream.collect(at => at.y > layout.sink_level)
+  if not water.touches((at, radius) => held.touches(at, radius)) { return }
+  held.soak()
+  _ = water.collect(at => held.touches(at, 0.0))
+}
+
+fn collect(edit water: Stream, edit tumbler: Glass) {
+  for x in [layout.glass.left, layout.glass.right] {
+    water.bounce_off(Vector { x, y: layout.glass.top })
+  }
+
+  tumbler.fill(water.collect(at => tumbler.catches(at)))
+  _ = water.collect(at => at.y > layout.sink_level)
 }
 
 pub fn Kitchen.empty_glass(edit self) { @glass = Glass() }
@@ -83,12 +98,12 @@ pub fn Kitchen.carry_comb(edit self, toward: Vector, ms: u16) {
   step = (toward - @comb.at).limited_to(longest_comb_step)
   @comb.at += step
   pixels = u16(step.length().round().to_int_clamped(0, 999))
-  if @is_comb_on(layout.sleeve) { @comb.rub_on_wool(pixels, @weather) }
-  if @is_comb_on(layout.towel) { @comb.wipe(pixels) }
+  if is_on(@comb.at, layout.sleeve) { @comb.rub_on_wool(pixels, @weather) }
+  if is_on(@comb.at, layout.towel) { @comb.wipe(pixels) }
   @comb.air(ms, @weather)
-  @wet_comb()
+  wet(edit @comb, edit @stream)
 }
 
-pub fn Kitchen.is_comb_on(self, cloth: Area) -> Bool {
-  cloth.grown(comb.half_length - 15.0, comb.half_height).has(@comb.at)
+fn is_on(comb_at: Vector, cloth: Area) -> Bool {
+  cloth.grown(comb.half_length - 15.0, comb.half_height).has(comb_at)
 }

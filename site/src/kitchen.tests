@@ -1,5 +1,6 @@
 import ./drop { Drop }
 import ./faucet { Beat }
+import ./load { Load }
 import ./thread { Thread }
 
 // It takes a little under 1,500 ticks for water to fall from the spout to the sink.
@@ -172,6 +173,48 @@ test "a comb that touches the stream loses its pull, and doesn't cut the thread"
   kitchen.flow(2 * settling_ticks)
   expect kitchen.stream.threads[0].bottom().at.y > 300.0
   expect deflection(kitchen).abs() < 0.001 and kitchen.stream.falling().charge == 0
+}
+
+// A full comb and one drop, with the faucet shut. The drop's radius is 8.
+fn lone_drop(comb_at: Vector, drop_at: Vector, velocity: Vector = Vector {}) -> Kitchen {
+  var held = Comb(comb_at)
+  held.rub_on_wool(1000, :dry)
+  falling = Drop { load: Load { water: 21_447 }, at: drop_at, velocity }
+  Kitchen { faucet: Faucet(0), comb: held, stream: stream.holding([falling]) }
+}
+
+test "a drop that falls on the comb wets it as soon as it touches, and sticks" {
+  var kitchen =
+    lone_drop(Vector { x: 500.0, y: 489.0 }, Vector { x: 500.0, y: 439.0 }, Vector { y: 200.0 })
+
+  // The comb's top is at 470, and the drop falls 0.4 pixels in a tick.
+  kitchen.flow(56)
+  expect kitchen.comb.percent_charged() == 100
+  kitchen.flow(1)
+  expect kitchen.comb.is_wet() and kitchen.comb.charge == 0
+  kitchen.flow(25)
+  expect kitchen.stream.drops.is_empty() and kitchen.stream.landed.water == 21_447
+}
+
+test "a drop that grazes either end of the comb wets it, and one that just misses doesn't" {
+  (aside, is_wet) = each((-88.5, false), (-87.5, true), (87.5, true), (88.5, false))
+  var kitchen = lone_drop(
+    Vector { x: 600.0, y: 489.0 },
+    Vector { x: 600.0 + aside, y: 439.0 },
+    Vector { y: 200.0 },
+  )
+  kitchen.flow(300)
+  expect kitchen.comb.is_wet() == is_wet and kitchen.stream.drops.size == 1
+}
+
+test "a comb that's held among the drops below the break gets wet" {
+  var kitchen = running(0)
+  rub(edit kitchen, layout.sleeve)
+  hold(edit kitchen, 500.0, 780.0)
+  kitchen.faucet.opening = 25
+  while not kitchen.comb.is_wet() and kitchen.ticks < 2 * settling_ticks { kitchen.flow(1) }
+  expect kitchen.comb.is_wet()
+  expect kitchen.stream.threads.all(thread => thread.bottom().at.y < 740.0)
 }
 
 test "the comb can't be flicked across the stream and stay dry" {

@@ -88,6 +88,13 @@ pub fn Stream.repel(edit self, seconds: F64) {
 
 // Whether `is_touched` is true of any slice or drop, given its middle and its radius.
 pub fn Stream.touches(self, is_touched: fn(Vector, F64) -> Bool) -> Bool {
+  spec by_drop = any drop in @drops { is_touched(drop.at, drop.radius()) }
+  spec by_thread = any thread in @threads {
+    any slice in 0..thread.slices.size { is_touched(thread.middle(slice), thread.radius(slice)) }
+  }
+
+  claim result == (by_drop or by_thread)
+
   for thread in @threads {
     for slice in 0..thread.slices.size {
       if is_touched(thread.middle(slice), thread.radius(slice)) { return true }
@@ -125,14 +132,29 @@ pub fn Stream.advance(edit self, lip: F64) {
   }
 }
 
+spec fn holds(thread: Thread, amount: Load) -> Bool {
+  amount.water == water_in(thread) and amount.charge == charge_in(thread)
+}
+
 fn Stream.pinch(edit self, index: Int) {
   require 0 <= index < @threads.size
 
-  whole = @threads[index].load()
-  lower = @threads[index].pinch() else return
-  at = @threads[index].bottom().at.toward(lower.top().at, 0.5)
-  @last_pinch = Pinch { at, whole, upper: @threads[index].load(), lower: lower.load() }
-  @threads.push(lower)
+  // The record of a pinch is of the thread that broke, and of the two pieces that it left.
+  spec broken = (old @threads)[index]
+  claim if @pinches == old @pinches {
+    identical(self, old self)
+  } else {
+    @last_pinch is some(record)
+      and holds(broken, record.whole)
+      and holds(@threads[index], record.upper)
+      and holds(@threads[@threads.size - 1], record.lower)
+  }
+
+  piece = @threads[index].pinch() else return
+  at = @threads[index].bottom().at.toward(piece.top().at, 0.5)
+  (upper, lower) = (@threads[index].load(), piece.load())
+  @last_pinch = Pinch { at, whole: upper.plus(lower), upper, lower }
+  @threads.push(piece)
   @pinches += 1
 }
 

@@ -11,11 +11,11 @@ fn pour_for(edit stream: Stream, slices: Int) {
   }
 }
 
-fn drop_at(y: F64, speed: F64, water: Int, charge: Int) -> Drop {
+pub fn drop_at(y: F64, speed: F64, water: Int, charge: Int) -> Drop {
   Drop { load: Load { water, charge }, at: Vector { y }, velocity: Vector { y: speed } }
 }
 
-fn holding(drops: List<Drop>) -> Stream {
+pub fn holding(drops: List<Drop>) -> Stream {
   water_poured = drops.sum(water_in_drop)
   Stream { drops, water_poured, charge_drawn: drops.sum(charge_in_drop), starts: drops.size }
 }
