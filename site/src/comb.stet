@@ -14,6 +14,9 @@ pub type Wetness = Int where 0 <= it <= soaked
 
 const wetness_wiped_per_pixel = 28
 
+// Where the comb passes closer to water than this, rounding decides whether they touched.
+const rounding = 0.001
+
 // The charge is spread over the comb's thickness, so its field levels off within this distance.
 const core = 40.0
 
@@ -77,6 +80,74 @@ pub fn Comb.air(edit self, ms: u16, weather: Weather) {
 // Whether water with this middle and radius is touching the comb.
 pub fn Comb.touches(self, at: Vector, radius: F64) -> Bool {
   (at.x - @at.x).abs() < half_length + radius and (at.y - @at.y).abs() < half_height + radius
+}
+
+// Round water that covers any point of the comb is touching it.
+pub proof fn overlap_is_a_touch(held: Comb, point: Vector, at: Vector, radius: F64) {
+  require is_nearby(held.at), is_nearby(point), is_nearby(at), radius <= 1000.0
+  require (point.x - held.at.x).abs() <= half_length, (point.y - held.at.y).abs() <= half_height
+  require point.distance_to(at) <= radius - rounding
+  claim held.touches(at, radius)
+
+  leg_is_shorter((at - point).x, (at - point).y)
+}
+
+proof fn leg_is_shorter(x: F64, y: F64) {
+  require x.abs() <= 1e5, y.abs() <= 1e5
+  claim x.abs() <= (x * x + y * y).sqrt() + 0.0001 and y.abs() <= (x * x + y * y).sqrt() + 0.0001
+}
+
+// Whether it touched that water anywhere on its way here, in a straight line from `start`.
+pub fn Comb.touched_since(self, start: Vector, at: Vector, radius: F64) -> Bool {
+  @touches(at, radius) or is_in_path(@at - start, at - start, radius)
+}
+
+// As a comb takes a step from the origin, it sweeps out a shape with six sides. Four are upright or
+// level, and two run along the step.
+fn is_in_path(step: Vector, at: Vector, radius: F64) -> Bool {
+  (across, down) = (half_length + radius, half_height + radius)
+  min(step.x, 0.0) - across < at.x < max(step.x, 0.0) + across
+    and min(step.y, 0.0) - down < at.y < max(step.y, 0.0) + down
+    and (at.x * step.y - at.y * step.x).abs()
+      <= across * step.y.abs() + down * step.x.abs() + rounding
+}
+
+// This is more than ten times the size of the scene.
+spec fn is_nearby(at: Vector) -> Bool { at.x.abs() <= 1e4 and at.y.abs() <= 1e4 }
+
+// The comb can't jump over water. If the two overlap at any point of its way, that's a touch.
+pub proof fn nothing_is_jumped(held: Comb, start: Vector, share: F64, at: Vector, radius: F64) {
+  require is_nearby(held.at), is_nearby(start), is_nearby(at)
+  require 0.0 <= share <= 1.0, 0.0 <= radius <= 1000.0
+  require (at.x - start.toward(held.at, share).x).abs() <= half_length + radius - rounding
+  require (at.y - start.toward(held.at, share).y).abs() <= half_height + radius - rounding
+  claim held.touched_since(start, at, radius)
+
+  (step, offset) = (held.at - start, at - start)
+  (across, down) = (half_length + radius, half_height + radius)
+  gap = offset - step * share
+  prove gap.x.abs() <= across - 0.0005 and gap.y.abs() <= down - 0.0005
+  is_between_ends(step.x, share, offset.x, across)
+  is_between_ends(step.y, share, offset.y, down)
+
+  // How far the water is to one side of the step doesn't depend on where along it one looks from.
+  aside = offset.x * step.y - offset.y * step.x
+  prove (aside - (gap.x * step.y - gap.y * step.x)).abs() <= 0.0001
+  prove (gap.x * step.y).abs() <= across * step.y.abs() + 0.0001
+  prove (gap.y * step.x).abs() <= down * step.x.abs() + 0.0001
+  prove aside.abs() <= across * step.y.abs() + down * step.x.abs() + rounding
+}
+
+proof fn is_between_ends(step: F64, share: F64, at: F64, reach: F64) {
+  require step.abs() <= 1e5, at.abs() <= 1e5, 0.0 <= share <= 1.0, 0.0 <= reach <= 1e5
+  require (at - step * share).abs() <= reach - 0.0005
+  claim min(step, 0.0) - reach < at < max(step, 0.0) + reach
+
+  if step >= 0.0 {
+    prove -0.0001 <= step * share <= step + 0.0001
+  } else {
+    prove step - 0.0001 <= step * share <= 0.0001
+  }
 }
 
 // From a place to the nearest point on the comb's spine.

@@ -45,3 +45,24 @@ test "it touches water that reaches its edge" {
   expect not charged().touches(Vector { x: 86.0 }, 5.0)
   expect not charged().touches(Vector { y: -25.0 }, 5.0)
 }
+
+type Offset = Int where -130 <= it <= 130
+
+// Carries a comb from the origin in steps of under a tenth of a pixel, and looks after each.
+fn touches_when_eased(to: Vector, at: Vector, radius: F64) -> Bool {
+  any step in 0..=2000 { Comb(to * (F64(step) / 2000.0)).touches(at, radius) }
+}
+
+test "one long step touches the same water as many tiny ones" (x: Offset, y: Offset) {
+  to = Vector { x: F64(x), y: F64(y) }
+  for column in -11..=11 {
+    for row in -8..=8 {
+      at = Vector { x: 19.7 * F64(column), y: 19.3 * F64(row) }
+      if Comb(to).touched_since(Vector {}, at, 4.0) {
+        expect touches_when_eased(to, at, 4.1)
+      } else {
+        expect not touches_when_eased(to, at, 3.999)
+      }
+    }
+  }
+}

@@ -13,7 +13,7 @@ const gravity = 35.0
 // Gravity and charge change the water's speed slowly, so they needn't be applied at every tick.
 const ticks_per_push = 4
 
-// The comb moves less than its own length in this many pixels, so it can't jump over the stream.
+// The comb moves no more than this many pixels in a frame, however far the pointer has jumped.
 const longest_comb_step = 120.0
 
 pub type Kitchen {
@@ -41,6 +41,16 @@ spec fn is_in_water(held: Comb, water: Stream) -> Bool {
     }
 }
 
+// Whether any of them was touching it on its way from `start`.
+spec fn was_in_water(held: Comb, start: Vector, water: Stream) -> Bool {
+  (any drop in water.drops { held.touched_since(start, drop.at, drop.radius()) })
+    or any thread in water.threads {
+      any slice in 0..thread.slices.size {
+        held.touched_since(start, thread.middle(slice), thread.radius(slice))
+      }
+    }
+}
+
 // Moves the water on.
 pub fn Kitchen.flow(edit self, ticks: Int) {
   for _ in 0..ticks {
@@ -52,7 +62,8 @@ pub fn Kitchen.flow(edit self, ticks: Int) {
     }
 
     @stream.advance(lip.y)
-    wet(edit @comb, edit @stream)
+    held = copy @comb
+    wet(edit @comb, edit @stream, (at, radius) => held.touches(at, radius))
     @ticks += 1
   }
 }
@@ -70,16 +81,10 @@ fn push(edit water: Stream, held: Comb) {
 }
 
 // A thread slips between the comb's teeth, so only thinning ever breaks it. Drops stick.
-fn wet(edit held: Comb, edit water: Stream) {
-  claim if is_in_water(old held, old water) {
-    held.wetness == comb.soaked
-  } else {
-    identical(held, old held) and identical(water, old water)
-  }
-
-  if not water.touches((at, radius) => held.touches(at, radius)) { return }
+fn wet(edit held: Comb, edit water: Stream, is_touched: fn(Vector, F64) -> Bool) {
+  if not water.touches(is_touched) { return }
   held.soak()
-  _ = water.collect(at => held.touches(at, 0.0))
+  _ = water.collect(at => is_touched(at, 0.0))
 }
 
 fn collect(edit water: Stream, edit tumbler: Glass) {
@@ -95,13 +100,23 @@ pub fn Kitchen.empty_glass(edit self) { @glass = Glass() }
 
 // The comb is worked by hand, so it goes by real time and not by the water's.
 pub fn Kitchen.carry_comb(edit self, toward: Vector, ms: u16) {
-  step = (toward - @comb.at).limited_to(longest_comb_step)
+  // It's soaked if there was water anywhere on its way. If there wasn't, it gets no wetter, and the
+  // water is left alone.
+  claim if was_in_water(@comb, old @comb.at, old @stream) {
+    @comb.wetness == comb.soaked
+  } else {
+    @comb.wetness <= old @comb.wetness and identical(@stream, old @stream)
+  }
+
+  start = copy @comb.at
+  step = (toward - start).limited_to(longest_comb_step)
   @comb.at += step
   pixels = u16(step.length().round().to_int_clamped(0, 999))
   if is_on(@comb.at, layout.sleeve) { @comb.rub_on_wool(pixels, @weather) }
   if is_on(@comb.at, layout.towel) { @comb.wipe(pixels) }
   @comb.air(ms, @weather)
-  wet(edit @comb, edit @stream)
+  held = copy @comb
+  wet(edit @comb, edit @stream, (at, radius) => held.touched_since(start, at, radius))
 }
 
 fn is_on(comb_at: Vector, cloth: Area) -> Bool {

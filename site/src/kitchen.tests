@@ -224,6 +224,23 @@ test "the comb can't be flicked across the stream and stay dry" {
   expect kitchen.comb.is_wet()
 }
 
+test "the comb can't be flicked up or down over a drop and stay dry" {
+  (from, to) = each((489.0, 369.0), (379.0, 499.0))
+  var kitchen = lone_drop(Vector { x: 500.0, y: from }, Vector { x: 500.0, y: 439.0 })
+  kitchen.carry_comb(Vector { x: 500.0, y: to }, 16)
+  expect kitchen.comb.at.y == to and kitchen.comb.is_wet() and kitchen.comb.charge == 0
+  expect kitchen.stream.drops.is_empty()
+}
+
+test "on a slanting flick, a drop wets the comb if its corner clips it, and not if it passes by" {
+  // The comb's upper right corner goes from (380, 381) to (460, 461).
+  (x, y, is_wet) = each((427.0, 414.0, true), (429.0, 412.0, false))
+  var kitchen = lone_drop(Vector { x: 300.0, y: 400.0 }, Vector { x, y })
+  expect not kitchen.comb.touches(Vector { x, y }, 8.0)
+  kitchen.carry_comb(Vector { x: 380.0, y: 480.0 }, 16)
+  expect not kitchen.comb.touches(Vector { x, y }, 8.0) and kitchen.comb.is_wet() == is_wet
+}
+
 test "the sleeve doesn't dry the comb, and the towel doesn't charge it" {
   var kitchen = teased(480.0, 230.0)
   hold(edit kitchen, 200.0, 420.0)

@@ -95,13 +95,8 @@ pub fn Stream.touches(self, is_touched: fn(Vector, F64) -> Bool) -> Bool {
 
   claim result == (by_drop or by_thread)
 
-  for thread in @threads {
-    for slice in 0..thread.slices.size {
-      if is_touched(thread.middle(slice), thread.radius(slice)) { return true }
-    }
-  }
-
-  @drops.any(drop => is_touched(drop.at, drop.radius()))
+  @threads.any(thread => thread.touches(is_touched))
+    or @drops.any(drop => is_touched(drop.at, drop.radius()))
 }
 
 // Speeds up all the water that has left the spout. `acceleration` is given a place, and the water

@@ -57,6 +57,17 @@ pub fn Thread.radius(self, slice: Int) -> F64 {
   (@slices[slice].volume() / (pi * @height(slice))).sqrt()
 }
 
+// Whether `is_touched` is true of any slice, given its middle and its radius.
+pub fn Thread.touches(self, is_touched: fn(Vector, F64) -> Bool) -> Bool {
+  claim result == any slice in 0..@slices.size { is_touched(@middle(slice), @radius(slice)) }
+
+  for slice in 0..@slices.size {
+    if is_touched(@middle(slice), @radius(slice)) { return true }
+  }
+
+  false
+}
+
 // Adds a slice above the others, as the faucet does.
 pub fn Thread.feed(edit self, top: Joint, slice: Load) {
   require slice.water >= 1
