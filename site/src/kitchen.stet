@@ -51,9 +51,20 @@ spec fn was_in_water(held: Comb, start: Vector, water: Stream) -> Bool {
     }
 }
 
+spec fn is_cut_off(scene: Kitchen) -> Bool {
+  scene.faucet.opening == 0 and scene.faucet.radius == 0.0 and not scene.stream.is_attached()
+}
+
 // Moves the water on.
 pub fn Kitchen.flow(edit self, ticks: Int) {
+  // Once the faucet has run dry and the last thread has let go, the pipes give and take no charge.
+  claim if is_cut_off(old self) { @stream.charge_drawn == old @stream.charge_drawn }
+
   for _ in 0..ticks {
+    invariant if is_cut_off(old self) {
+      is_cut_off(self) and @stream.charge_drawn == old @stream.charge_drawn
+    }
+
     if @ticks % ticks_per_slice == 0 { pour(edit @stream, edit @faucet) }
     if @ticks % ticks_per_push == 0 {
       push(edit @stream, @comb)
@@ -74,8 +85,11 @@ fn pour(edit water: Stream, edit source: Faucet) {
 }
 
 fn push(edit water: Stream, held: Comb) {
+  claim water.is_attached() == (old water).is_attached()
+  claim water.is_attached() or water.charge_drawn == old water.charge_drawn
+
   seconds = F64(ticks_per_push) * tick_seconds
-  water.recharge(lip.y, (at, radius, height) => held.induced_charge(at, radius, height))
+  water.recharge((at, radius, height) => held.induced_charge(at, radius, height))
   water.accelerate(seconds, lip.y, (at, load) => held.pull(at, load) + Vector { y: gravity })
   water.repel(seconds)
 }

@@ -166,6 +166,36 @@ test "held on the other side, the comb bends the stream the other way" {
   expect deflection(kitchen) < -100.0
 }
 
+test "a thread that has let go of the faucet keeps its charge, wherever the comb goes next" {
+  var kitchen = teased(340.0, 220.0)
+  kitchen.faucet.opening = 0
+
+  // This goes by where the thread is, and not by what the stream says of it.
+  while kitchen.stream.threads[0].top().at.y < lip.y { kitchen.flow(1) }
+  (drawn, held) = (kitchen.stream.charge_drawn, kitchen.stream.threads[0].load().charge)
+  expect held > 0
+  hold(edit kitchen, each(100.0, 340.0), 300.0)
+  kitchen.flow(ticks_per_push)
+  expect kitchen.stream.threads[0].load().charge == held
+  kitchen.flow(settling_ticks)
+  expect kitchen.stream.charge_drawn == drawn and kitchen.stream.landed.charge == drawn
+}
+
+test "when the faucet is opened again, the new thread takes charge and the old one doesn't" {
+  var kitchen = running(55)
+  rub(edit kitchen, layout.sleeve)
+  hold(edit kitchen, 100.0, 400.0)
+  kitchen.faucet.opening = 0
+  while kitchen.stream.threads[0].top().at.y < lip.y { kitchen.flow(1) }
+  kitchen.faucet.opening = 55
+  hold(edit kitchen, 360.0, 200.0)
+  held = kitchen.stream.threads[0].load().charge
+  kitchen.flow(2 * ticks_per_slice)
+  [new, former, ..] = kitchen.stream.threads[..] else panic("there should be two")
+  expect new.is_hanging and new.load().charge > 0
+  expect not former.is_hanging and former.load().charge == held
+}
+
 test "a comb that touches the stream loses its pull, and doesn't cut the thread" {
   var kitchen = teased(360.0, 230.0)
   hold(edit kitchen, 480.0, 230.0)
@@ -287,6 +317,7 @@ type Move = open(Percent) | keep(Beat?) | tap | charge | dry | hold(Pixel, Pixel
 
 fn is_sound(thread: Thread) -> Bool {
   thread.joints.all(joint => joint.at.length() < 3000.0 and joint.velocity.length() < 1500.0)
+    and thread.is_hanging == (thread.top().at.y < lip.y)
     and every slice in 0..thread.slices.size { 0.0 < thread.radius(slice) < 40.0 }
 }
 

@@ -43,7 +43,7 @@ pub view Stage() {
 
 // What a screen reader says of the picture.
 fn description(seen: Stream) -> Str {
-  if not seen.is_attached(layout.lip.y) { return "A faucet that isn't running" }
+  if not seen.is_attached() { return "A faucet that isn't running" }
   aside = seen.threads[0].bottom().at.x - layout.lip.x
   if aside < -8.0 {
     return "A stream that bends to the left, and breaks into drops"

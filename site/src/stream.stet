@@ -14,7 +14,6 @@ pub type Pinch {
   claim @upper.water + @lower.water == @whole.water
   claim @upper.charge + @lower.charge == @whole.charge
 
-// If a thread is hanging from the spout, it's the first of `threads`.
 pub type Stream {
   pub readonly threads: List<Thread> = [],
   pub readonly drops: List<Drop> = [],
@@ -30,6 +29,8 @@ pub type Stream {
   claim @charge_drawn == @threads.sum(charge_in) + @drops.sum(charge_in_drop) + @landed.charge
   // Nothing but a pinch, or the faucet starting up, ever makes another piece.
   claim @threads.size + @drops.size <= @starts + @pinches
+  // If a thread is hanging from the spout, it's the first of `threads`.
+  claim every i in 1..@threads.size { not @threads[i].is_hanging }
 
 pub fn Stream.new() -> Stream { Stream {} }
 
@@ -41,15 +42,17 @@ pub fn Stream.falling(self) -> Load {
   load.total(@threads.map(thread => thread.load())).plus(load.total(@drops.map(drop => drop.load)))
 }
 
-// Whether a thread still reaches up into the spout.
-pub fn Stream.is_attached(self, lip: F64) -> Bool {
-  @threads.size > 0 and @threads[0].top().at.y < lip
+// Whether a thread is hanging from the spout.
+pub fn Stream.is_attached(self) -> Bool {
+  claim result == any thread in @threads { thread.is_hanging }
+
+  @threads.size > 0 and @threads[0].is_hanging
 }
 
 // Adds one slice of the given radius, inside the spout. It goes on top of the thread that's there,
 // or else starts a new one.
 pub fn Stream.pour(edit self, top: Joint, radius: F64, lip: F64) {
-  if @is_attached(lip) {
+  if @is_attached() {
     slice = load.cylinder(radius, @threads[0].top().at.y - top.at.y)
     @threads[0].feed(top, slice)
     @water_poured += slice.water
@@ -64,18 +67,28 @@ pub fn Stream.pour(edit self, top: Joint, radius: F64, lip: F64) {
 
 // Water conducts, so the thread that hangs from the faucet can draw charge from the pipes and give
 // it back. A piece that has broken off is cut off from them, and keeps what it had.
-pub fn Stream.recharge(edit self, lip: F64, wanted: fn(Vector, F64, F64) -> Units) {
+pub fn Stream.recharge(edit self, wanted: fn(Vector, F64, F64) -> Units) {
   claim identical(@drops, old @drops) and @threads.size == (old @threads).size
-  claim every i in 1..@threads.size { identical(@threads[i], (old @threads)[i]) }
+  claim every i, thread in old @threads { thread.is_hanging or identical(@threads[i], thread) }
 
-  if not @is_attached(lip) { return }
+  if not @is_attached() { return }
   before = @threads[0].load().charge
   @threads[0].recharge(wanted)
   @charge_drawn += Int(@threads[0].load().charge) - before
 }
 
+// Each slice and each drop has the same water and charge in one as in the other.
+spec fn has_same_loads(one: Stream, other: Stream) -> Bool {
+  one.threads.size == other.threads.size
+    and one.drops.size == other.drops.size
+    and (every i, thread in one.threads { thread.slices == other.threads[i].slices })
+    and every i, drop in one.drops { drop.load == other.drops[i].load }
+}
+
 // Charged drops push each other apart.
 pub fn Stream.repel(edit self, seconds: F64) {
+  claim has_same_loads(self, old self)
+
   for later in 1..@drops.size {
     if @drops[later].load.charge == 0 { continue }
     for earlier in 0..later {
@@ -107,6 +120,8 @@ pub fn Stream.accelerate(
   lip: F64,
   acceleration: fn(Vector, Load) -> Vector,
 ) {
+  claim has_same_loads(self, old self)
+
   for index in 0..@threads.size { @threads[index].accelerate(seconds, lip, acceleration) }
   for index in 0..@drops.size {
     @drops[index].velocity += acceleration(@drops[index].at, @drops[index].load) * seconds
@@ -118,12 +133,13 @@ pub fn Stream.advance(edit self, lip: F64) {
   // The books are left alone, so however it pinches, just as much is still in the air.
   claim @water_poured == old @water_poured and @charge_drawn == old @charge_drawn
   claim @landed == old @landed
+  claim if @is_attached() { (old self).is_attached() }
 
   for index in 0..@drops.size { @drops[index].advance() }
   for index in 0..@threads.size { @threads[index].advance(lip) }
   for index in reverse 0..@threads.size {
     @pinch(index)
-    @round_off(index, lip)
+    @round_off(index)
   }
 }
 
@@ -153,10 +169,10 @@ fn Stream.pinch(edit self, index: Int) {
   @pinches += 1
 }
 
-fn Stream.round_off(edit self, index: Int, lip: F64) {
+fn Stream.round_off(edit self, index: Int) {
   require 0 <= index < @threads.size
 
-  if @threads[index].top().at.y < lip { return }
+  if @threads[index].is_hanging { return }
   ball = drop.from_thread(@threads[index]) else return
   _ = @threads.remove(index)
   @drops.push(ball)
@@ -178,6 +194,8 @@ pub fn Stream.collide(edit self) {
 }
 
 pub fn Stream.bounce_off(edit self, wall_top: Vector) {
+  claim has_same_loads(self, old self)
+
   for index in 0..@drops.size { @drops[index].bounce_off(wall_top) }
 }
 
@@ -185,6 +203,7 @@ pub fn Stream.bounce_off(edit self, wall_top: Vector) {
 // ever taken from its lower end, so this can't cut one in two.
 pub fn Stream.collect(edit self, has_landed: fn(Vector) -> Bool) -> Int {
   claim result == @landed.water - old @landed.water and result >= 0
+  claim if @is_attached() { (old self).is_attached() }
 
   before = @landed.water
   for index in reverse 0..@drops.size {

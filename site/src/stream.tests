@@ -28,7 +28,7 @@ test "a wobbling thread pinches into one large drop for each wobble" {
   large = stream.drops.filter(drop => drop.at.y < 500.0 and drop.load.water > 20_000)
   expect large.size >= 5 and large.all(drop => 90_000 < drop.load.water <= 98_520)
   expect stream.falling().water == stream.water_poured
-  expect stream.starts == 1 and stream.is_attached(lip)
+  expect stream.starts == 1 and stream.is_attached()
 }
 
 test "drops that meet hard become one, which has their water, charge and momentum" {

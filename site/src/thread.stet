@@ -16,15 +16,21 @@ pub data Joint { at: Vector, velocity: Vector = Vector {} }
 
 // A stack of round slices, from the top down. Slice i lies between joints i and i + 1, and keeps
 // its water as they move, so it gets thinner as they draw apart.
-pub type Thread { pub readonly slices: List<Load>, pub readonly joints: List<Joint> }
+pub type Thread {
+  pub readonly slices: List<Load>,
+  pub readonly joints: List<Joint>,
+  // Whether it's still joined to the faucet. One that has let go never joins it again.
+  pub readonly is_hanging: Bool,
+}
   claim @slices.size >= 1 and @joints.size == @slices.size + 1
   claim every slice in @slices { slice.water >= 1 }
 
+// Every thread starts out in the spout.
 pub fn Thread.new(top: Joint, slice: Load, bottom: Joint) -> Thread {
   require slice.water >= 1
-  claim result.slices == [slice]
+  claim result.slices == [slice] and result.is_hanging
 
-  Thread { slices: [slice], joints: [top, bottom] }
+  Thread { slices: [slice], joints: [top, bottom], is_hanging: true }
 }
 
 pub spec fn water_in(thread: Thread) -> Int { thread.slices.sum(water) }
@@ -71,6 +77,7 @@ pub fn Thread.touches(self, is_touched: fn(Vector, F64) -> Bool) -> Bool {
 // Adds a slice above the others, as the faucet does.
 pub fn Thread.feed(edit self, top: Joint, slice: Load) {
   require slice.water >= 1
+  proved require @is_hanging
   claim water_in(self) == water_in(old self) + slice.water
   claim charge_in(self) == charge_in(old self) + slice.charge
 
@@ -90,7 +97,12 @@ pub fn Thread.drain(edit self) -> Load {
 
 // Gives each slice the charge that `wanted` asks for, from its middle, its radius and its height.
 pub fn Thread.recharge(edit self, wanted: fn(Vector, F64, F64) -> Units) {
+  // Charge comes through the pipes, so it can't reach a piece that has broken off.
+  proved require @is_hanging
   claim water_in(self) == water_in(old self)
+  claim every i, slice in @slices {
+    slice.charge == wanted((old self).middle(i), (old self).radius(i), (old self).height(i))
+  }
 
   for slice in 0..@slices.size {
     @slices[slice].charge = wanted(@middle(slice), @radius(slice), @height(slice))
@@ -117,9 +129,11 @@ pub fn Thread.accelerate(
 // Moves the thread on by one tick. The part that's above `lip` is still in the spout.
 pub fn Thread.advance(edit self, lip: F64) {
   claim water_in(self) == water_in(old self) and charge_in(self) == charge_in(old self)
+  claim @is_hanging == (old @is_hanging and @top().at.y < lip)
 
   motion.advance(edit @joints, @slices, lip)
   @reslice()
+  @is_hanging = @is_hanging and @top().at.y < lip
 }
 
 fn Thread.reslice(edit self) {
@@ -228,6 +242,10 @@ pub fn Thread.pinch(edit self) -> Thread? {
       == (old @slices)[..@slices.size].sum(water) + (old @slices)[@slices.size].water / 2
   }
 
+  // The lower piece is cut off from the faucet.
+  claim @is_hanging == old @is_hanging
+  claim if result is some(lower) { not lower.is_hanging }
+
   claim if result is none { identical(self, old self) }
 
   // A neck that's thin enough, and thinner than all the rest, does break.
@@ -240,7 +258,7 @@ pub fn Thread.pinch(edit self) -> Thread? {
   if not (is_between_others and @radius(neck) < snapping_radius) { return none }
 
   (upper_half, lower_half) = @slices[neck].halves()
-  var lower = Thread { slices: @slices[neck + 1..], joints: @joints[neck + 1..] }
+  var lower = Thread { slices: @slices[neck + 1..], joints: @joints[neck + 1..], is_hanging: false }
   lower.slices[0] = lower.slices[0].plus(lower_half)
   @slices.truncate(neck)
   @joints.truncate(neck + 1)

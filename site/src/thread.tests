@@ -6,6 +6,7 @@ pub fn stack(loads: [(Int, Int)]) -> Thread {
   Thread {
     slices: loads.map(((units, held)) => Load { water: units, charge: held }),
     joints: List.filled_by(loads.size + 1, i => Joint { at: Vector { y: 3.0 * F64(i) } }),
+    is_hanging: true,
   }
 }
 
