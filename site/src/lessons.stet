@@ -3,6 +3,7 @@ import ./camera { Camera }
 import ./drop { Drop }
 import ./kitchen { Kitchen }
 import ./layout { lip }
+import ./vector { Vector }
 
 pub table Lesson | title: Str          | advice: Str {
   open           | "Open the faucet"   | "It's only trickling. Click or drag its lever, and watch ripples grow until they pinch."
@@ -50,6 +51,52 @@ fn is_far_aside(drop: Drop) -> Bool { drop.radius() > 6.0 and (drop.at.x - lip.x
 // A drop only gets this much charge if the comb is near it when it breaks off.
 fn is_highly_charged(drop: Drop) -> Bool {
   drop.radius() > 6.0 and drop.load.charge * 1000 >= drop.load.water * 17
+}
+
+// A small sign in the scene, which points at what the coach is talking about.
+pub data Sign { words: Literal, at: Vector, target: Vector }
+
+const lever_sign = Sign {
+  words: "Lift the lever",
+  at: Vector { x: 668.0, y: 218.0 },
+  target: Vector { x: 704.0, y: 152.0 },
+}
+
+// It stands well to the left, so that it doesn't hide the stream.
+fn marking_place(words: Literal, x: F64, y: F64) -> Sign {
+  Sign { words, at: Vector { x: x - 75.0, y: y - 52.0 }, target: Vector { x, y } }
+}
+
+fn pointing_up(words: Literal, x: F64, y: F64) -> Sign {
+  Sign { words, at: Vector { x, y: y + 52.0 }, target: Vector { x, y } }
+}
+
+pub fn Lesson.sign(self, break_level: F64) -> Sign? {
+  match self {
+    :open => lever_sign
+    :charge => pointing_up("Rub the comb here", 130.0, 625.0)
+    :bend => marking_place("Hold it here", 355.0, 220.0)
+    :scatter => marking_place("Now down here", 330.0, break_level - 30.0)
+    :tap => Sign {
+      words: "Tap, tap, tap",
+      at: Vector { x: 615.0, y: 190.0 },
+      target: Vector { x: 572.0, y: 96.0 },
+    }
+    :strobe | :climb => none
+    :fill => Sign {
+      words: "Aim for the glass",
+      at: Vector { x: 185.0, y: 730.0 },
+      target: Vector { x: 314.0, y: 765.0 },
+    }
+  }
+}
+
+pub fn Snag.sign(self) -> Sign? {
+  match self {
+    :wet => pointing_up("Dry it here", 108.0, 315.0)
+    :shut => lever_sign
+    :paused | :damp => none
+  }
 }
 
 // The lessons can be done in any order, and one that's done stays done.

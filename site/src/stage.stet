@@ -3,13 +3,14 @@ import browser
 import ./bench
 import ./layout
 import ./lens { Lens }
+import ./lessons { Sign }
 import ./paint/brush { Pen }
 import ./paint/comb
 import ./paint/faucet
 import ./paint/glass
 import ./paint/loupe
 import ./paint/room
-import ./paint/signs { Sign }
+import ./paint/signs
 import ./paint/sleeve
 import ./paint/spoon
 import ./paint/water
@@ -97,8 +98,8 @@ fn paint_water(pen: Pen) {
 }
 
 fn current_sign() -> Sign? {
-  if bench.snag is some(snag) { return signs.for_snag(snag) }
-  signs.for_lesson(try bench.lesson, bench.loupe.focus.y)
+  if bench.snag is some(snag) { return snag.sign() }
+  (try bench.lesson).sign(bench.loupe.focus.y)
 }
 
 fn paint_scene(pen: Pen, fitted: Lens) {
