@@ -1,5 +1,8 @@
 import test_tabs { BrowserTab, css, wait }
-import ./player { charge_comb, click_at, color, hold_comb_at, open_page }
+import ./layout
+import ./lessons { Lesson }
+import ./player { charge_comb, click_at, color, hold_comb_at, open_page, press_at, reading, scene }
+import ./vector { Vector }
 
 with test_tabs
 
@@ -37,4 +40,48 @@ test "the coach breaks off to explain a snag, and then goes back to its lesson" 
   expect heading(tab) == "The faucet is shut"
   tab.click("Pause")
   expect heading(tab) == "The water is paused"
+}
+
+// Where the dot of a lesson's sign is on the canvas. Only its column is taken from the lesson.
+fn find_dot(tab: BrowserTab, lesson: Lesson) -> Vector {
+  x = (lesson.sign(0.0) else panic("it has no sign")).target.x
+  for y in reverse 0..175 {
+    if has_sign_dot(tab, x.to_int_clamped(0, 779), 4 * y) { return Vector { x, y: F64(4 * y - 3) } }
+  }
+
+  panic("its sign isn't showing")
+}
+
+fn drag_for_a_second(tab: BrowserTab, from: Vector, to: Vector) {
+  press_at(tab, from.x, from.y)
+  for frame in 1..=20 {
+    at = from.toward(to, F64(frame) / 20.0)
+    tab.point_at(scene(), at.x, at.y)
+    wait(50ms)
+  }
+
+  tab.pointer_up()
+}
+
+test "dragging the comb from sign to sign at an ordinary pace keeps it dry" {
+  set_time_limit(180s)
+  tab = open_page()
+  tab.type("Faucet", "60")
+  charge_comb(tab)
+  high = find_dot(tab, :bend)
+  drag_for_a_second(tab, layout.comb_rest, high)
+  wait(6s)
+  expect heading(tab) == "Scatter the drops"
+  drag_for_a_second(tab, high, find_dot(tab, :scatter))
+  wait(3s)
+  expect reading(tab, "comb-words") == "100% charged" and heading(tab) == "Tap out a beat"
+}
+
+test "the sign for tapping points at something that can be tapped" {
+  tab = open_page()
+  spout = (Lesson.tap.sign(0.0) else panic("it has no sign")).target
+  click_at(tab, spout.x, spout.y)
+  wait(400ms)
+  click_at(tab, spout.x, spout.y)
+  expect tab.is_checked("Keep the beat")
 }

@@ -7,8 +7,8 @@ import ./vector { Vector }
 
 pub table Lesson | title: Str          | advice: Str {
   open           | "Open the faucet"   | "It's only trickling. Click or drag its lever, and watch ripples grow until they pinch."
-  charge         | "Charge the comb"   | "Drag the comb to the wool sleeve, and rub it to and fro until it glows."
-  bend           | "Bend the stream"   | "Hold the comb beside the top of the stream, and edge it closer. Don't touch!"
+  charge         | "Charge the comb"   | "Drag the comb to the wool sleeve, and rub it to and fro until it's fully charged."
+  bend           | "Bend the stream"   | "Hold the comb beside the top of the stream, and watch it lean over. Don't touch!"
   scatter        | "Scatter the drops" | "Ease the comb down to where the thread breaks. The drops leave charged, and repel each other."
   tap            | "Tap out a beat"    | "Click the spout in rhythm. Each tap makes one large drop, and a spoon keeps your beat."
   strobe         | "Stop time"         | "Choose Strobe. It flashes once for each tap, so every bead is caught where the last one was."
@@ -36,7 +36,8 @@ pub fn Lesson.is_met(self, scene: Kitchen, watcher: Camera) -> Bool {
     watcher.sight == :strobe and scene.faucet.beat is not none and scene.faucet.opening > 0
   match self {
     :open => scene.faucet.opening >= 25
-    :charge => scene.comb.percent_charged() >= 85
+    // The signs that follow are placed for a full comb.
+    :charge => scene.comb.percent_charged() == 100
     :bend => scene.stream.drops.any(is_far_aside)
     :scatter => scene.stream.drops.count(is_highly_charged) >= 5
     :tap => scene.faucet.beat is not none
@@ -46,7 +47,7 @@ pub fn Lesson.is_met(self, scene: Kitchen, watcher: Camera) -> Bool {
   }
 }
 
-fn is_far_aside(drop: Drop) -> Bool { drop.radius() > 6.0 and (drop.at.x - lip.x).abs() > 60.0 }
+fn is_far_aside(drop: Drop) -> Bool { drop.radius() > 6.0 and (drop.at.x - lip.x).abs() > 45.0 }
 
 // A drop only gets this much charge if the comb is near it when it breaks off.
 fn is_highly_charged(drop: Drop) -> Bool {
@@ -71,12 +72,14 @@ fn pointing_up(words: Literal, x: F64, y: F64) -> Sign {
   Sign { words, at: Vector { x, y: y + 52.0 }, target: Vector { x, y } }
 }
 
+// From any closer, the comb would bend the stream so far that the way down to the next sign would
+// lead into the drops.
 pub fn Lesson.sign(self, break_level: F64) -> Sign? {
   match self {
     :open => lever_sign
     :charge => pointing_up("Rub the comb here", 130.0, 625.0)
-    :bend => marking_place("Hold it here", 355.0, 220.0)
-    :scatter => marking_place("Now down here", 330.0, break_level - 30.0)
+    :bend => marking_place("Hold it here", 305.0, 220.0)
+    :scatter => marking_place("Now down here", 320.0, break_level)
     :tap => Sign {
       words: "Tap, tap, tap",
       at: Vector { x: 615.0, y: 190.0 },

@@ -1,61 +1,129 @@
-import ./loupe
-import ./vector { Vector }
+import ./faucet { Beat, Percent }
+import ./hand { Hand }
+import ./loupe { Loupe }
 
-fn hold(edit scene: Kitchen, x: F64, y: F64) {
-  for _ in 0..10 { scene.carry_comb(Vector { x, y }, 0) }
+const frame_ms = 20
+
+// Someone who goes where the coach's signs point, in real time and with the water running.
+data Pupil {
+  scene: Kitchen,
+  watcher: Camera,
+  hand: Hand = Hand(),
+  follower: Loupe = Loupe(),
+  progress: Progress = Progress(),
+  // A comb dries by itself, so a look at the end would miss a wetting.
+  has_got_wet: Bool = false,
 }
 
-// Watches for this many seconds, and returns the lesson that's then next.
-fn watch(
-  edit progress: Progress,
-  edit scene: Kitchen,
-  edit watcher: Camera,
-  seconds: Int,
-) -> Lesson? {
-  for _ in 0..seconds * 50 {
-    watcher.watch(edit scene, 20.0, 18)
-    progress.note(scene, watcher)
-  }
+fn Pupil.new() -> Pupil {
+  var scene = Kitchen(10)
+  scene.flow(1500)
+  Pupil { watcher: Camera(scene), scene }
+}
 
-  progress.next()
+// Each frame is as in `bench.advance`.
+fn Pupil.wait(edit self, ms: Int) {
+  for _ in 0..ms / frame_ms {
+    @scene.carry_comb(@hand.guide(@scene.comb.at, F64(frame_ms), layout.scene), frame_ms)
+    @watcher.watch(edit @scene, F64(frame_ms), 18)
+    @follower.follow(@watcher.latest().stream, F64(frame_ms))
+    @progress.note(@scene, @watcher)
+    if @scene.comb.is_wet() { @has_got_wet = true }
+  }
+}
+
+fn Pupil.drag(edit self, to: Vector, ms: Int) {
+  (from, frames) = (copy @hand.target, ms / frame_ms)
+  for frame in 1..=frames {
+    @hand.point_to(from.toward(to, F64(frame) / F64(frames)))
+    @wait(frame_ms)
+  }
+}
+
+fn Pupil.sign(self, lesson: Lesson) -> Vector {
+  (lesson.sign(@follower.focus.y) else panic("it has no sign")).target
+}
+
+fn Pupil.stroke(edit self, middle: Vector) {
+  @drag(middle + Vector { x: if @hand.target.x < middle.x { 40.0 } else { -40.0 } }, 200)
+}
+
+// Stops as soon as the coach is satisfied.
+fn Pupil.charge(edit self) {
+  @drag(@sign(:charge), 500)
+  for _ in 0..20 {
+    if not @progress.has_done(:charge) { @stroke(@sign(:charge)) }
+  }
+}
+
+// Holds the comb at a lesson's sign, which may drift, until it's done or ten seconds are up.
+fn Pupil.follow(edit self, lesson: Lesson, drag_ms: Int) {
+  @drag(@sign(lesson), drag_ms)
+  for _ in 0..10 {
+    if not @progress.has_done(lesson) { @drag(@sign(lesson), 1000) }
+  }
 }
 
 test "following each lesson's advice finishes that lesson, and no other" {
-  var scene = Kitchen(10), watcher = Camera(scene), progress = Progress()
-  expect watch(edit progress, edit scene, edit watcher, 5) == :open
-  scene.faucet.opening = 60
-  expect watch(edit progress, edit scene, edit watcher, 5) == :charge
-  for stroke in 0..10 { hold(edit scene, 90.0 + 100.0 * F64(stroke % 2), 570.0) }
-  expect watch(edit progress, edit scene, edit watcher, 5) == :bend
-  hold(edit scene, 350.0, 215.0)
-  expect watch(edit progress, edit scene, edit watcher, 10) == :scatter
-  hold(edit scene, 330.0, 440.0)
-  expect watch(edit progress, edit scene, edit watcher, 6) == :tap
-  hold(edit scene, 200.0, 400.0)
-  scene.faucet.beat = 18
-  expect watch(edit progress, edit scene, edit watcher, 1) == :strobe
-  watcher.switch_to(:strobe)
-  watcher.drift = 3
-  expect watch(edit progress, edit scene, edit watcher, 1) == :climb
-  watcher.drift = -3
-  expect watch(edit progress, edit scene, edit watcher, 1) == :fill
-  hold(edit scene, 372.0, 215.0)
-  expect watch(edit progress, edit scene, edit watcher, 5) is none
+  var pupil = Pupil()
+  pupil.wait(5000)
+  expect pupil.progress.next() == :open
+  pupil.scene.faucet.opening = 60
+  pupil.wait(5000)
+  expect pupil.progress.next() == :charge
+  pupil.charge()
+  pupil.wait(5000)
+  expect pupil.progress.next() == :bend
+  pupil.follow(:bend, 1000)
+  pupil.wait(6000)
+  expect pupil.progress.next() == :scatter
+  pupil.follow(:scatter, 1000)
+  expect pupil.progress.next() == :tap
+  pupil.scene.faucet.beat = 18
+  pupil.wait(3000)
+  expect pupil.progress.next() == :strobe
+  pupil.watcher.switch_to(:strobe)
+  pupil.watcher.drift = 3
+  pupil.wait(1000)
+  expect pupil.progress.next() == :climb
+  pupil.watcher.drift = -3
+  pupil.wait(1000)
+  expect pupil.progress.next() == :fill
+
+  // Finding this place is the last lesson, so no sign gives it away.
+  pupil.drag(Vector { x: 372.0, y: 215.0 }, 1000)
+  pupil.wait(5000)
+  expect pupil.progress.next() is none and not pupil.has_got_wet
 }
 
-test "the drops scatter when the comb is where its sign points, whatever the flow and the beat" {
-  var scene = Kitchen(each(25, 60, 100)), watcher = Camera(scene), progress = Progress()
-  scene.faucet.beat = each(none, some(14), some(30))
+test "the signs bend and scatter the stream with a dry comb, whatever the flow, beat and pace" {
+  set_time_limit(120s)
+  var ready = Pupil()
+  opening: Percent = each(25, 60, 100)
+  ready.scene.faucet.opening = opening
+  beat: Beat? = each(none, some(14), some(30))
+  ready.scene.faucet.beat = beat
+  ready.charge()
+  ready.follow(:bend, 1000)
+  ready.wait(6000)
+  expect ready.progress.next() == :scatter
 
-  // The sign stands a little above the place that the loupe has settled on.
-  var follower = loupe.Loupe()
-  for _ in 0..500 {
-    scene.flow(10)
-    follower.follow(scene.stream, 20.0)
+  // The first of these is a click on the wall, which brings the comb at once.
+  for drag_ms in [frame_ms, 500, 1000, 3000] {
+    var pupil = copy ready
+    pupil.follow(:scatter, drag_ms)
+    pupil.wait(2000)
+    expect not pupil.has_got_wet
+    expect pupil.progress.has_done(:scatter)
   }
+}
 
-  for stroke in 0..12 { hold(edit scene, 90.0 + 100.0 * F64(stroke % 2), 570.0) }
-  hold(edit scene, 330.0, follower.focus.y - 30.0)
-  _ = watch(edit progress, edit scene, edit watcher, 10)
-  expect progress.has_done(:scatter)
+test "rubbing a wet comb where its sign points dries it" {
+  var pupil = Pupil()
+  pupil.drag(Vector { x: 480.0, y: 230.0 }, 500)
+  expect snag(pupil.scene, false) == :wet
+  towel = (Snag.wet.sign() else panic("it has no sign")).target
+  pupil.drag(towel, 500)
+  for _ in 0..8 { pupil.stroke(towel) }
+  expect snag(pupil.scene, false) is none
 }
