@@ -60,6 +60,10 @@ pub fn Kitchen.flow(edit self, ticks: Int) {
   // Once the faucet has run dry and the last thread has let go, the pipes give and take no charge.
   claim if is_cut_off(old self) { @stream.charge_drawn == old @stream.charge_drawn }
 
+  // All that the water can do to the comb is to soak it, and then it draws no more charge.
+  claim identical(@comb, old @comb) or @comb.wetness == comb.soaked
+  claim if (old @comb).is_wet() { @stream.charge_drawn <= old @stream.charge_drawn }
+
   for _ in 0..ticks {
     invariant if is_cut_off(old self) {
       is_cut_off(self) and @stream.charge_drawn == old @stream.charge_drawn
@@ -87,6 +91,7 @@ fn pour(edit water: Stream, edit source: Faucet) {
 fn push(edit water: Stream, held: Comb) {
   claim water.is_attached() == (old water).is_attached()
   claim water.is_attached() or water.charge_drawn == old water.charge_drawn
+  claim if held.is_wet() { water.charge_drawn <= old water.charge_drawn }
 
   seconds = F64(ticks_per_push) * tick_seconds
   water.recharge((at, radius, height) => held.induced_charge(at, radius, height))
@@ -121,6 +126,10 @@ pub fn Kitchen.carry_comb(edit self, toward: Vector, ms: u16) {
   } else {
     @comb.wetness <= old @comb.wetness and identical(@stream, old @stream)
   }
+
+  // It never cuts the water into more pieces.
+  claim @stream.threads.size <= (old @stream).threads.size
+  claim @stream.drops.size <= (old @stream).drops.size
 
   start = copy @comb.at
   step = (toward - start).limited_to(longest_comb_step)

@@ -247,6 +247,16 @@ test "a comb that's held among the drops below the break gets wet" {
   expect kitchen.stream.threads.all(thread => thread.bottom().at.y < 740.0)
 }
 
+test "beside charged water, a wet comb does just what an uncharged one does from far away" {
+  var near = teased(340.0, 220.0)
+  expect near.stream.drops.count(drop => drop.load.charge > 0) >= 5
+  var far = Kitchen { ..near, comb: Comb(Vector { x: -5000.0 }) }
+  near.comb.soak()
+  near.flow(500)
+  far.flow(500)
+  expect near.stream == far.stream
+}
+
 test "the comb can't be flicked across the stream and stay dry" {
   var kitchen = running(55)
   hold(edit kitchen, each(200.0, 290.0, 380.0), 230.0)

@@ -63,6 +63,16 @@ pub fn Thread.radius(self, slice: Int) -> F64 {
   (@slices[slice].volume() / (pi * @height(slice))).sqrt()
 }
 
+// Thinness means what it should: a cylinder of a slice's radius and height holds just its water.
+pub proof fn radius_fits_water(thread: Thread, slice: Int) {
+  require 0 <= slice < thread.slices.size, thread.slices[slice].water <= 1_000_000_000
+  require 0.01 <= thread.height(slice) <= 1000.0
+
+  spec radius = thread.radius(slice)
+  spec units = pi * radius * radius * thread.height(slice) / load.unit_volume
+  claim radius > 0.0 and (units - F64(thread.slices[slice].water)).abs() <= 0.001
+}
+
 // Whether `is_touched` is true of any slice, given its middle and its radius.
 pub fn Thread.touches(self, is_touched: fn(Vector, F64) -> Bool) -> Bool {
   claim result == any slice in 0..@slices.size { is_touched(@middle(slice), @radius(slice)) }
@@ -90,6 +100,7 @@ pub fn Thread.drain(edit self) -> Load {
   require @slices.size > 1
   claim water_in(self) + result.water == water_in(old self)
   claim charge_in(self) + result.charge == charge_in(old self)
+  claim @slices + [result] == old @slices
 
   @joints.truncate(@slices.size)
   @slices.remove(@slices.size - 1)
@@ -240,6 +251,21 @@ pub fn Thread.pinch(edit self) -> Thread? {
   claim if result is not none {
     water_in(self)
       == (old @slices)[..@slices.size].sum(water) + (old @slices)[@slices.size].water / 2
+  }
+
+  // Nor does any charge.
+  claim if result is not none {
+    charge_in(self)
+      == (old @slices)[..@slices.size].sum(charge) + (old @slices)[@slices.size].charge / 2
+  }
+
+  // The break is a gap where the neck was, and nothing else moves.
+  claim if result is some(lower) { identical(@joints + lower.joints, old @joints) }
+
+  // Only the two slices beside the neck change.
+  claim if result is some(lower) {
+    @slices[..@slices.size - 1] == (old @slices)[..@slices.size - 1]
+      and lower.slices[1..] == (old @slices)[@slices.size + 2..]
   }
 
   // The lower piece is cut off from the faucet.
