@@ -44,7 +44,11 @@ pub fn Comb.new(at: Vector) -> Comb { Comb { at } }
 pub fn Comb.is_wet(self) -> Bool { @wetness > 0 }
 
 // This rounds up, so that a comb with any charge doesn't read as having none.
-pub fn Comb.percent_charged(self) -> Int { (@charge * 100).ceil_div(full_charge) }
+pub fn Comb.percent_charged(self) -> Int {
+  claim 0 <= result <= 100 and (result == 0) == (@charge == 0)
+
+  (@charge * 100).ceil_div(full_charge)
+}
 
 pub fn Comb.rub_on_wool(edit self, pixels: u16, weather: Weather) {
   claim @wetness == old @wetness and @charge >= old @charge

@@ -32,6 +32,27 @@ test "a wet comb takes no charge until it's been dried" {
   expect comb.percent_charged() == 55
 }
 
+test "a soaked comb dries by itself in 15 seconds, or 45 on a damp day" {
+  (weather, seconds) = each((Weather.dry, 15), (Weather.damp, 45))
+  var comb = charged()
+  comb.soak()
+  for _ in 1..seconds { comb.air(1000, weather) }
+  expect comb.is_wet()
+  comb.air(1000, weather)
+  expect not comb.is_wet() and comb.charge == 0
+}
+
+test "half the charge draws half as much into the water, and pulls on it half as hard" {
+  half = Comb { at: Vector {}, charge: full_charge / 2 }
+  drawn = charged().induced_charge(beside, 6.0, 3.0)
+  expect drawn > 50 and (2 * half.induced_charge(beside, 6.0, 3.0) - drawn).abs() <= 1
+  expect half.pull(beside, water) * 2.0 == charged().pull(beside, water)
+}
+
+test "it doesn't pull on water that has no charge" {
+  expect charged().pull(beside, Load { water: 5000 }) == Vector {}
+}
+
 test "it pulls charged water straight toward itself, and harder from nearby" {
   near = charged().pull(beside, water)
   far = charged().pull(beside * 2.0, water)

@@ -21,7 +21,11 @@ pub fn Glass.fill(edit self, amount: Int) {
 }
 
 // This rounds down, so that only a full glass reads as 100.
-pub fn Glass.percent_full(self) -> Int { @water * 100 / capacity }
+pub fn Glass.percent_full(self) -> Int {
+  claim 0 <= result <= 100 and (result == 100) == (@water == capacity)
+
+  @water * 100 / capacity
+}
 
 pub fn Glass.surface(self) -> F64 {
   depth = layout.glass.bottom - layout.glass.top - headroom

@@ -43,3 +43,11 @@ test "an errand ends even if the window has shrunk, and left its way home out of
   run_errand(edit scene, edit hand)
   expect not hand.is_on_errand() and scene.comb.at.x.is_near(comb.half_length, 0.1)
 }
+
+test "asking again during an errand changes nothing" {
+  var hand = Hand()
+  hand.tend(Comb(layout.comb_rest))
+  before = copy hand
+  hand.tend(Comb(Vector { x: 150.0, y: 570.0 }))
+  expect hand == before
+}

@@ -290,6 +290,15 @@ test "the sleeve doesn't dry the comb, and the towel doesn't charge it" {
   expect not kitchen.comb.is_wet() and kitchen.comb.charge == 0
 }
 
+test "the kitchen's weather decides how much a rub gives, and how much the air takes" {
+  (weather, rubbed, kept) = each((Weather.dry, 110_000, 110_000), (Weather.damp, 22_000, 21_267))
+  var kitchen = Kitchen { faucet: Faucet(0), weather, comb: Comb(Vector { x: 80.0, y: 570.0 }) }
+  kitchen.carry_comb(Vector { x: 180.0, y: 570.0 }, 0)
+  expect kitchen.comb.charge == rubbed
+  kitchen.carry_comb(Vector { x: 180.0, y: 570.0 }, 100)
+  expect kitchen.comb.charge == kept
+}
+
 test "a comb that rests on the sleeve gains nothing" {
   var kitchen = Kitchen(0)
   hold(edit kitchen, 120.0, 570.0)
@@ -320,6 +329,15 @@ test "no drop gets into the glass through its side" {
       expect inside.left <= was.at.x <= inside.right
     }
   }
+}
+
+test "a drop bounces off either side of the glass, and one from above falls to its bottom" {
+  (x, speed, caught) = each((290.0, 100.0, 0), (446.0, -100.0, 0), (368.0, 0.0, 21_447))
+  var kitchen = lone_drop(layout.comb_rest, Vector { x, y: 720.0 }, Vector { x: speed, y: 100.0 })
+  kitchen.flow(450)
+  expect kitchen.stream.drops.size == 1
+  kitchen.flow(450)
+  expect kitchen.stream.drops.is_empty() and kitchen.glass.water == caught
 }
 
 type Pixel = Int where 0 <= it <= 900

@@ -1,4 +1,5 @@
 import ./faucet { Beat, Percent }
+import ./glass
 import ./hand { Hand }
 import ./loupe { Loupe }
 
@@ -92,7 +93,11 @@ test "following each lesson's advice finishes that lesson, and no other" {
 
   // Finding this place is the last lesson, so no sign gives it away.
   pupil.drag(Vector { x: 372.0, y: 215.0 }, 1000)
-  pupil.wait(5000)
+  for _ in 0..50 {
+    pupil.wait(100)
+    expect pupil.progress.has_done(:fill) == (pupil.scene.glass.water == glass.capacity)
+  }
+
   expect pupil.progress.next() is none and not pupil.has_got_wet
 }
 
@@ -116,6 +121,26 @@ test "the signs bend and scatter the stream with a dry comb, whatever the flow, 
     expect not pupil.has_got_wet
     expect pupil.progress.has_done(:scatter)
   }
+}
+
+test "the charge lesson waits for a full comb" {
+  var pupil = Pupil()
+  while pupil.scene.comb.percent_charged() < 100 {
+    expect not pupil.progress.has_done(:charge)
+    pupil.stroke(pupil.sign(:charge))
+  }
+
+  expect pupil.progress.has_done(:charge)
+}
+
+test "the strobe's lessons need the strobe, a beat and running water" {
+  var scene = Kitchen(each(0, 60)), watcher = Camera(scene)
+  scene.faucet.beat = each(none, some(18))
+  watcher.switch_to(each(:slow, :strobe))
+  watcher.drift = -3
+  has_all = scene.faucet.opening == 60 and scene.faucet.beat == 18 and watcher.sight == :strobe
+  expect Lesson.strobe.is_met(scene, watcher) == has_all
+  expect Lesson.climb.is_met(scene, watcher) == has_all
 }
 
 test "rubbing a wet comb where its sign points dries it" {
