@@ -67,6 +67,7 @@ test "in slow motion a second is 500 ticks, and every frame shows the water as i
   film(edit camera, edit scene, 7)
   expect camera.exposures.size == glimpses
   camera.switch_to(:slow)
+  expect camera.exposures.size == 1
   start = scene.ticks
   for _ in 0..60 {
     film(edit camera, edit scene, 1)

@@ -79,3 +79,23 @@ test "water that's still in the spout keeps its speed" {
   expect thread.top() == Joint { at: Vector {} }
   expect thread.bottom().velocity.y < -10.0
 }
+
+test "joints that rush at each other can't pass, so no slice is turned inside out" {
+  var joints = [
+    Joint { at: Vector {}, velocity: Vector { y: 5000.0 } },
+    Joint { at: Vector { y: 3.0 }, velocity: Vector { y: -5000.0 } },
+  ]
+
+  advance(edit joints, [load.cylinder(radius, 3.0)], no_spout)
+  expect joints[1].at.y > joints[0].at.y
+}
+
+test "a sideways kink is evened out" {
+  var joints = List.filled_by(5, i => Joint { at: Vector { y: 3.0 * F64(i) } })
+  joints[2].at.x = 2.0
+  for _ in 0..30 {
+    advance(edit joints, List.filled(4, load.cylinder(radius, 3.0)), no_spout)
+  }
+
+  expect joints.all(joint => joint.at.x.abs() < 0.2)
+}

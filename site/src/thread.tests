@@ -53,3 +53,15 @@ test "a thin tip has nothing beyond it to break off" {
   var thread = stack([(900, 0), (900, 0), (10, 0)])
   expect thread.pinch() is none
 }
+
+test "a thin tip is drawn in, so it can't keep a neck from breaking" {
+  var upper = stack([(900, 0), (900, 0), (40, 0), (900, 0), (900, 0), (10, 0)])
+  expect upper.pinch() is none
+  upper.reslice()
+  lower = upper.pinch() else panic("it should have broken")
+  expect contents(upper) == [(900, 0), (920, 0)] and contents(lower) == [(920, 0), (910, 0)]
+}
+
+test "a slice's middle is halfway between its joints" {
+  expect stack([(900, 0), (900, 0)]).middle(1) == Vector { y: 4.5 }
+}
