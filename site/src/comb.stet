@@ -146,12 +146,6 @@ proof fn is_between_ends(step: F64, share: F64, at: F64, reach: F64) {
   require step.abs() <= 1e5, at.abs() <= 1e5, 0.0 <= share <= 1.0, 0.0 <= reach <= 1e5
   require (at - step * share).abs() <= reach - 0.0005
   claim min(step, 0.0) - reach < at < max(step, 0.0) + reach
-
-  if step >= 0.0 {
-    prove -0.0001 <= step * share <= step + 0.0001
-  } else {
-    prove step - 0.0001 <= step * share <= 0.0001
-  }
 }
 
 // From a place to the nearest point on the comb's spine.
