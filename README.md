@@ -26,12 +26,25 @@ A coach suggests eight things to try, and the ⓘ button explains the physics an
 
 | Rule | Proved | Only tested |
 |-|-|-|
-| A pinch loses nothing | The two pieces hold exactly the whole units of water and charge that the thread did, and the upper one gains just half of the neck's water. Every unit that has come from the faucet is in a thread, is in a drop or has landed. | That the panel shows those sums. |
-| The stream breaks only where it's thinnest | A thread pinches only at a slice that's thin enough to snap, when no slice of that thread is thinner. A slice between its ends that's thin enough, and thinner than all the rest, does break at the next check. There are never more pieces than the faucet's starts and the pinches account for. | That a slice's radius is worked out rightly, and that the comb doesn't cut the thread. |
-| A wet comb loses its pull | A wet comb has no charge, draws none into the water and gives it no pull, however it's rubbed. Drying doesn't bring the charge back. | That touching water wets it, and that a dry, charged comb does pull. |
+| A pinch loses nothing | The two pieces hold exactly the whole units of water and charge that the thread did. Each gains half of the neck's, and only the two slices beside the neck change. The record of a pinch is of that thread and those pieces. Every unit that has come from the faucet is in a thread, is in a drop or has landed. | That the panel shows those sums, and that the faucet pours at the right rate. |
+| The stream breaks only where it's thinnest | A thread pinches only at a slice that's thin enough to snap, when no slice of that thread is thinner. A slice between its ends that's thin enough, and thinner than all the rest, does break when it's checked. A slice's radius fits its water and its height. There are never more pieces than the faucet's starts and the pinches account for, and moving the comb makes none. | That every thread is checked as it falls, that a thin tip can't hide a neck, and that no slice is turned inside out. |
+| A piece that has broken off keeps its charge | Only a thread that hangs from the faucet can take charge from the pipes or give it back. There's at most one, and a piece that has let go never hangs again. Moving, being pulled and being repelled change no piece's charge, and drops that merge add theirs up. | That a hanging thread gets the right amount. |
+| Water that touches the comb wets it | After every tick of the water and every move of the comb, a comb that any drop or slice overlaps is wet. It can't jump: water anywhere along a move soaks it. | That a near miss leaves it dry, that drops stick, and a drop's radius and a slice's middle, which the proof takes as given. |
+| A wet comb loses its pull | A wet comb has no charge, draws none into the water and has no pull, however it's rubbed. Drying doesn't bring the charge back. | That the water feels just that pull, that a dry, charged comb does pull, and how long drying takes. |
+| Following the coach's signs keeps the comb dry | Nothing. | Going from sign to sign finishes those lessons with a dry comb, at three flows, three beats and four paces. Stray specks are a matter of chance, and a comb that's held closer than the signs can still get wet. |
 
-It's also proved that the glass never holds more than fits, or more than has landed. The proofs
-assume that the page's vars behave as Stet's model of them says.
+It's also proved that the glass never holds more than fits, or more than has landed, that it only
+reads 100% when it's full, and that the comb only reads 0% when it has no charge.
+
+The proofs stop at the page: that it calls these rules and draws what they say is only tested. They
+cover calls that return, so an overflow or a bad index is checked at run time where it isn't ruled
+out. They assume that the page's vars behave as Stet's model of them says. The ones about shapes
+allow for rounding, and have limits that are far beyond anything seen in play:
+
+- An overlap has to be a thousandth of a pixel deep, within 10,000 pixels of the scene's corner, and
+  with water whose radius is at most 1,000.
+- A radius is right to a thousandth of a unit of water, for a slice that's 0.01 to 1,000 pixels high
+  and holds up to a billion units.
 
 All the motion and the picture are only tested. Ripples grow within 6% of the rate that the theory of
 slender jets gives, at three wavelengths. A tapped stream makes one large drop for each tap, with a
@@ -45,6 +58,8 @@ fingers and keys, and read back the figures and the canvas's pixels.
 - The spoon silences the pipe's own tremor, and dry air leaks no charge. Both keep the strobe steady.
 - A thread slips through the comb's teeth unbroken. Water passes in front of the arm and the towel,
   and a drop doesn't collide with a thread.
+- For touching the comb, a drop or a slice counts as the square around it. So one can wet a corner
+  of the comb from a few pixels away.
 
 ## The code
 
