@@ -65,7 +65,7 @@ const lever_sign = Sign {
 
 // It stands well to the left, so that it doesn't hide the stream.
 fn marking_place(words: Literal, x: F64, y: F64) -> Sign {
-  Sign { words, at: Vector { x: x - 75.0, y: y - 52.0 }, target: Vector { x, y } }
+  Sign { words, at: Vector { x: x - 50.0, y: y - 52.0 }, target: Vector { x, y } }
 }
 
 fn pointing_up(words: Literal, x: F64, y: F64) -> Sign {
