@@ -205,6 +205,15 @@ test "a comb that touches the stream loses its pull, and doesn't cut the thread"
   expect deflection(kitchen).abs() < 0.001 and kitchen.stream.falling().charge == 0
 }
 
+test "a stream that starts above the comb slips through its teeth, and beads below it" {
+  var kitchen = running(0)
+  hold(edit kitchen, 500.0, 230.0)
+  kitchen.faucet.opening = 60
+  kitchen.flow(settling_ticks)
+  expect kitchen.comb.is_wet()
+  expect kitchen.stream.threads[0].bottom().at.y > 300.0 and kitchen.stream.drops.size >= 2
+}
+
 // A full comb and one drop, with the faucet shut. The drop's radius is 8.
 fn lone_drop(comb_at: Vector, drop_at: Vector, velocity: Vector = Vector {}) -> Kitchen {
   var held = Comb(comb_at)
