@@ -101,6 +101,8 @@ fn push(edit water: Stream, held: Comb) {
 
 // A thread slips between the comb's teeth, so only thinning ever breaks it. Drops stick.
 fn wet(edit held: Comb, edit water: Stream, is_touched: fn(Vector, F64) -> Bool) {
+  claim identical(water.threads, old water.threads)
+
   if not water.touches(is_touched) { return }
   held.soak()
   _ = water.collect(at => is_touched(at, 0.0))
@@ -127,8 +129,8 @@ pub fn Kitchen.carry_comb(edit self, toward: Vector, ms: u16) {
     @comb.wetness <= old @comb.wetness and identical(@stream, old @stream)
   }
 
-  // It never cuts the water into more pieces.
-  claim @stream.threads.size <= (old @stream).threads.size
+  // It never cuts a thread or takes water from one, and it makes no drops.
+  claim identical(@stream.threads, (old @stream).threads)
   claim @stream.drops.size <= (old @stream).drops.size
 
   start = copy @comb.at

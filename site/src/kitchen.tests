@@ -378,3 +378,21 @@ test "whatever is done to it, the water stays calm and accounted for" (moves: Li
     expect stream.drops.all(drop => drop.velocity.length() < 1500.0)
   }
 }
+
+type Level = Int where 140 <= it <= 700
+
+test "wherever an uncharged comb is put in the stream, the threads fall as they would without it" (
+  level: Level,
+  opening: Percent,
+  head_start: u8,
+) {
+  var clear = Kitchen(opening)
+  clear.flow(4 * Int(head_start))
+  var combed = copy clear
+  hold(edit combed, lip.x, F64(level))
+  for _ in 0..10 {
+    clear.flow(100)
+    combed.flow(100)
+    expect combed.stream.threads == clear.stream.threads
+  }
+}
