@@ -105,7 +105,7 @@ fn wet(edit held: Comb, edit water: Stream, is_touched: fn(Vector, F64) -> Bool)
 
   if not water.touches(is_touched) { return }
   held.soak()
-  _ = water.collect(at => is_touched(at, 0.0))
+  water.collect_drops(at => is_touched(at, 0.0))
 }
 
 fn collect(edit water: Stream, edit tumbler: Glass) {

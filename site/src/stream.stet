@@ -199,6 +199,13 @@ pub fn Stream.bounce_off(edit self, wall_top: Vector) {
   for index in 0..@drops.size { @drops[index].bounce_off(wall_top) }
 }
 
+// Takes out the drops that have reached somewhere.
+pub fn Stream.collect_drops(edit self, has_landed: fn(Vector) -> Bool) {
+  for index in reverse 0..@drops.size {
+    if has_landed(@drops[index].at) { @landed = @landed.plus(@drops.remove(index).load) }
+  }
+}
+
 // Takes out the water that has reached somewhere, and returns how much it was. A thread is only
 // ever taken from its lower end, so this can't cut one in two.
 pub fn Stream.collect(edit self, has_landed: fn(Vector) -> Bool) -> Int {
@@ -206,10 +213,7 @@ pub fn Stream.collect(edit self, has_landed: fn(Vector) -> Bool) -> Int {
   claim if @is_attached() { (old self).is_attached() }
 
   before = @landed.water
-  for index in reverse 0..@drops.size {
-    if has_landed(@drops[index].at) { @landed = @landed.plus(@drops.remove(index).load) }
-  }
-
+  @collect_drops(has_landed)
   for index in reverse 0..@threads.size {
     if has_landed(@threads[index].bottom().at) { @land_lowest_slice(index) }
   }
