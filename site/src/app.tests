@@ -85,6 +85,19 @@ test "the water stands still while it's paused, and choosing a view starts it ag
   expect player.beads(tab) != held and tab.is_visible("Pause")
 }
 
+test "a drop that the comb picks up while the water is paused leaves the picture and the books" {
+  tab = open_page()
+  tab.click("Pause")
+  wait(100ms)
+  totals = tab.texts(css("#totals dd"))
+  y = 480 + 7 * (player.beads(tab).find(true) else panic("there are no drops"))
+  player.hold_comb_at(tab, 300.0, F64(y))
+  player.hold_comb_at(tab, 480.0, F64(y))
+  player.hold_comb_at(tab, 300.0, F64(y))
+  expect reading(tab, "comb-words") == "Wet, with no pull"
+  expect not player.is_water_at(tab, 500, y) and tab.texts(css("#totals dd")) != totals
+}
+
 test "to the naked eye, the beads blur into a streak with no gaps" {
   tab = open_page()
   tab.type("Faucet", "60")
