@@ -98,6 +98,26 @@ test "a drop that the comb picks up while the water is paused leaves the picture
   expect not player.is_water_at(tab, 500, y) and tab.texts(css("#totals dd")) != totals
 }
 
+test "while it's paused in any view, the picture shows just the water that the comb can touch" {
+  set_time_limit(120s)
+  tab = open_page()
+  tab.click(each("Naked eye", "Slow motion", "Strobe"))
+  wait(700ms)
+  tab.click("Pause")
+  wait(100ms)
+  shown = player.beads(tab)
+  expect shown.has(true)
+
+  // This sweeps up the drops down to 599, which is the first 18 of those points.
+  for (x, y) in [(300.0, 440.0), (480.0, 440.0), (480.0, 600.0), (300.0, 600.0)] {
+    player.hold_comb_at(tab, x, y)
+  }
+
+  left = player.beads(tab)
+  expect shown[..18].has(true) and not left[..18].has(true)
+  expect left[23..].has(true) and left[23..] == shown[23..]
+}
+
 test "to the naked eye, the beads blur into a streak with no gaps" {
   tab = open_page()
   tab.type("Faucet", "60")
