@@ -81,7 +81,12 @@ pub fn tend_comb() { @hand.tend(@kitchen.comb) }
 pub fn advance(ms: F64, visible: Area) {
   toward = @hand.guide(@kitchen.comb.at, ms, visible)
   @kitchen.carry_comb(toward, u16(ms.round().to_int_clamped(0, 1000)))
-  if not @is_paused { @camera.watch(edit @kitchen, ms, @beat) }
+  if @is_paused {
+    @camera.hold(edit @kitchen, @beat)
+  } else {
+    @camera.watch(edit @kitchen, ms, @beat)
+  }
+
   @loupe.follow(@camera.latest().stream, ms)
   @progress.note(@kitchen, @camera)
 }

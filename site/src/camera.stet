@@ -57,9 +57,24 @@ pub fn Camera.watch(edit self, edit scene: Kitchen, ms: F64, beat: Beat) {
       @exposures = [exposure_of(scene)]
     }
     :eye => @expose_every(edit scene, ticks, ticks_per_glimpse, glimpses)
-    :strobe => @expose_every(edit scene, ticks, beat * ticks_per_slice + @drift, 1)
+    :strobe => @expose_every(edit scene, ticks, @ticks_per_flash(beat), 1)
   }
 }
+
+// A frame of a pause. The comb can still be moved, so the picture has to be of the water as it is.
+pub fn Camera.hold(edit self, edit scene: Kitchen, beat: Beat) {
+  claim @exposures.size == 1 and identical(@exposures[0].stream, scene.stream)
+
+  // Under the strobe the pause begins at the next flash, so that the beads don't jump.
+  if @sight == :strobe and @since_exposure > 0 {
+    scene.flow(max(@ticks_per_flash(beat) - @since_exposure, 0))
+    @since_exposure = 0
+  }
+
+  @exposures = [exposure_of(scene)]
+}
+
+fn Camera.ticks_per_flash(self, beat: Beat) -> Int { beat * ticks_per_slice + @drift }
 
 fn Camera.expose_every(edit self, edit scene: Kitchen, ticks: Int, interval: Int, kept: Int) {
   require kept >= 1

@@ -55,6 +55,18 @@ test "the strobe holds a curving string of beads still, while the water pours on
   expect scene.stream.water_poured > poured + 1_000_000
 }
 
+test "pausing under the strobe leaves the beads where they were, and then stops the water" {
+  var scene = curving(), camera = Camera(scene)
+  camera.switch_to(:strobe)
+  film(edit camera, edit scene, each(6, 7, 8))
+  before = bead_near(camera, 700.0)
+  camera.hold(edit scene, beat)
+  expect bead_near(camera, before.y).distance_to(before) < 0.5
+  ticks = scene.ticks
+  camera.hold(edit scene, beat)
+  expect scene.ticks == ticks
+}
+
 test "late flashes make the beads sink, and early ones make them climb" {
   // There are three or four flashes, and a bead falls about 4 pixels in 8 ticks.
   expect 10.0 < creep(8) < 20.0

@@ -89,7 +89,7 @@ fn animate(canvas: HTMLCanvasElement) {
 }
 
 fn paint_water(pen: Pen) {
-  if bench.camera.sight == :eye {
+  if bench.camera.sight == :eye and not bench.is_paused {
     for exposure in bench.camera.exposures { water.paint_glimpse(pen, exposure.stream) }
   } else {
     water.paint(pen, bench.camera.latest().stream)
