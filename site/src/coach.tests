@@ -85,3 +85,10 @@ test "the sign for tapping points at something that can be tapped" {
   click_at(tab, spout.x, spout.y)
   expect tab.is_checked("Keep the beat")
 }
+
+test "clicking the words of the first sign leaves the comb dry" {
+  tab = open_page()
+  words = (Lesson.open.sign(0.0) else panic("it has no sign")).at
+  hold_comb_at(tab, words.x, words.y)
+  expect reading(tab, "comb-words") == "No charge"
+}
