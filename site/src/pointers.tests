@@ -107,6 +107,28 @@ test "a second finger doesn't take the comb from the first" {
   expect is_comb_at(tab, 300, 200)
 }
 
+test "no click on the far side of the stream takes a dry comb through it" {
+  set_time_limit(120s)
+  tab = open_page()
+  (home, first_column) = each((210, 510), (650, 10))
+
+  // It's dragged there over the top of the faucet.
+  press_at(tab, 210.0, 425.0)
+  for (x, y) in [(210, 60), (home, 60), (home, 600)] {
+    tab.point_at(scene(), F64(x), F64(y))
+    wait(400ms)
+  }
+
+  tab.pointer_up()
+  for x in [first_column, first_column + 110, first_column + 260] {
+    for y in [20, 170, 220, 400, 600, 850] {
+      click_at(tab, F64(x), F64(y))
+      wait(150ms)
+      expect is_comb_at(tab, home, 600) and reading(tab, "comb-words") == "No charge"
+    }
+  }
+}
+
 test "a click on the loupe doesn't drag the comb through the stream" {
   tab = open_page()
   hold_comb_at(tab, 660.0, 385.0)
