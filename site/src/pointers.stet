@@ -4,7 +4,6 @@ import ./bench
 import ./layout
 import ./lens
 import ./lever
-import ./loupe
 import ./vector { Vector }
 
 // The comb can be picked up from this far outside its edge, without jumping to the pointer.
@@ -19,7 +18,7 @@ data LeverHold { pointer: Int, pressed_at: Vector, has_moved: Bool = false }
 var comb_hold: CombHold? = none
 var lever_hold: LeverHold? = none
 
-pub type Thing = comb | lever | spout | loupe | nothing
+pub type Thing = comb | lever | spout | nothing
 
 // What the mouse is over, which decides how its cursor looks.
 pub var hovered = Thing.nothing
@@ -33,12 +32,7 @@ fn thing_at(at: Vector) -> Thing {
   if bench.kitchen.comb.touches(at, 0.0) { return :comb }
   if lever.is_near(at) { return :lever }
   if layout.spout.has(at) { return :spout }
-  if bench.kitchen.comb.touches(at, grabbing_margin) { return :comb }
-  if bench.camera.sight != :eye and at.distance_to(loupe.center) < loupe.radius {
-    :loupe
-  } else {
-    :nothing
-  }
+  if bench.kitchen.comb.touches(at, grabbing_margin) { :comb } else { :nothing }
 }
 
 pub fn press(event: PointerEvent) {
@@ -48,9 +42,15 @@ pub fn press(event: PointerEvent) {
     :comb => pick_up_comb(event.id, at, bench.kitchen.comb.at - at)
     :lever => @lever_hold = LeverHold { pointer: event.id, pressed_at: at }
     :spout => bench.tap(event.time_stamp)
-    :loupe => return
-    :nothing => pick_up_comb(event.id, at, Vector {})
+    :nothing => if can_bring_comb_to(at) { pick_up_comb(event.id, at, Vector {}) }
   }
+}
+
+// A press on the wall brings the comb in a straight line, so one that just misses the faucet would
+// soak it on the way.
+fn can_bring_comb_to(at: Vector) -> Bool {
+  held = bench.kitchen.comb
+  held.is_wet() or (held.at.x > layout.lip.x) == (at.x > layout.lip.x)
 }
 
 fn pick_up_comb(pointer: Int, at: Vector, offset: Vector) {

@@ -114,7 +114,7 @@ test "no click on the far side of the stream takes a dry comb through it" {
 
   // It's dragged there over the top of the faucet.
   press_at(tab, 210.0, 425.0)
-  for (x, y) in [(210, 60), (home, 60), (home, 600)] {
+  for (x, y) in [(210, 60), (home, 60), (home, 430)] {
     tab.point_at(scene(), F64(x), F64(y))
     wait(400ms)
   }
@@ -124,9 +124,20 @@ test "no click on the far side of the stream takes a dry comb through it" {
     for y in [20, 170, 220, 400, 600, 850] {
       click_at(tab, F64(x), F64(y))
       wait(150ms)
-      expect is_comb_at(tab, home, 600) and reading(tab, "comb-words") == "No charge"
+      expect is_comb_at(tab, home, 430) and reading(tab, "comb-words") == "No charge"
     }
   }
+}
+
+test "a click on the wall fetches a wet comb from either side" {
+  tab = open_page()
+  press_at(tab, 210.0, 425.0)
+  tab.point_at(scene(), 650.0, 230.0)
+  wait(500ms)
+  tab.pointer_up()
+  expect reading(tab, "comb-words") == "Wet, with no pull"
+  hold_comb_at(tab, 300.0, 200.0)
+  expect is_comb_at(tab, 300, 200)
 }
 
 test "a click on the loupe doesn't drag the comb through the stream" {
