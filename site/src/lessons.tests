@@ -123,6 +123,16 @@ test "the signs bend and scatter the stream with a dry comb, whatever the flow, 
   }
 }
 
+test "the bend lesson can be finished at its sign by someone who has already tried the strobe" {
+  var pupil = Pupil()
+  pupil.scene.faucet.opening = 60
+  pupil.scene.faucet.beat = 18
+  pupil.watcher.switch_to(:strobe)
+  pupil.charge()
+  pupil.follow(:bend, 1000)
+  expect pupil.progress.has_done(:bend)
+}
+
 test "the charge lesson waits for a full comb" {
   var pupil = Pupil()
   while pupil.scene.comb.percent_charged() < 100 {
