@@ -133,6 +133,29 @@ test "the bend lesson can be finished at its sign by someone who has already tri
   expect pupil.progress.has_done(:bend)
 }
 
+// Whether a full comb that's kept still finishes the bend lesson. It's there before the water is.
+fn bends_from(at: Vector, opening: Percent, beat: Beat?) -> Bool {
+  var scene = Kitchen(opening)
+  scene.faucet.beat = beat
+  kitchen.rub(edit scene, layout.sleeve)
+  kitchen.hold(edit scene, at.x, at.y)
+  scene.flow(2000)
+  for _ in 0..8 {
+    if Lesson.bend.is_met(scene, Camera(scene)) { return true }
+    scene.flow(100)
+  }
+
+  false
+}
+
+test "at every beat, keeping the comb at its sign bends the stream enough, and leaving it doesn't" {
+  set_time_limit(120s)
+  opening: Percent = each(5, 60, 100)
+  beat: Beat = each(faucet.quickest_beat..=faucet.slowest_beat)
+  expect bends_from(Pupil().sign(:bend), opening, beat)
+  expect not bends_from(layout.comb_rest, opening, beat)
+}
+
 test "the charge lesson waits for a full comb" {
   var pupil = Pupil()
   while pupil.scene.comb.percent_charged() < 100 {
