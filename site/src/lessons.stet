@@ -38,7 +38,7 @@ pub fn Lesson.is_met(self, scene: Kitchen, watcher: Camera) -> Bool {
     :open => scene.faucet.opening >= 25
     // The signs that follow are placed for a full comb.
     :charge => scene.comb.percent_charged() == 100
-    :bend => scene.stream.drops.any(is_far_aside)
+    :bend => is_bent(scene)
     :scatter => scene.stream.drops.count(is_highly_charged) >= 5
     :tap => scene.faucet.beat is not none
     :strobe => is_strobing
@@ -47,7 +47,13 @@ pub fn Lesson.is_met(self, scene: Kitchen, watcher: Camera) -> Bool {
   }
 }
 
-fn is_far_aside(drop: Drop) -> Bool { drop.radius() > 6.0 and (drop.at.x - lip.x).abs() > 45.0 }
+// A quick beat bends less from the sign than a slow one does from where the comb starts. So while
+// there's a beat, a smaller bend counts if the comb is where the lesson asks for it.
+fn is_bent(scene: Kitchen) -> Bool {
+  is_by_the_top = scene.comb.at.y < 280.0 and (scene.comb.at.x - lip.x).abs() < 220.0
+  enough = if scene.faucet.beat is not none and is_by_the_top { 15.0 } else { 45.0 }
+  scene.stream.drops.any(drop => drop.radius() > 6.0 and (drop.at.x - lip.x).abs() > enough)
+}
 
 // A drop only gets this much charge if the comb is near it when it breaks off.
 fn is_highly_charged(drop: Drop) -> Bool {
