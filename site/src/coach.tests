@@ -92,3 +92,12 @@ test "clicking the words of the first sign leaves the comb dry" {
   hold_comb_at(tab, words.x, words.y)
   expect reading(tab, "comb-words") == "No charge"
 }
+
+test "at 20% open, the click that the coach asks for opens the faucet" {
+  tab = open_page()
+  tab.type("Faucet", "20")
+  wait(100ms)
+  expect heading(tab) == "Open the faucet"
+  click_at(tab, 704.0, 152.0)
+  expect reading(tab, "opening-words") == "60% open"
+}
