@@ -101,3 +101,14 @@ test "at 20% open, the click that the coach asks for opens the faucet" {
   click_at(tab, 704.0, 152.0)
   expect reading(tab, "opening-words") == "60% open"
 }
+
+test "a click on the lever opens the faucet for just as long as the coach is asking for that" {
+  opening = 5 * each(1..=20)
+  tab = open_page()
+  tab.type("Faucet", "{opening}")
+  wait(100ms)
+  is_asking = heading(tab) == "Open the faucet"
+  expect is_asking == (opening < 25)
+  click_at(tab, 704.0, 152.0)
+  expect reading(tab, "opening-words") == if is_asking { "60% open" } else { "Shut" }
+}
