@@ -38,7 +38,7 @@ pub fn set_opening(opening: Percent) { @kitchen.faucet.opening = opening }
 
 // A click on the lever opens a faucet that's shut or trickling, and otherwise shuts it.
 pub fn toggle_faucet() {
-  set_opening(if @kitchen.faucet.opening <= trickle { steady_flow } else { 0 })
+  set_opening(if @kitchen.faucet.is_well_open() { 0 } else { steady_flow })
 }
 
 // One tap sends one ripple down the stream, and a run of them sets the spoon going at that beat.

@@ -47,6 +47,9 @@ pub type Faucet {
 
 pub fn Faucet.new(opening: Percent) -> Faucet { Faucet { opening } }
 
+// Whether it's open to more than a trickle.
+pub fn Faucet.is_well_open(self) -> Bool { @opening >= 25 }
+
 pub fn Faucet.tap(edit self) { @since_tap = 0 }
 
 // The top of the next slice, or none if the faucet is shut.

@@ -35,7 +35,7 @@ pub fn Lesson.is_met(self, scene: Kitchen, watcher: Camera) -> Bool {
   is_strobing =
     watcher.sight == :strobe and scene.faucet.beat is not none and scene.faucet.opening > 0
   match self {
-    :open => scene.faucet.opening >= 25
+    :open => scene.faucet.is_well_open()
     // The signs that follow are placed for a full comb.
     :charge => scene.comb.percent_charged() == 100
     :bend => is_bent(scene)
