@@ -1,4 +1,4 @@
-import test_tabs { wait }
+import test_tabs { becomes_true, wait }
 import ./player {
   charge_comb, click_at, hold_comb_at, is_comb_at, open_page, press_at, reading, scene,
   water_across,
@@ -55,6 +55,15 @@ test "a charged comb bends the stream until it gets wet, and then needs the towe
   tab.click("Dry on towel")
   wait(3s)
   expect reading(tab, "comb-words") == "No charge" and tab.is_visible("Rub on sleeve")
+}
+
+test "\"Rub on sleeve\" works as soon as it's offered, while the comb is still at the towel" {
+  tab = open_page()
+  hold_comb_at(tab, 470.0, 220.0)
+  tab.click("Dry on towel")
+  expect becomes_true(3s, () => tab.is_visible("Rub on sleeve"))
+  charge_comb(tab)
+  expect reading(tab, "comb-words") == "100% charged" and is_comb_at(tab, 210, 425)
 }
 
 test "on a damp day the charge is gone in seconds" {
