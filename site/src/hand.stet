@@ -21,6 +21,9 @@ pub fn Hand.new() -> Hand { Hand {} }
 
 pub fn Hand.is_on_errand(self) -> Bool { not @route.is_empty() }
 
+// One stop alone could be just where the comb is to be left.
+fn Hand.has_strokes_on(self, cloth: Area) -> Bool { @route.count(stop => cloth.has(stop)) > 1 }
+
 // This calls off any errand.
 pub fn Hand.point_to(edit self, target: Vector) {
   @target = target
@@ -29,6 +32,9 @@ pub fn Hand.point_to(edit self, target: Vector) {
 
 // Takes a wet comb to the towel, or a dry one to the sleeve and back.
 pub fn Hand.tend(edit self, held: Comb) {
+  // Whatever it was doing, it now has strokes to make on the cloth that the comb needs.
+  claim @has_strokes_on(if held.is_wet() { layout.towel } else { layout.sleeve })
+
   if @is_on_errand() { return }
   is_beyond_stream = held.at.x + comb.half_length > lip.x
   @target = held.at

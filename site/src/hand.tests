@@ -51,3 +51,26 @@ test "asking again during an errand changes nothing" {
   hand.tend(Comb(Vector { x: 150.0, y: 570.0 }))
   expect hand == before
 }
+
+test "at any moment of an errand, asking for what the comb then needs gets it done" (frames: u8) {
+  var scene = holding_at(each(300.0, 480.0), 250.0), hand = Hand()
+  hand.tend(scene.comb)
+  for _ in 0..frames {
+    scene.carry_comb(hand.guide(scene.comb.at, 16.0, layout.scene), 16)
+  }
+
+  was_wet = scene.comb.is_wet()
+  run_errand(edit scene, edit hand)
+  expect not scene.comb.is_wet() and (was_wet or scene.comb.percent_charged() == 100)
+}
+
+test "asking again on the way back still brings the comb to where it first was" {
+  var scene = holding_at(300.0, 250.0), hand = Hand()
+  hand.tend(scene.comb)
+  while hand.route.size > 1 {
+    scene.carry_comb(hand.guide(scene.comb.at, 16.0, layout.scene), 16)
+  }
+
+  run_errand(edit scene, edit hand)
+  expect scene.comb.at.distance_to(Vector { x: 300.0, y: 250.0 }) < 0.1
+}
