@@ -19,8 +19,6 @@ pub type Hand { pub readonly target: Vector = layout.comb_rest, route: List<Vect
 
 pub fn Hand.new() -> Hand { Hand {} }
 
-pub fn Hand.is_on_errand(self) -> Bool { not @route.is_empty() }
-
 // One stop alone could be just where the comb is to be left.
 fn Hand.has_strokes_on(self, cloth: Area) -> Bool { @route.count(stop => cloth.has(stop)) > 1 }
 
@@ -35,20 +33,21 @@ pub fn Hand.tend(edit self, held: Comb) {
   // Whatever it was doing, it now has strokes to make on the cloth that the comb needs.
   claim @has_strokes_on(if held.is_wet() { layout.towel } else { layout.sleeve })
 
-  if @is_on_errand() { return }
+  cloth = if held.is_wet() { layout.towel } else { layout.sleeve }
+  if @has_strokes_on(cloth) { return }
+  home = copy (@route.last() else held.at)
   is_beyond_stream = held.at.x + comb.half_length > lip.x
-  @target = held.at
+  @point_to(held.at)
   if is_beyond_stream and not held.is_wet() {
     @route.push(Vector { x: held.at.x, y: over_the_faucet })
     @route.push(Vector { x: layout.comb_rest.x, y: over_the_faucet })
   }
 
-  cloth = if held.is_wet() { layout.towel } else { layout.sleeve }
   for stroke in 0..strokes {
     @route.push(Vector { x: cloth.right - stroke_length * F64(stroke % 2), y: cloth.center().y })
   }
 
-  @route.push(if held.is_wet() or is_beyond_stream { layout.comb_rest } else { held.at })
+  @route.push(if held.is_wet() or is_beyond_stream { layout.comb_rest } else { home })
 }
 
 // Where the comb should be after this much time. It's kept within `reach`.

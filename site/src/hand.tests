@@ -20,7 +20,7 @@ fn holding_at(x: F64, y: F64) -> Kitchen {
 test "an errand charges a dry comb, and brings it back to where it was" {
   var scene = holding_at(300.0, 250.0), hand = Hand()
   run_errand(edit scene, edit hand)
-  expect not hand.is_on_errand() and scene.comb.percent_charged() == 100
+  expect hand.route.is_empty() and scene.comb.percent_charged() == 100
   expect scene.comb.at.distance_to(Vector { x: 300.0, y: 250.0 }) < 0.1
 }
 
@@ -41,7 +41,7 @@ test "an errand dries a wet comb, and doesn't put it back in the water" {
 test "an errand ends even if the window has shrunk, and left its way home out of reach" {
   var scene = holding_at(-200.0, 250.0), hand = Hand()
   run_errand(edit scene, edit hand)
-  expect not hand.is_on_errand() and scene.comb.at.x.is_near(comb.half_length, 0.1)
+  expect hand.route.is_empty() and scene.comb.at.x.is_near(comb.half_length, 0.1)
 }
 
 test "asking again during an errand changes nothing" {
