@@ -42,6 +42,13 @@ test "a soaked comb dries by itself in 15 seconds, or 45 on a damp day" {
   expect not comb.is_wet() and comb.charge == 0
 }
 
+test "on a damp day a comb takes 45 seconds to dry, at 240 frames a second too" {
+  var comb = charged()
+  comb.soak()
+  for _ in 0..44 * 250 { comb.air(4, :damp) }
+  expect comb.is_wet()
+}
+
 test "half the charge draws half as much into the water, and pulls on it half as hard" {
   half = Comb { at: Vector {}, charge: full_charge / 2 }
   drawn = charged().induced_charge(beside, 6.0, 3.0)

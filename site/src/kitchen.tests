@@ -308,6 +308,15 @@ test "the kitchen's weather decides how much a rub gives, and how much the air t
   expect kitchen.comb.charge == kept
 }
 
+test "a slow rub charges the comb at 240 frames a second" {
+  var kitchen = Kitchen { faucet: Faucet(0), comb: Comb(Vector { x: 80.0, y: 570.0 }) }
+  for frame in 1..=250 {
+    kitchen.carry_comb(Vector { x: 80.0 + 0.4 * F64(frame), y: 570.0 }, 4)
+  }
+
+  expect kitchen.comb.percent_charged() == 11
+}
+
 test "a comb that rests on the sleeve gains nothing" {
   var kitchen = Kitchen(0)
   hold(edit kitchen, 120.0, 570.0)
