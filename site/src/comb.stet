@@ -81,6 +81,19 @@ pub fn Comb.air(edit self, ms: u16, weather: Weather) {
   @wetness = max(@wetness - Int(ms).ceil_div(weather.drying_delay), 0)
 }
 
+// A comb dries at the same pace however the time is cut into frames.
+pub proof fn drying_adds_up(held: Comb, first: u16, second: u16, weather: Weather) {
+  require first <= 1000, second <= 1000
+  claim aired(aired(held, first, weather), second, weather).wetness
+    == aired(held, first + second, weather).wetness
+}
+
+spec fn aired(held: Comb, ms: u16, weather: Weather) -> Comb {
+  var after = held
+  after.air(ms, weather)
+  after
+}
+
 // Whether water with this middle and radius is touching the comb.
 pub fn Comb.touches(self, at: Vector, radius: F64) -> Bool {
   (at.x - @at.x).abs() < half_length + radius and (at.y - @at.y).abs() < half_height + radius

@@ -317,6 +317,24 @@ test "a slow rub charges the comb at 240 frames a second" {
   expect kitchen.comb.percent_charged() == 11
 }
 
+type Frames = Int where 1 <= it <= 1000
+
+test "a stroke does as much to the comb in many frames as in one" (frames: Frames) {
+  (level, is_wet) = each((570.0, false), (200.0, true))
+  var held = Comb(Vector { x: 80.0, y: level })
+  if is_wet { held.soak() }
+  var quick = Kitchen { faucet: Faucet(0), comb: held }, slow = copy quick
+  quick.carry_comb(Vector { x: 180.0, y: level }, 0)
+  for frame in 1..=frames {
+    slow.carry_comb(Vector { x: 80.0 + 100.0 * F64(frame) / F64(frames), y: level }, 0)
+  }
+
+  // Each frame may round by half a unit.
+  expect quick.comb.charge > 0 or quick.comb.wetness < comb.soaked
+  expect 2 * (slow.comb.charge - quick.comb.charge).abs() <= frames
+  expect 2 * (slow.comb.wetness - quick.comb.wetness).abs() <= frames
+}
+
 test "a comb that rests on the sleeve gains nothing" {
   var kitchen = Kitchen(0)
   hold(edit kitchen, 120.0, 570.0)
