@@ -8,11 +8,11 @@ pub const half_height = 19.0
 pub const full_charge = 1_000_000
 pub type Charge = Int where 0 <= it <= full_charge
 
-// Wetness is the number of milliseconds that the comb needs to dry by itself on a dry day.
-pub const soaked = 15_000
+// Wetness is the number of milliseconds that the comb needs to dry by itself on a damp day.
+pub const soaked = 45_000
 pub type Wetness = Int where 0 <= it <= soaked
 
-const wetness_wiped_per_pixel = 28
+const wetness_wiped_per_pixel = 84.0
 
 // Where the comb passes closer to water than this, rounding decides whether they touched.
 const rounding = 0.001
@@ -30,9 +30,9 @@ const shelter = 40.0
 
 // Damp air lets charge creep away. `leak` is the share that goes in each millisecond, in
 // millionths. Dry air takes none, since even a slow leak would make the strobe's picture twitch.
-pub table Weather | label: Str | charge_per_pixel: Size | leak: Size | drying_delay: Size {
-  dry             | "Dry day"  | 1100                   | 0          | 1
-  damp            | "Damp day" | 220                    | 333        | 3
+pub table Weather | label: Str | charge_per_pixel: F64 | leak: Size | drying_per_ms: Size {
+  dry             | "Dry day"  | 1100.0                | 0          | 3
+  damp            | "Damp day" | 220.0                 | 333        | 1
 }
 
 pub type Comb { pub at: Vector, pub readonly charge: Charge = 0, pub readonly wetness: Wetness = 0 }
@@ -50,20 +50,20 @@ pub fn Comb.percent_charged(self) -> Int {
   (@charge * 100).ceil_div(full_charge)
 }
 
-pub fn Comb.rub_on_wool(edit self, pixels: u16, weather: Weather) {
+pub fn Comb.rub_on_wool(edit self, pixels: F64, weather: Weather) {
   claim @wetness == old @wetness and @charge >= old @charge
 
   // Rubbing a dry comb always gets somewhere, whatever the weather.
-  claim if pixels > 0 and not @is_wet() { @charge > old @charge or @charge == full_charge }
+  claim if pixels >= 0.01 and not @is_wet() { @charge > old @charge or @charge == full_charge }
 
   if @is_wet() { return }
-  @charge = min(@charge + Int(pixels) * weather.charge_per_pixel, full_charge)
+  @charge += (pixels * weather.charge_per_pixel).round().to_int_clamped(0, full_charge - @charge)
 }
 
-pub fn Comb.wipe(edit self, pixels: u16) {
+pub fn Comb.wipe(edit self, pixels: F64) {
   claim @charge == old @charge and @wetness <= old @wetness
 
-  @wetness = max(@wetness - Int(pixels) * wetness_wiped_per_pixel, 0)
+  @wetness -= (pixels * wetness_wiped_per_pixel).round().to_int_clamped(0, @wetness)
 }
 
 pub fn Comb.soak(edit self) {
@@ -78,7 +78,7 @@ pub fn Comb.air(edit self, ms: u16, weather: Weather) {
   claim @charge <= old @charge and @wetness <= old @wetness
 
   @charge = max(@charge - (@charge * Int(ms) * weather.leak).ceil_div(1_000_000), 0)
-  @wetness = max(@wetness - Int(ms).ceil_div(weather.drying_delay), 0)
+  @wetness = max(@wetness - Int(ms) * weather.drying_per_ms, 0)
 }
 
 // A comb dries at the same pace however the time is cut into frames.

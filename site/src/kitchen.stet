@@ -136,9 +136,8 @@ pub fn Kitchen.carry_comb(edit self, toward: Vector, ms: u16) {
   start = copy @comb.at
   step = (toward - start).limited_to(longest_comb_step)
   @comb.at += step
-  pixels = u16(step.length().round().to_int_clamped(0, 999))
-  if is_on(@comb.at, layout.sleeve) { @comb.rub_on_wool(pixels, @weather) }
-  if is_on(@comb.at, layout.towel) { @comb.wipe(pixels) }
+  if is_on(@comb.at, layout.sleeve) { @comb.rub_on_wool(step.length(), @weather) }
+  if is_on(@comb.at, layout.towel) { @comb.wipe(step.length()) }
   @comb.air(ms, @weather)
   held = copy @comb
   wet(edit @comb, edit @stream, (at, radius) => held.touched_since(start, at, radius))

@@ -78,9 +78,12 @@ fn paint_room(canvas: HTMLCanvasElement, pen: Pen) {
 
 fn animate(canvas: HTMLCanvasElement) {
   pen = canvas.get_context("2d") else return
-  var last_frame = await Window.next_frame()
+
+  // The comb counts whole milliseconds. Rounding the times, and not the gaps, keeps their sum
+  // right.
+  var last_frame = (await Window.next_frame()).round()
   loop {
-    now = await Window.next_frame()
+    now = (await Window.next_frame()).round()
     fitted = start_picture(canvas, pen)
     bench.advance((now - last_frame).clamp(0.0, longest_frame_ms), fitted.visible())
     last_frame = now
