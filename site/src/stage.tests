@@ -33,6 +33,16 @@ test "on a phone it fits, a finger reaches the lever, and the picture stays abov
   expect not picture.overlaps(tab.bounding_box("Strobe"))
 }
 
+test "zoomed in four times, the picture still shows and the comb stays where it was" {
+  tab = open_page()
+  tab.resize(320, 256)
+  wait(500ms)
+  expect tab.bounding_box(scene()).width > 100.0
+  tab.resize(1140, 900)
+  wait(500ms)
+  expect reading(tab, "comb-words") == "No charge" and player.is_comb_at(tab, 210, 425)
+}
+
 test "for someone who asks for less motion, it waits to be played" {
   tab = open_blank_tab()
   tab.set_reduced_motion(true)
