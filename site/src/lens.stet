@@ -16,6 +16,9 @@ pub fn Lens.to_scene(self, on_canvas: Vector) -> Vector { (on_canvas - @origin) 
 
 // This reaches beyond the scene if the canvas is wider or taller than it.
 pub fn Lens.visible(self) -> Area {
+  // The comb is kept within this, so it's never less than the scene, even for a canvas of no size.
+  claim not (result.left > 0.0 or result.right < layout.width)
+  claim not (result.top > 0.0 or result.bottom < layout.height)
   (corner, opposite) = (@to_scene(Vector {}), @to_scene(@size))
   Area { left: corner.x, top: corner.y, right: opposite.x, bottom: opposite.y }
 }

@@ -43,6 +43,20 @@ test "zoomed in four times, the picture still shows and the comb stays where it 
   expect reading(tab, "comb-words") == "No charge" and player.is_comb_at(tab, 210, 425)
 }
 
+test "in a window of any shape, the picture has room and nothing is cut off at the side" {
+  set_time_limit(120s)
+  tab = open_page()
+  for width in [320, 400, 540, 568, 820, 821, 2000] {
+    for height in [256, 390, 560, 1200] {
+      tab.resize(width, height)
+      picture = tab.bounding_box(scene())
+      expect picture.width >= 150.0 and picture.height >= 150.0
+      panel = tab.bounding_box(css(".panel"))
+      expect panel.x + panel.width <= F64(width)
+    }
+  }
+}
+
 test "for someone who asks for less motion, it waits to be played" {
   tab = open_blank_tab()
   tab.set_reduced_motion(true)
