@@ -82,8 +82,9 @@ dialog.help { width: min(38rem, 100% - 24px); max-width: none; background: #1026
 .help dl.shortcuts { display: block; columns: 15rem; column-gap: 2rem; font-size: 0.9rem }
 .help dl.shortcuts > * { break-inside: avoid }
 
-/* On a phone, the picture stays in sight while the controls scroll under it. */
-@media (max-width: 820px) and (orientation: portrait) {
+/* On a phone, or wherever there's no room for both side by side, the picture stays in sight while
+   the controls scroll under it. */
+@media (max-width: 820px) and (orientation: portrait), (max-width: 560px) {
   :root { --stage-height: min(100vw * 900 / 780, 60svh); scroll-padding-top: var(--stage-height) }
   main { display: block; height: auto; min-height: 100dvh }
   main > header { padding: 6px 8px 6px 16px }

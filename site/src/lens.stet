@@ -19,8 +19,14 @@ pub fn Lens.visible(self) -> Area {
   // The comb is kept within this, so it's never less than the scene, even for a canvas of no size.
   claim not (result.left > 0.0 or result.right < layout.width)
   claim not (result.top > 0.0 or result.bottom < layout.height)
+
   (corner, opposite) = (@to_scene(Vector {}), @to_scene(@size))
-  Area { left: corner.x, top: corner.y, right: opposite.x, bottom: opposite.y }
+  Area {
+    left: min(corner.x, 0.0),
+    top: min(corner.y, 0.0),
+    right: max(opposite.x, layout.width),
+    bottom: max(opposite.y, layout.height),
+  }
 }
 
 expect fit(980.0, 900.0).visible() == Area { left: -100.0, top: 0.0, right: 880.0, bottom: 900.0 }
