@@ -1,4 +1,4 @@
-import test_tabs { role, wait }
+import test_tabs { css, role, wait }
 import ./player { is_comb_at, open_page, reading }
 
 with test_tabs
@@ -41,6 +41,17 @@ test "the arrows move a slider that has the focus, and not the comb" {
   wait(400ms)
   expect reading(tab, "opening-words") == "15% open" and tab.value("Spacing") == "19"
   expect is_comb_at(tab, 210, 425)
+}
+
+test "the things to try, and which are done, can be read without a mouse" {
+  tab = open_page()
+  tab.press("f")
+  wait(100ms)
+  tab.press_in("How it works", "enter")
+  listed = tab.texts(css("dialog li"))
+  expect listed.size == 8
+  expect listed[..2] == ["Open the faucet (done)", "Charge the comb"]
+  expect listed[7] == "Fill the glass"
 }
 
 test "the help lists the keys, and takes them while it's open" {
