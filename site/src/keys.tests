@@ -1,4 +1,5 @@
 import test_tabs { css, role, wait }
+import ./lessons { Lesson }
 import ./player { is_comb_at, open_page, reading }
 
 with test_tabs
@@ -52,6 +53,14 @@ test "the things to try, and which are done, can be read without a mouse" {
   expect listed.size == 8
   expect listed[..2] == ["Open the faucet (done)", "Charge the comb"]
   expect listed[7] == "Fill the glass"
+}
+
+test "whatever the page says only on hover is in the help too" {
+  tab = open_page()
+  hints = tab.count(css("[title]"))
+  tab.click("How it works")
+  for lesson in Lesson.all { expect tab.has_text(role(:dialog), lesson.title) }
+  expect hints == Lesson.all.count(lesson => tab.count(css("[title='{lesson.title}']")) == 1)
 }
 
 test "the help lists the keys, and takes them while it's open" {
