@@ -79,6 +79,7 @@ h1 em { color: var(--water) }
 dialog.help { width: min(38rem, 100% - 24px); max-width: none; background: #10262d }
 .help header { display: flex; justify-content: space-between; align-items: center }
 .help b { color: var(--water) }
+.help ol { columns: 15rem; column-gap: 2rem; padding: 0; list-style: decimal inside; font-size: 0.9rem }
 .help dl.shortcuts { display: block; columns: 15rem; column-gap: 2rem; font-size: 0.9rem }
 .help dl.shortcuts > * { break-inside: avoid }
 

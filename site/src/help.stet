@@ -1,8 +1,10 @@
-// A button that opens a short account of the physics, and the list of keys.
+// A button that opens a short account of the physics, the things to try and the keys.
 import icons { Icon }
 import widgets/dialog
 import widgets/shortcuts
+import ./bench
 import ./keys
+import ./lessons { Lesson }
 
 pub view Help() {
   var is_open = false
@@ -39,6 +41,15 @@ pub view Help() {
         "The stream is magnified and slowed, and gravity is weakened so that more beads fit in the "
         "picture."
       </p>
+      <h3>"Things to try"</h3>
+      <ol>
+        for lesson in Lesson.all {
+          <li>
+            {lesson.title}
+            if bench.progress.has_done(lesson) { " (done)" }
+          </li>
+        }
+      </ol>
       <h3>"Keys"</h3>
       <shortcuts.Sheet commands={keys.commands}/>
     </dialog.Dialog>
