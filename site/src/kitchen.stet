@@ -69,18 +69,24 @@ pub fn Kitchen.flow(edit self, ticks: Int) {
       is_cut_off(self) and @stream.charge_drawn == old @stream.charge_drawn
     }
 
-    if @ticks % ticks_per_slice == 0 { pour(edit @stream, edit @faucet) }
-    if @ticks % ticks_per_push == 0 {
-      push(edit @stream, @comb)
-      @stream.collide()
-      collect(edit @stream, edit @glass)
-    }
-
-    @stream.advance(lip.y)
-    held = copy @comb
-    wet(edit @comb, edit @stream, (at, radius) => held.touches(at, radius))
-    @ticks += 1
+    @tick()
   }
+}
+
+// As a method of its own, it has to restore the kitchen's claims after every tick, and not just
+// once in a frame.
+fn Kitchen.tick(edit self) {
+  if @ticks % ticks_per_slice == 0 { pour(edit @stream, edit @faucet) }
+  if @ticks % ticks_per_push == 0 {
+    push(edit @stream, @comb)
+    @stream.collide()
+    collect(edit @stream, edit @glass)
+  }
+
+  @stream.advance(lip.y)
+  held = copy @comb
+  wet(edit @comb, edit @stream, (at, radius) => held.touches(at, radius))
+  @ticks += 1
 }
 
 fn pour(edit water: Stream, edit source: Faucet) {

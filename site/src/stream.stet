@@ -133,6 +133,10 @@ pub fn Stream.advance(edit self, lip: F64) {
   // The books are left alone, so however it pinches, just as much is still in the air.
   claim @water_poured == old @water_poured and @charge_drawn == old @charge_drawn
   claim @landed == old @landed
+
+  // The drops that were there keep what they had.
+  claim @drops.size >= (old @drops).size
+  claim every i, drop in old @drops { @drops[i].load == drop.load }
   claim if @is_attached() { (old self).is_attached() }
 
   for index in 0..@drops.size { @drops[index].advance() }
@@ -180,6 +184,10 @@ fn Stream.round_off(edit self, index: Int) {
 
 // Drops that have run into each other either become one or bounce apart.
 pub fn Stream.collide(edit self) {
+  claim identical(@threads, old @threads) and @drops.size <= (old @drops).size
+
+  // Only merging changes what a drop holds.
+  claim if @drops.size == (old @drops).size { has_same_loads(self, old self) }
   for later in reverse 1..@drops.size {
     earlier = @drops[..later].find_where(other => other.touches(@drops[later])) else continue
     (first, second) = (@drops[earlier], @drops[later])
