@@ -43,6 +43,17 @@ test "at any opening, the stream breaks into drops well above the sink" {
   expect kitchen.stream.starts == 1
 }
 
+test "no neck of any thread is left to get much thinner than where it should snap" {
+  var kitchen = running(each(5, 60, 100)), most_threads = 0
+  for _ in 0..3000 {
+    kitchen.flow(1)
+    most_threads = max(most_threads, kitchen.stream.threads.size)
+    expect kitchen.stream.threads.all(thread => thread.radius(thread.thinnest()) > 0.8)
+  }
+
+  expect most_threads >= 2
+}
+
 test "an untapped stream makes little drops as well as large ones" {
   var kitchen = running(55), little = 0, large = 0
   for _ in 0..10 {

@@ -156,6 +156,12 @@ test "at every beat, keeping the comb at its sign bends the stream enough, and l
   expect not bends_from(layout.comb_rest, opening, beat)
 }
 
+test "bending the stream to the right counts too" {
+  beat: Beat? = each(none, some(18))
+  sign = Pupil().sign(:bend)
+  expect bends_from(Vector { x: 2.0 * lip.x - sign.x, y: sign.y }, 60, beat)
+}
+
 test "the charge lesson waits for a full comb" {
   var pupil = Pupil()
   while pupil.scene.comb.percent_charged() < 100 {
