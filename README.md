@@ -10,31 +10,50 @@ stack of thin slices of water, and the ripples, necks and little drops come from
 
 It's written in Stet, whose pages are experimental. It has only been tried in Chromium.
 
+## Open questions
+
+The spec doesn't settle these, so they're for the owner.
+
+- **Should the coach say when the comb has no charge?** After a wetting or a damp spell it goes back
+  to its lesson, and can say "Hold it here" of a comb that won't pull. It could ask for a rub first.
+- **Should the smallest specks wet the comb?** They do, so a comb that's 50 pixels inside the signs
+  usually gets wet on its way down. They can also catch it during "Rub on sleeve". Sparing it would
+  make an exception to the proved rule that water that touches the comb wets it.
+- **Should "Rub on sleeve" bring the comb back to a safe place?** From the left of the stream it
+  goes back to where it was, even if a full comb there will draw the water onto itself.
+- **Should a thread collide with drops and with the glass?** It doesn't. A drop is inside a thread
+  for about a seventh of the time in an untapped stream at 60%. From 80%, a bent thread now and
+  then crosses the glass's side. Collisions would change the beading that the lessons are tuned to.
+
 ## How to use it
 
-A coach suggests eight things to try, and the ⓘ button explains the physics and lists the keys.
+A coach suggests eight things to try. The ⓘ button lists them and the keys, and explains the physics.
 
 - **Click or drag the lever** to open the faucet.
 - **Drag the comb** to and fro on the sleeve to charge it. Near the spout it bends the stream, far
   enough to fill the glass. Beside the break it scatters the drops. If it gets wet, use the towel.
+  A click on the wall brings the comb there, but a dry one has to be dragged to cross the stream.
 - **Click the spout** in rhythm to set the beads' spacing. A spoon then keeps your beat.
 - **Choose Strobe** to hold the beads still, or mistime its flashes to make them climb. The picture
   is held between flashes, so the screen doesn't blink.
 - **Choose Damp day** to see why it never worked at home.
+- **Pause** stops the water and shows it sharply, in any view. The comb still moves, gets wet and
+  dries.
 
 ## The rules
 
 | Rule | Proved | Only tested |
 |-|-|-|
 | A pinch loses nothing | The two pieces hold exactly the whole units of water and charge that the thread did. Each gains half of the neck's, and only the two slices beside the neck change. The record of a pinch is of that thread and those pieces. Every unit that has come from the faucet is in a thread, is in a drop or has landed. | That the panel shows those sums, and that the faucet pours at the right rate. |
-| The stream breaks only where it's thinnest | A thread pinches only at a slice that's thin enough to snap, when no slice of that thread is thinner. A slice between its ends that's thin enough, and thinner than all the rest, does break when it's checked. A slice's radius fits its water and its height. There are never more pieces than the faucet's starts and the pinches account for, and moving the comb makes none. | That every thread is checked as it falls, that a thin tip can't hide a neck, and that no slice is turned inside out. |
-| A piece that has broken off keeps its charge | Only a thread that hangs from the faucet can take charge from the pipes or give it back. There's at most one, and a piece that has let go never hangs again. Moving, being pulled and being repelled change no piece's charge, and drops that merge add theirs up. | That a hanging thread gets the right amount. |
-| Water that touches the comb wets it | After every tick of the water and every move of the comb, a comb that any drop or slice overlaps is wet. It can't jump: water anywhere along a move soaks it. | That a near miss leaves it dry, that drops stick, and a drop's radius and a slice's middle, which the proof takes as given. |
-| A wet comb loses its pull | A wet comb has no charge, draws none into the water and has no pull, however it's rubbed. Drying doesn't bring the charge back. | That the water feels just that pull, that a dry, charged comb does pull, and how long drying takes. |
-| Following the coach's signs keeps the comb dry | Nothing. | Going from sign to sign finishes those lessons with a dry comb, at three flows, three beats and four paces. Stray specks are a matter of chance, and a comb that's held closer than the signs can still get wet. |
+| The stream breaks only where it's thinnest | A thread pinches only at a slice that's thin enough to snap, when no slice of that thread is thinner. A slice between its ends that's thin enough, and thinner than all the rest, does break when it's checked. A slice's radius fits its water and its height. There are never more pieces than the faucet's starts and the pinches account for. Moving or wetting the comb leaves every thread as it was. | That every thread is checked as it falls, that only the sink and the glass take water from its end, that a thin tip can't hide a neck, and that no slice is turned inside out. |
+| A piece that has broken off keeps its charge | Only a thread that hangs from the faucet can take charge from the pipes or give it back. There's at most one, and a piece that has let go never hangs again. Moving, being pulled and being repelled change no piece's charge. Nor do collisions in which nothing merges, and drops that merge add theirs up. | That a hanging thread gets the right amount, and that a merge leaves the other drops alone. |
+| Water that touches the comb wets it | After every tick of the water and every move of the comb, a comb that any drop or slice overlaps is wet. It can't jump: water anywhere along a move soaks it. | That a near miss leaves it dry, that drops stick, that none is taken away before it can touch, and a drop's radius and a slice's middle, which the proof takes as given. |
+| A wet comb loses its pull | A wet comb has no charge, draws none into the water and has no pull, however it's rubbed. Drying doesn't bring the charge back, and the air dries it as much in two short frames as in one long one. | That the water feels just that pull, that a dry, charged comb does pull, and how long drying takes. |
+| Following the coach's signs keeps the comb dry | Nothing. | Going from sign to sign finishes those lessons with a dry comb, at three flows, three beats and four paces. The bend lesson can be finished at its sign at every beat. Stray specks are a matter of chance, and a comb that's held closer than the signs can still get wet. |
 
 It's also proved that the glass never holds more than fits, or more than has landed, that it only
-reads 100% when it's full, and that the comb only reads 0% when it has no charge.
+reads 100% when it's full, and that the comb only reads 0% when it has no charge. The camera's
+picture during a pause is proved to be of the water as it is.
 
 The proofs stop at the page: that it calls these rules and draws what they say is only tested. They
 cover calls that return, so an overflow or a bad index is checked at run time where it isn't ruled
@@ -57,7 +76,7 @@ fingers and keys, and read back the figures and the canvas's pixels.
   fall fits in the picture. "Naked eye" is six times slow motion, and not a real speed.
 - The spoon silences the pipe's own tremor, and dry air leaks no charge. Both keep the strobe steady.
 - A thread slips through the comb's teeth unbroken. Water passes in front of the arm and the towel,
-  and a drop doesn't collide with a thread.
+  and a thread doesn't collide with drops or with the side of the glass.
 - For touching the comb, a drop or a slice counts as the square around it. So one can wet a corner
   of the comb from a few pixels away.
 
