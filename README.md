@@ -16,9 +16,9 @@ The spec doesn't settle these, so they're for the owner.
 
 - **Should the coach say when the comb has no charge?** After a wetting or a damp spell it goes back
   to its lesson, and can say "Hold it here" of a comb that won't pull. It could ask for a rub first.
-- **Should the smallest specks wet the comb?** They do, so a comb that's 50 pixels inside the signs
-  usually gets wet on its way down. They can also catch it during "Rub on sleeve". Sparing it would
-  make an exception to the proved rule that water that touches the comb wets it.
+- **Should the comb be harder to wet?** One that's held 50 pixels closer than the first sign usually
+  gets wet on its way down, and stray drops can also catch it during "Rub on sleeve". It could
+  shrug off specks, but that would be an exception to the rule that any touch wets it.
 - **Should "Rub on sleeve" bring the comb back to a safe place?** From the left of the stream it
   goes back to where it was, even if a full comb there will draw the water onto itself.
 - **Should a thread collide with drops and with the glass?** It doesn't. A drop is inside a thread
