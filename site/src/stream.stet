@@ -188,6 +188,7 @@ pub fn Stream.collide(edit self) {
 
   // Only merging changes what a drop holds.
   claim if @drops.size == (old @drops).size { has_same_loads(self, old self) }
+
   for later in reverse 1..@drops.size {
     earlier = @drops[..later].find_where(other => other.touches(@drops[later])) else continue
     (first, second) = (@drops[earlier], @drops[later])
