@@ -42,6 +42,52 @@ test "the coach breaks off to explain a snag, and then goes back to its lesson" 
   expect heading(tab) == "The water is paused"
 }
 
+fn wet_and_dry(tab: BrowserTab) {
+  hold_comb_at(tab, 480.0, 425.0)
+  expect heading(tab) == "The comb got wet"
+  hold_comb_at(tab, 250.0, 425.0)
+  tab.click("Dry on towel")
+  wait(3s)
+  expect reading(tab, "comb-words") == "No charge"
+}
+
+test "after a wetting, the coach asks for a full charge before it goes back to bending" {
+  set_time_limit(120s)
+  tab = open_page()
+  tab.type("Faucet", "60")
+  charge_comb(tab)
+  wet_and_dry(tab)
+  expect heading(tab) == "Charge the comb again" and has_sign_dot(tab, 130, 625)
+  expect tab.name_of(css(".beads")) == "2 of 8 done"
+  expect tab.count(css(`.beads .done[title="Charge the comb"]`)) == 1
+
+  // The errand is called off about halfway.
+  tab.click("Rub on sleeve")
+  wait(600ms)
+  hold_comb_at(tab, 250.0, 400.0)
+  expect 30 < (reading(tab, "comb-words").cut('%').0.to_int() else 0) < 70
+  expect heading(tab) == "Charge the comb again" and has_sign_dot(tab, 130, 625)
+  charge_comb(tab)
+  expect reading(tab, "comb-words") == "100% charged" and heading(tab) == "Bend the stream"
+}
+
+test "after a damp spell the coach asks for a charge, but any other snag comes first" {
+  set_time_limit(180s)
+  tab = open_page()
+  tab.type("Faucet", "60")
+  charge_comb(tab)
+  tab.click("Damp day")
+  wait(45s)
+  expect heading(tab) == "It's a damp day"
+  tab.click("Dry day")
+  expect heading(tab) == "Charge the comb again"
+  tab.type("Faucet", "0")
+  expect heading(tab) == "The faucet is shut"
+  tab.type("Faucet", "60")
+  tab.click("Pause")
+  expect heading(tab) == "The water is paused"
+}
+
 // Where the dot of a lesson's sign is on the canvas. Only its column is taken from the lesson.
 fn find_dot(tab: BrowserTab, lesson: Lesson) -> Vector {
   x = (lesson.sign(0.0) else panic("it has no sign")).target.x
