@@ -23,7 +23,8 @@ pub var progress = Progress()
 var rhythm = Rhythm()
 
 pub live lesson = @progress.next()
-pub live snag = lessons.snag(@kitchen, @is_paused)
+pub live snag = @progress.snag(@kitchen, @is_paused)
+pub live sign = @progress.sign(@kitchen, @is_paused, @loupe.focus.y)
 
 // The beat that the spoon keeps, or will keep when it's next switched on.
 pub var beat: Beat = 18

@@ -24,13 +24,6 @@ pub table Snag | title: Str            | advice: Str {
   damp         | "It's a damp day"     | "The charge creeps away almost as fast as you can rub. That's why it never worked at home."
 }
 
-pub fn snag(scene: Kitchen, is_paused: Bool) -> Snag? {
-  if is_paused { return :paused }
-  if scene.comb.is_wet() { return :wet }
-  if scene.faucet.opening == 0 { return :shut }
-  if scene.weather == :damp { :damp } else { none }
-}
-
 pub fn Lesson.is_met(self, scene: Kitchen, watcher: Camera) -> Bool {
   is_strobing =
     watcher.sight == :strobe and scene.faucet.beat is not none and scene.faucet.opening > 0
@@ -100,7 +93,7 @@ pub fn Lesson.sign(self, break_level: F64) -> Sign? {
   }
 }
 
-pub fn Snag.sign(self) -> Sign? {
+fn Snag.sign(self) -> Sign? {
   match self {
     :wet => pointing_up("Dry it here", 108.0, 315.0)
     :shut => lever_sign
@@ -121,4 +114,27 @@ pub fn Progress.note(edit self, scene: Kitchen, watcher: Camera) {
   for lesson in Lesson.all {
     if not @has_done(lesson) and lesson.is_met(scene, watcher) { @done.push(lesson) }
   }
+}
+
+pub fn Progress.snag(self, scene: Kitchen, is_paused: Bool) -> Snag? {
+  // No lesson that takes the comb to the stream is given unless the comb is fully charged.
+  claim if result is none and @next() is some(:bend | :scatter | :fill) {
+    scene.comb.percent_charged() == 100
+  }
+
+  if is_paused { return :paused }
+  if scene.comb.is_wet() { return :wet }
+  if scene.faucet.opening == 0 { return :shut }
+  if scene.weather == :damp { :damp } else { none }
+}
+
+// The sign that the coach is showing.
+pub fn Progress.sign(self, scene: Kitchen, is_paused: Bool, break_level: F64) -> Sign? {
+  // Whatever it's for, no sign points between the sleeve and the stream unless the comb is ready.
+  claim if result is some(shown) and layout.sleeve.right < shown.target.x < lip.x {
+    scene.comb.percent_charged() == 100 and not scene.comb.is_wet()
+  }
+
+  if @snag(scene, is_paused) is some(snag) { return snag.sign() }
+  (try @next()).sign(break_level)
 }

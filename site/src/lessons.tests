@@ -185,9 +185,9 @@ test "the strobe's lessons need the strobe, a beat and running water" {
 test "rubbing a wet comb where its sign points dries it" {
   var pupil = Pupil()
   pupil.drag(Vector { x: 480.0, y: 230.0 }, 500)
-  expect snag(pupil.scene, false) == :wet
+  expect pupil.progress.snag(pupil.scene, false) == :wet
   towel = (Snag.wet.sign() else panic("it has no sign")).target
   pupil.drag(towel, 500)
   for _ in 0..8 { pupil.stroke(towel) }
-  expect snag(pupil.scene, false) is none
+  expect pupil.progress.snag(pupil.scene, false) is none
 }

@@ -3,7 +3,6 @@ import browser
 import ./bench
 import ./layout
 import ./lens { Lens }
-import ./lessons { Sign }
 import ./paint/brush { Pen }
 import ./paint/comb
 import ./paint/faucet
@@ -100,11 +99,6 @@ fn paint_water(pen: Pen) {
   }
 }
 
-fn current_sign() -> Sign? {
-  if bench.snag is some(snag) { return snag.sign() }
-  (try bench.lesson).sign(bench.loupe.focus.y)
-}
-
 fn paint_scene(pen: Pen, fitted: Lens) {
   visible = fitted.visible()
   seen = bench.camera.latest()
@@ -116,7 +110,7 @@ fn paint_scene(pen: Pen, fitted: Lens) {
   faucet.paint(pen, bench.kitchen.faucet)
   spoon.paint(pen, seen.faucet)
   pen.clear_rect(visible.left, layout.sink_edge - 1.0, visible.right - visible.left, layout.height)
-  if current_sign() is some(sign) { signs.paint(pen, sign, fitted.scale) }
+  if bench.sign is some(sign) { signs.paint(pen, sign, fitted.scale) }
   comb.paint(pen, bench.kitchen.comb)
 }
 
