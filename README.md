@@ -14,8 +14,6 @@ It's written in Stet, whose pages are experimental. It has only been tried in Ch
 
 The spec doesn't settle these, so they're for the owner.
 
-- **Should the coach say when the comb has no charge?** After a wetting or a damp spell it goes back
-  to its lesson, and can say "Hold it here" of a comb that won't pull. It could ask for a rub first.
 - **Should the comb be harder to wet?** One that's held 50 pixels closer than the first sign usually
   gets wet on its way down, and stray drops can also catch it during "Rub on sleeve". It could
   shrug off specks, but that would be an exception to the rule that any touch wets it.
@@ -28,6 +26,8 @@ The spec doesn't settle these, so they're for the owner.
 ## How to use it
 
 A coach suggests eight things to try. The ⓘ button lists them and the keys, and explains the physics.
+Before bending, scattering or filling, it asks for a comb that reads under 100% to be charged again.
+Its advice about a pause, a wet comb, a shut faucet and a damp day comes first, in that order.
 
 - **Click or drag the lever** to open the faucet.
 - **Drag the comb** to and fro on the sleeve to charge it. Near the spout it bends the stream, far
@@ -49,6 +49,7 @@ A coach suggests eight things to try. The ⓘ button lists them and the keys, an
 | A piece that has broken off keeps its charge | Only a thread that hangs from the faucet can take charge from the pipes or give it back. There's at most one, and a piece that has let go never hangs again. Moving, being pulled and being repelled change no piece's charge. Nor do collisions in which nothing merges, and drops that merge add theirs up. | That a hanging thread gets the right amount, and that a merge leaves the other drops alone. |
 | Water that touches the comb wets it | After every tick of the water and every move of the comb, a comb that any drop or slice overlaps is wet. It can't jump: water anywhere along a move soaks it. | That a near miss leaves it dry, that drops stick, that none is taken away before it can touch, and a drop's radius and a slice's middle, which the proof takes as given. |
 | A wet comb loses its pull | A wet comb has no charge, draws none into the water and has no pull, however it's rubbed. Drying doesn't bring the charge back, and the air dries it as much in two short frames as in one long one. | That the water feels just that pull, that a dry, charged comb does pull, and how long drying takes. |
+| The coach sends only a full comb to the stream | It gives the lessons to bend, scatter and fill only when the comb reads 100%, and only then does any sign point between the sleeve and the stream. It asks for another charge only before those lessons, of a comb that reads less, and when no other advice comes first. | That the page shows the advice and the sign that were chosen, and that a lesson stays done. |
 | Following the coach's signs keeps the comb dry | Nothing. | Going from sign to sign finishes those lessons with a dry comb, at three flows, three beats and four paces. The bend lesson can be finished at its sign at every beat. Stray specks are a matter of chance, and a comb that's held closer than the signs can still get wet. |
 
 It's also proved that the glass never holds more than fits, or more than has landed, that it only

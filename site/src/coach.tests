@@ -121,6 +121,10 @@ test "dragging the comb from sign to sign at an ordinary pace keeps it dry" {
   drag_for_a_second(tab, high, find_dot(tab, :scatter))
   wait(3s)
   expect reading(tab, "comb-words") == "100% charged" and heading(tab) == "Tap out a beat"
+
+  // That lesson needs no charge.
+  wet_and_dry(tab)
+  expect heading(tab) == "Tap out a beat"
 }
 
 test "the sign for tapping points at something that can be tapped" {

@@ -17,11 +17,12 @@ pub table Lesson | title: Str          | advice: Str {
 }
 
 // Something that's in the way of the experiment. Its advice is given in place of a lesson's.
-pub table Snag | title: Str            | advice: Str {
-  paused       | "The water is paused" | "Press Play to let it fall again."
-  wet          | "The comb got wet"    | "Its charge has drained away. Rub it dry on the towel, and then charge it again."
-  shut         | "The faucet is shut"  | "Click or drag its lever to get the water going."
-  damp         | "It's a damp day"     | "The charge creeps away almost as fast as you can rub. That's why it never worked at home."
+pub table Snag | title: Str              | advice: Str {
+  paused       | "The water is paused"   | "Press Play to let it fall again."
+  wet          | "The comb got wet"      | "Its charge has drained away. Rub it dry on the towel, and then charge it again."
+  shut         | "The faucet is shut"    | "Click or drag its lever to get the water going."
+  damp         | "It's a damp day"       | "The charge creeps away almost as fast as you can rub. That's why it never worked at home."
+  uncharged    | "Charge the comb again" | "It needs a full charge for what comes next. Rub it on the wool sleeve until it reads 100%."
 }
 
 pub fn Lesson.is_met(self, scene: Kitchen, watcher: Camera) -> Bool {
@@ -62,6 +63,8 @@ const lever_sign = Sign {
   target: Vector { x: 704.0, y: 152.0 },
 }
 
+const sleeve_sign = pointing_up("Rub the comb here", 130.0, 625.0)
+
 // It stands well to the left, so that it doesn't hide the stream.
 fn marking_place(words: Literal, x: F64, y: F64) -> Sign {
   Sign { words, at: Vector { x: x - 50.0, y: y - 52.0 }, target: Vector { x, y } }
@@ -76,7 +79,7 @@ fn pointing_up(words: Literal, x: F64, y: F64) -> Sign {
 pub fn Lesson.sign(self, break_level: F64) -> Sign? {
   match self {
     :open => lever_sign
-    :charge => pointing_up("Rub the comb here", 130.0, 625.0)
+    :charge => sleeve_sign
     :bend => marking_place("Hold it here", 305.0, 220.0)
     :scatter => marking_place("Now down here", 320.0, break_level)
     :tap => Sign {
@@ -97,6 +100,7 @@ fn Snag.sign(self) -> Sign? {
   match self {
     :wet => pointing_up("Dry it here", 108.0, 315.0)
     :shut => lever_sign
+    :uncharged => sleeve_sign
     :paused | :damp => none
   }
 }
@@ -122,10 +126,20 @@ pub fn Progress.snag(self, scene: Kitchen, is_paused: Bool) -> Snag? {
     scene.comb.percent_charged() == 100
   }
 
+  // It asks for a charge at no other time, and only when nothing else is in the way.
+  claim if result == :uncharged {
+    @next() is some(:bend | :scatter | :fill)
+      and scene.comb.percent_charged() < 100
+      and not (is_paused or scene.comb.is_wet() or scene.faucet.opening == 0)
+      and scene.weather == :dry
+  }
+
   if is_paused { return :paused }
   if scene.comb.is_wet() { return :wet }
   if scene.faucet.opening == 0 { return :shut }
-  if scene.weather == :damp { :damp } else { none }
+  if scene.weather == :damp { return :damp }
+  needs_pull = @next() is some(:bend | :scatter | :fill)
+  if needs_pull and scene.comb.percent_charged() < 100 { :uncharged } else { none }
 }
 
 // The sign that the coach is showing.

@@ -191,3 +191,21 @@ test "rubbing a wet comb where its sign points dries it" {
   for _ in 0..8 { pupil.stroke(towel) }
   expect pupil.progress.snag(pupil.scene, false) is none
 }
+
+test "a comb that has lost its charge is sent to the sleeve, but only by a lesson that needs it" {
+  done = each(0..=8)
+  progress = Progress { done: Lesson.all[..done] }
+  var scene = Kitchen(60)
+  kitchen.hold(edit scene, 0.0, 425.0)
+  kitchen.hold(edit scene, 0.0, 575.0)
+
+  // A stroke adds about 1%. Bending, scattering and filling come after 2, 3 and 7 lessons.
+  for stroke in 0..110 {
+    is_asking = done is 2 | 3 | 7 and scene.comb.percent_charged() < 100
+    expect progress.snag(scene, false) == if is_asking { some(Snag.uncharged) } else { none }
+    if is_asking { expect progress.sign(scene, false, 450.0) == sleeve_sign }
+    kitchen.hold(edit scene, 9.0 * F64(stroke % 2), 575.0)
+  }
+
+  expect scene.comb.percent_charged() == 100
+}
