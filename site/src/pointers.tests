@@ -66,6 +66,30 @@ test "\"Rub on sleeve\" works as soon as it's offered, while the comb is still a
   expect reading(tab, "comb-words") == "100% charged" and is_comb_at(tab, 210, 425)
 }
 
+test "\"Rub on sleeve\" doesn't bring a full comb back to where it would be soaked" {
+  set_time_limit(120s)
+  tab = open_page()
+  tab.type("Faucet", "60")
+  hold_comb_at(tab, each(395.0, 380.0), 425.0)
+  expect reading(tab, "comb-words") == "No charge"
+  charge_comb(tab)
+  expect reading(tab, "comb-words") == "100% charged" and is_comb_at(tab, 210, 425)
+
+  // A wetting would have taken its charge for good.
+  wait(15s)
+  expect reading(tab, "comb-words") == "100% charged"
+}
+
+test "\"Rub on sleeve\" brings the comb back to x = 350, whichever side it was put there from" {
+  set_time_limit(120s)
+  tab = open_page()
+  tab.type("Faucet", "60")
+  hold_comb_at(tab, each(300.0, 395.0), 425.0)
+  hold_comb_at(tab, 350.0, 220.0)
+  charge_comb(tab)
+  expect reading(tab, "comb-words") == "100% charged" and is_comb_at(tab, 350, 220)
+}
+
 test "on a damp day the charge is gone in seconds" {
   tab = open_page()
   charge_comb(tab)
