@@ -15,6 +15,10 @@ const stroke_length = 100.0
 // At this height the comb clears the spout, and can cross to the other side without getting wet.
 const over_the_faucet = 70.0
 
+// Any further right than x = 350, a full comb may draw the water onto itself. The extra hundredth
+// is for a comb that was put just there, and is still easing in from the right.
+const furthest_home = 350.01
+
 pub type Hand { pub readonly target: Vector = layout.comb_rest, route: List<Vector> = [] }
 
 pub fn Hand.new() -> Hand { Hand {} }
@@ -32,6 +36,15 @@ pub fn Hand.point_to(edit self, target: Vector) {
 pub fn Hand.tend(edit self, held: Comb) {
   // Whatever it was doing, it now has strokes to make on the cloth that the comb needs.
   claim @has_strokes_on(if held.is_wet() { layout.towel } else { layout.sleeve })
+
+  // No errand is set going that would leave the comb close to the stream.
+  claim identical(self, old self) or (@route.last() is some(end) and not (end.x > furthest_home))
+
+  // A dry comb goes back to where it was if that's safe, and otherwise to where it starts out.
+  claim if (old @route).is_empty() and not held.is_wet() {
+    @route.last() is some(end)
+      and identical(end, if held.at.x > furthest_home { layout.comb_rest } else { held.at })
+  }
 
   cloth = if held.is_wet() { layout.towel } else { layout.sleeve }
   if @has_strokes_on(cloth) { return }

@@ -74,3 +74,20 @@ test "asking again on the way back still brings the comb to where it first was" 
   run_errand(edit scene, edit hand)
   expect scene.comb.at.distance_to(Vector { x: 300.0, y: 250.0 }) < 0.1
 }
+
+type Column = Int where 80 <= it <= 700
+type Row = Int where 60 <= it <= 840
+
+test "an errand ends where it began, unless that was further right than 350" (x: Column, y: Row) {
+  for start in [F64(x), 350.0, 350.1] {
+    var scene = Kitchen(0), hand = Hand()
+    kitchen.hold(edit scene, start, F64(y))
+    hand.tend(scene.comb)
+    for _ in 0..300 {
+      scene.carry_comb(hand.guide(scene.comb.at, 16.0, layout.scene), 16)
+    }
+
+    end = if start > 350.0 { Vector { x: 210.0, y: 425.0 } } else { Vector { x: start, y: F64(y) } }
+    expect scene.comb.at.distance_to(end) < 0.1 and scene.comb.percent_charged() == 100
+  }
+}
