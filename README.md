@@ -17,8 +17,6 @@ The spec doesn't settle these, so they're for the owner.
 - **Should the comb be harder to wet?** One that's held 50 pixels closer than the first sign usually
   gets wet on its way down, and stray drops can also catch it during "Rub on sleeve". It could
   shrug off specks, but that would be an exception to the rule that any touch wets it.
-- **Should "Rub on sleeve" bring the comb back to a safe place?** From the left of the stream it
-  goes back to where it was, even if a full comb there will draw the water onto itself.
 - **Should a thread collide with drops and with the glass?** It doesn't. A drop is inside a thread
   for about a seventh of the time in an untapped stream at 60%. From 80%, a bent thread now and
   then crosses the glass's side. Collisions would change the beading that the lessons are tuned to.
@@ -33,6 +31,9 @@ Its advice about a pause, a wet comb, a shut faucet and a damp day comes first, 
 - **Drag the comb** to and fro on the sleeve to charge it. Near the spout it bends the stream, far
   enough to fill the glass. Beside the break it scatters the drops. If it gets wet, use the towel.
   A click on the wall brings the comb there, but a dry one has to be dragged to cross the stream.
+- **Rub on sleeve** charges it for you, and puts it back. If its middle was further right than
+  x = 350, it's left where it starts out, at (210, 425). Places are in the scene's pixels, and the
+  spout is at (500, 150).
 - **Click the spout** in rhythm to set the beads' spacing. A spoon then keeps your beat.
 - **Choose Strobe** to hold the beads still, or mistime its flashes to make them climb. The picture
   is held between flashes, so the screen doesn't blink.
@@ -50,6 +51,7 @@ Its advice about a pause, a wet comb, a shut faucet and a damp day comes first, 
 | Water that touches the comb wets it | After every tick of the water and every move of the comb, a comb that any drop or slice overlaps is wet. It can't jump: water anywhere along a move soaks it. | That a near miss leaves it dry, that drops stick, that none is taken away before it can touch, and a drop's radius and a slice's middle, which the proof takes as given. |
 | A wet comb loses its pull | A wet comb has no charge, draws none into the water and has no pull, however it's rubbed. Drying doesn't bring the charge back, and the air dries it as much in two short frames as in one long one. | That the water feels just that pull, that a dry, charged comb does pull, and how long drying takes. |
 | The coach sends only a full comb to the stream | It gives the lessons to bend, scatter and fill only when the comb reads 100%, and only then does any sign point between the sleeve and the stream. It asks for another charge only before those lessons, of a comb that reads less, and when no other advice comes first. | That the page shows the advice and the sign that were chosen, and that a lesson stays done. |
+| "Rub on sleeve" doesn't leave the comb by the stream | No errand is planned to end further right than x = 350, give or take a hundredth of a pixel. One that starts with a dry, idle comb is planned to end where that was if it can, and otherwise at (210, 425). | That the comb follows the plan, and stays dry. |
 | Following the coach's signs keeps the comb dry | Nothing. | Going from sign to sign finishes those lessons with a dry comb, at three flows, three beats and four paces. The bend lesson can be finished at its sign at every beat. Stray specks are a matter of chance, and a comb that's held closer than the signs can still get wet. |
 
 It's also proved that the glass never holds more than fits, or more than has landed, that it only

@@ -32,7 +32,7 @@ pub fn Hand.point_to(edit self, target: Vector) {
   @route.clear()
 }
 
-// Takes a wet comb to the towel, or a dry one to the sleeve and back.
+// Takes a wet comb to the towel, or a dry one to the sleeve and back to somewhere safe.
 pub fn Hand.tend(edit self, held: Comb) {
   // Whatever it was doing, it now has strokes to make on the cloth that the comb needs.
   claim @has_strokes_on(if held.is_wet() { layout.towel } else { layout.sleeve })
@@ -60,7 +60,7 @@ pub fn Hand.tend(edit self, held: Comb) {
     @route.push(Vector { x: cloth.right - stroke_length * F64(stroke % 2), y: cloth.center().y })
   }
 
-  @route.push(if held.is_wet() or is_beyond_stream { layout.comb_rest } else { home })
+  @route.push(if held.is_wet() or home.x > furthest_home { layout.comb_rest } else { home })
 }
 
 // Where the comb should be after this much time. It's kept within `reach`.
