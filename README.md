@@ -50,6 +50,7 @@ Its advice about a pause, a wet comb, a shut faucet and a damp day comes first, 
 | A piece that has broken off keeps its charge | Only a thread that hangs from the faucet can take charge from the pipes or give it back. There's at most one, and a piece that has let go never hangs again. Moving, being pulled and being repelled change no piece's charge. Nor do collisions in which nothing merges, and drops that merge add theirs up. | That a hanging thread gets the right amount, and that a merge leaves the other drops alone. |
 | Water that touches the comb wets it | After every tick of the water and every move of the comb, a comb that any drop or slice overlaps is wet. It can't jump: water anywhere along a move soaks it. | That a near miss leaves it dry, that drops stick, that none is taken away before it can touch, and a drop's radius and a slice's middle, which the proof takes as given. |
 | A wet comb loses its pull | A wet comb has no charge, draws none into the water and has no pull, however it's rubbed. Drying doesn't bring the charge back, and the air dries it as much in two short frames as in one long one. | That the water feels just that pull, that a dry, charged comb does pull, and how long drying takes. |
+| The comb keeps real time | The clock reads each frame's time to about half a millisecond, for its first 30 years, and a frame of up to 50 counts all the time between two readings. So no error builds up. | That a soaked comb takes 15 seconds to dry, at five frame rates and on the page. |
 | The coach sends only a full comb to the stream | It gives the lessons to bend, scatter and fill only when the comb reads 100%, and only then does any sign point between the sleeve and the stream. It asks for another charge only before those lessons, of a comb that reads less, and when no other advice comes first. | That the page shows the advice and the sign that were chosen, and that a lesson stays done. |
 | "Rub on sleeve" doesn't leave the comb by the stream | No errand is planned to end further right than x = 350, give or take a hundredth of a pixel. One that starts with a dry, idle comb is planned to end where that was if it can, and otherwise at (210, 425). | That the comb follows the plan, and stays dry. |
 | Following the coach's signs keeps the comb dry | Nothing. | Going from sign to sign finishes those lessons with a dry comb, at three flows, three beats and four paces. The bend lesson can be finished at its sign at every beat. Stray specks are a matter of chance, and a comb that's held closer than the signs can still get wet. |
@@ -91,7 +92,7 @@ Everything is in site/src.
 |-|-|
 | The water | `load` counts units, `thread` has the pinch, `motion` has surface tension, `drop` has collisions and repulsion, and `stream` keeps the books |
 | The kitchen | `faucet`, `comb`, `glass` and `layout`, which `kitchen` puts together |
-| Playing and watching | `hand`, `lever`, `rhythm`, `camera`, `loupe`, `lessons`, `lens` and `outline` |
+| Playing and watching | `hand`, `lever`, `rhythm`, `stopwatch`, `camera`, `loupe`, `lessons`, `lens` and `outline` |
 | The page's state and input | `bench`, `pointers` and `keys` |
 | Views | `app`, `stage`, `panel`, `coach`, `books` and `help`, with the drawing in paint/ |
 

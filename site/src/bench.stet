@@ -8,6 +8,7 @@ import ./layout { Area }
 import ./lessons { Progress }
 import ./loupe { Loupe }
 import ./rhythm { Rhythm }
+import ./stopwatch { Stopwatch }
 import ./vector { Vector }
 
 // The faucet has been left trickling, so that there's something to watch from the start.
@@ -21,6 +22,7 @@ pub var is_paused = Window.matches_media("(prefers-reduced-motion: reduce)")
 pub var hand = Hand()
 pub var progress = Progress()
 var rhythm = Rhythm()
+var stopwatch = Stopwatch()
 
 pub live lesson = @progress.next()
 pub live snag = @progress.snag(@kitchen, @is_paused)
@@ -78,10 +80,12 @@ pub fn nudge_comb(step: Vector) { @hand.point_to(@hand.target + step) }
 
 pub fn tend_comb() { @hand.tend(@kitchen.comb) }
 
-// Moves everything on by one frame. `visible` is as much of the kitchen as the window shows.
-pub fn advance(ms: F64, visible: Area) {
-  toward = @hand.guide(@kitchen.comb.at, ms, visible)
-  @kitchen.carry_comb(toward, u16(ms.round().to_int_clamped(0, 1000)))
+// Moves everything on to the time of a new frame. `visible` is as much of the kitchen as the window
+// shows.
+pub fn advance(now_ms: F64, visible: Area) {
+  lap = @stopwatch.lap(now_ms)
+  ms = F64(lap)
+  @kitchen.carry_comb(@hand.guide(@kitchen.comb.at, ms, visible), lap)
   if @is_paused {
     @camera.hold(edit @kitchen, @beat)
   } else {

@@ -16,10 +16,6 @@ import ./paint/water
 import ./pointers
 import ./stream { Stream }
 
-// After a longer gap between frames, as when the tab was hidden, the water carries on from where it
-// was.
-const longest_frame_ms = 50.0
-
 // More pixels than this cost time and can't be seen.
 const sharpest_ratio = 2.5
 
@@ -77,15 +73,10 @@ fn paint_room(canvas: HTMLCanvasElement, pen: Pen) {
 
 fn animate(canvas: HTMLCanvasElement) {
   pen = canvas.get_context("2d") else return
-
-  // The comb counts whole milliseconds. Rounding the times, and not the gaps, keeps their sum
-  // right.
-  var last_frame = (await Window.next_frame()).round()
   loop {
-    now = (await Window.next_frame()).round()
+    now = await Window.next_frame()
     fitted = start_picture(canvas, pen)
-    bench.advance((now - last_frame).clamp(0.0, longest_frame_ms), fitted.visible())
-    last_frame = now
+    bench.advance(now, fitted.visible())
     paint_scene(pen, fitted)
   }
 }

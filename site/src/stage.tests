@@ -78,6 +78,21 @@ test "the water doesn't leap ahead after the tab has been hidden" {
   expect 315_000 < poured < 360_000
 }
 
+// A test's frames come on whole milliseconds. stopwatch.tests has ones that don't.
+test "on the page, a soaked comb that's left in the air takes 15 seconds to dry" {
+  set_time_limit(180s)
+  tab = open_page()
+  hold_comb_at(tab, 425.0, 220.0)
+  tab.set_frame_rate(60)
+
+  // It's clear of the water after the first frame.
+  player.click_at(tab, 210.0, 425.0)
+  wait(14_900ms)
+  expect reading(tab, "comb-words") == "Wet, with no pull"
+  wait(200ms)
+  expect reading(tab, "comb-words") == "No charge"
+}
+
 test "random use doesn't break it" {
   set_time_limit(120s)
   open_page().run_random_steps(30)
