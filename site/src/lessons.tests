@@ -57,12 +57,55 @@ fn Pupil.charge(edit self) {
   }
 }
 
-// Holds the comb at a lesson's sign, which may drift, until it's done or ten seconds are up.
+fn Pupil.shown(self) -> Sign {
+  @progress.sign(@scene, false, @follower.focus.y) else panic("no sign is showing")
+}
+
+// Goes to each new sign and waits there, until the lesson is done or ten seconds of waiting are up.
 fn Pupil.follow(edit self, lesson: Lesson, drag_ms: Int) {
-  @drag(@sign(lesson), drag_ms)
-  for _ in 0..10 {
-    if not @progress.has_done(lesson) { @drag(@sign(lesson), 1000) }
+  var obeyed: Literal = ""
+  for _ in 0..100 {
+    if @progress.has_done(lesson) { return }
+    sign = @shown()
+    if sign.words != obeyed { @drag(sign.target, drag_ms) }
+    obeyed = sign.words
+    @wait(100)
   }
+}
+
+// Someone who has set the faucet going like this, and has then charged the comb.
+fn charged_pupil(opening: Percent, beat: Beat?) -> Pupil {
+  var pupil = Pupil()
+  pupil.scene.faucet.opening = opening
+  pupil.scene.faucet.beat = beat
+  pupil.charge()
+  pupil
+}
+
+// How widely the large drops are spread as they pass the glass's rim, over the next ten seconds. It
+// leaves out a tenth of them on each side.
+fn Pupil.measure_fan(edit self) -> F64 {
+  var places = List<F64>()
+  for _ in 0..10_000 / frame_ms {
+    for drop in @scene.stream.drops {
+      fall = drop.velocity.y * F64(frame_ms) / 1000.0
+      if is_big(drop) and drop.at.y <= layout.glass.top < drop.at.y + fall {
+        places.push(drop.at.x)
+      }
+    }
+
+    @wait(frame_ms)
+  }
+
+  places.sort()
+  places[places.size - 1 - places.size / 10] - places[places.size / 10]
+}
+
+fn is_big(drop: Drop) -> Bool { drop.radius() > 6.0 }
+
+// How far to either side of the spout the large drops have got.
+fn lean(scene: Kitchen) -> F64 {
+  scene.stream.drops.filter(is_big).map(drop => (drop.at.x - 500.0).abs()).max() else 0.0
 }
 
 test "following each lesson's advice finishes that lesson, and no other" {
@@ -131,6 +174,31 @@ test "the bend lesson can be finished at its sign by someone who has already tri
   pupil.charge()
   pupil.follow(:bend, 1000)
   expect pupil.progress.has_done(:bend)
+}
+
+test "a lean of 40 pixels doesn't count as bending, and the coach leads on from there" {
+  var scene = Kitchen(60)
+  scene.faucet.beat = 18
+  kitchen.rub(edit scene, layout.sleeve)
+  kitchen.hold(edit scene, 305.0, 220.0)
+  var pupil = Pupil { watcher: Camera(scene), scene }
+  pupil.hand.point_to(pupil.scene.comb.at)
+  pupil.wait(8000)
+  expect 30.0 < lean(pupil.scene) < 50.0 and pupil.progress.next() == :bend
+  pupil.follow(:bend, each(frame_ms, 1000))
+  expect pupil.progress.has_done(:bend) and not pupil.has_got_wet
+}
+
+test "at the coach's last sign for scattering, the drops fan out over 100 pixels" {
+  set_time_limit(120s)
+  var pupil = charged_pupil(60, none)
+  pupil.wait(each(0, 1000, 2000))
+  drag_ms = each(frame_ms, 500, 1000, 3000)
+  pupil.follow(:bend, drag_ms)
+  pupil.follow(:scatter, drag_ms)
+  expect pupil.progress.has_done(:scatter)
+  fan = pupil.measure_fan()
+  expect fan >= 100.0 and not pupil.has_got_wet
 }
 
 // Whether a full comb that's kept still finishes the bend lesson. It's there before the water is.
