@@ -226,7 +226,7 @@ test "a stream that starts above the comb slips through its teeth, and beads bel
 }
 
 // A full comb and one drop, with the faucet shut. The drop's radius is 8.
-fn lone_drop(comb_at: Vector, drop_at: Vector, velocity: Vector = Vector {}) -> Kitchen {
+pub fn lone_drop(comb_at: Vector, drop_at: Vector, velocity: Vector = Vector {}) -> Kitchen {
   var held = Comb(comb_at)
   held.rub_on_wool(1000, :dry)
   falling = Drop { load: Load { water: 21_447 }, at: drop_at, velocity }

@@ -14,6 +14,7 @@ data Pupil {
   progress: Progress = Progress(),
   // A comb dries by itself, so a look at the end would miss a wetting.
   has_got_wet: Bool = false,
+  most_lean: F64 = 0.0,
 }
 
 fn Pupil.new() -> Pupil {
@@ -30,6 +31,7 @@ fn Pupil.wait(edit self, ms: Int) {
     @follower.follow(@watcher.latest().stream, F64(frame_ms))
     @progress.note(@scene, @watcher)
     if @scene.comb.is_wet() { @has_got_wet = true }
+    @most_lean = max(@most_lean, lean(@scene))
   }
 }
 
@@ -73,9 +75,11 @@ fn Pupil.follow(edit self, lesson: Lesson, drag_ms: Int) {
   }
 }
 
-// Someone who has set the faucet going like this, and has then charged the comb.
+// Someone who has done the first two lessons, and has left the faucet going like this.
 fn charged_pupil(opening: Percent, beat: Beat?) -> Pupil {
   var pupil = Pupil()
+  pupil.scene.faucet.opening = 60
+  pupil.wait(frame_ms)
   pupil.scene.faucet.opening = opening
   pupil.scene.faucet.beat = beat
   pupil.charge()
@@ -146,24 +150,60 @@ test "following each lesson's advice finishes that lesson, and no other" {
 
 test "the signs bend and scatter the stream with a dry comb, whatever the flow, beat and pace" {
   set_time_limit(120s)
-  var ready = Pupil()
   opening: Percent = each(25, 60, 100)
-  ready.scene.faucet.opening = opening
   beat: Beat? = each(none, some(14), some(30))
-  ready.scene.faucet.beat = beat
-  ready.charge()
-  ready.follow(:bend, 1000)
-  ready.wait(6000)
-  expect ready.progress.next() == :scatter
+  var ready = charged_pupil(opening, beat)
 
   // The first of these is a click on the wall, which brings the comb at once.
-  for drag_ms in [frame_ms, 500, 1000, 3000] {
+  drag_ms = each(frame_ms, 500, 1000, 3000)
+  ready.follow(:bend, drag_ms)
+  expect ready.most_lean >= 60.0
+
+  // One pupil goes straight on, and another stops to admire the bend.
+  for pause_ms in [0, 6000] {
     var pupil = copy ready
+    pupil.wait(pause_ms)
+    expect pupil.progress.next() == :scatter
     pupil.follow(:scatter, drag_ms)
     pupil.wait(2000)
     expect not pupil.has_got_wet
     expect pupil.progress.has_done(:scatter)
   }
+}
+
+test "at every beat, following the coach bends the stream 60 pixels and then scatters it" {
+  set_time_limit(120s)
+  var pupil = charged_pupil(each(5, 25, 60, 100), each(faucet.quickest_beat..=faucet.slowest_beat))
+  pupil.follow(:bend, 1000)
+  expect pupil.progress.next() == :scatter and pupil.most_lean >= 60.0
+  pupil.follow(:scatter, 1000)
+  expect pupil.progress.has_done(:scatter) and not pupil.has_got_wet
+}
+
+type Offset = Int where -200 <= it <= 200
+type Level = Int where 60 <= it <= 700
+
+test "a drop counts as bent from 60 pixels, whatever the beat and wherever the comb is" (
+  aside: Offset,
+  comb_aside: Offset,
+  comb_level: Level,
+  beat: Beat?,
+) {
+  comb_at = Vector { x: 500.0 + F64(comb_aside), y: F64(comb_level) }
+  for offset in [F64(aside), -60.0, -59.9, 59.9, 60.0] {
+    var scene = kitchen.lone_drop(comb_at, Vector { x: 500.0 + offset, y: 800.0 })
+    scene.faucet.beat = beat
+    expect Lesson.bend.is_met(scene, Camera(scene)) == (offset.abs() >= 60.0)
+  }
+}
+
+test "scattering counts from a place that fans the drops out, and not from one that hardly does" {
+  (x, is_wide) = each((320.0, false), (340.0, true))
+  var pupil = charged_pupil(60, none)
+  pupil.drag(Vector { x, y: 460.0 }, 500)
+  pupil.wait(2000)
+  expect (pupil.measure_fan() > 70.0) == is_wide
+  expect pupil.progress.has_done(:scatter) == is_wide
 }
 
 test "the bend lesson can be finished at its sign by someone who has already tried the strobe" {
