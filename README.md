@@ -10,36 +10,41 @@ stack of thin slices of water, and the ripples, necks and little drops come from
 
 It's written in Stet, whose pages are experimental. It has only been tried in Chromium.
 
-## Open questions
+## Open question
 
-The spec doesn't settle these, so they're for the owner.
-
-- **Should the comb be harder to wet?** One that's held 50 pixels closer than the first sign usually
-  gets wet on its way down, and stray drops can also catch it during "Rub on sleeve". It could
-  shrug off specks, but that would be an exception to the rule that any touch wets it.
-- **Should a thread collide with drops and with the glass?** It doesn't. A drop is inside a thread
-  for about a seventh of the time in an untapped stream at 60%. From 80%, a bent thread now and
-  then crosses the glass's side. Collisions would change the beading that the lessons are tuned to.
+- **Should the first drop of a new stream count as a bend?** A large drop that's 60 pixels out is
+  meant to count, and a comb that's at (305, 220) before a tapped stream comes is meant not to. But
+  the drop at that stream's tip flies up to 140 pixels, while the rest lean 40. So for the first four
+  seconds of a stream it takes two such drops.
 
 ## How to use it
 
 A coach suggests eight things to try. The ⓘ button lists them and the keys, and explains the physics.
-Before bending, scattering or filling, it asks for a comb that reads under 100% to be charged again.
-Its advice about a pause, a wet comb, a shut faucet and a damp day comes first, in that order.
+Places here are in the scene's pixels, with the spout at (500, 150).
 
 - **Click or drag the lever** to open the faucet.
 - **Drag the comb** to and fro on the sleeve to charge it. Near the spout it bends the stream, far
   enough to fill the glass. Beside the break it scatters the drops. If it gets wet, use the towel.
   A click on the wall brings the comb there, but a dry one has to be dragged to cross the stream.
 - **Rub on sleeve** charges it for you, and puts it back. If its middle was further right than
-  x = 350, it's left where it starts out, at (210, 425). Places are in the scene's pixels, and the
-  spout is at (500, 150).
+  x = 350, it's left where it starts out, at (210, 425).
 - **Click the spout** in rhythm to set the beads' spacing. A spoon then keeps your beat.
 - **Choose Strobe** to hold the beads still, or mistime its flashes to make them climb. The picture
   is held between flashes, so the screen doesn't blink.
 - **Choose Damp day** to see why it never worked at home.
 - **Pause** stops the water and shows it sharply, in any view. The comb still moves, gets wet and
   dries.
+
+## The coach
+
+- **Charging again.** Before bending, scattering or filling, it asks for a comb that reads under 100%
+  to be charged again. Its advice about a pause, a wet comb, a shut faucet and a damp day comes
+  first, in that order.
+- **Bending** counts once a large drop is 60 pixels to either side of the spout, with a beat or
+  without. The sign stands closer while there's a beat. A large drop has a radius of over 6 pixels.
+- **Scattering** has two signs. "Back away first" stays until the comb has been clear of the stream
+  for two seconds of the water's time, and "Now down here" then points beside the break. It counts
+  once five large drops that broke off close to the comb span 100 pixels from left to right.
 
 ## The rules
 
@@ -53,7 +58,7 @@ Its advice about a pause, a wet comb, a shut faucet and a damp day comes first, 
 | The comb keeps real time | The clock reads each frame's time to about half a millisecond, for its first 30 years, and a frame of up to 50 counts all the time between two readings. So no error builds up. | That a soaked comb takes 15 seconds to dry, at five frame rates and on the page. |
 | The coach sends only a full comb to the stream | It gives the lessons to bend, scatter and fill only when the comb reads 100%, and only then does any sign point between the sleeve and the stream. It asks for another charge only before those lessons, of a comb that reads less, and when no other advice comes first. | That the page shows the advice and the sign that were chosen, and that a lesson stays done. |
 | "Rub on sleeve" doesn't leave the comb by the stream | No errand is planned to end further right than x = 350, give or take a hundredth of a pixel. One that starts with a dry, idle comb is planned to end where that was if it can, and otherwise at (210, 425). | That the comb follows the plan, and stays dry. |
-| Following the coach's signs keeps the comb dry | Nothing. | Going from sign to sign finishes those lessons with a dry comb, at three flows, three beats and four paces. The bend lesson can be finished at its sign at every beat. Stray specks are a matter of chance, and a comb that's held closer than the signs can still get wet. |
+| Following the coach's signs keeps the comb dry | Nothing. | Going from sign to sign finishes bending and scattering with a dry comb: at three flows, three beats and four paces, and at one pace for four flows at every beat. At 60% untapped, the middle four fifths of the large drops then pass the glass's rim over at least 100 pixels. |
 
 It's also proved that the glass never holds more than fits, or more than has landed, that it only
 reads 100% when it's full, and that the comb only reads 0% when it has no charge. The camera's
@@ -73,6 +78,16 @@ All the motion and the picture are only tested. Ripples grow within 6% of the ra
 slender jets gives, at three wavelengths. A tapped stream makes one large drop for each tap, with a
 little one between at a middling beat, and the strobe holds it still. Page tests use the mouse,
 fingers and keys, and read back the figures and the canvas's pixels.
+
+## Limits
+
+- Any touch wets the comb, even a speck's, and specks are a matter of chance. A comb that's held
+  closer than the signs, or that doesn't back away when it's told to, can get wet.
+- Drops that are already flying toward a charged comb can catch it on its way to the sleeve. From the
+  signs, that often happens with a quick beat or a thin stream, unless the charge has mostly gone.
+- The signs are for a comb on the left of the stream. "Rub on sleeve" brings one safely across.
+- The fan is only about 50 pixels wide at full flow. Some beats make every drop so alike that they
+  swing out in one curving file, which still counts as scattering.
 
 ## Where it isn't true to life
 

@@ -1,4 +1,5 @@
-import test_tabs { BrowserTab, css, wait }
+import test_tabs { BrowserTab, becomes_true, css, wait }
+import ./faucet { Faucet }
 import ./layout
 import ./lessons { Lesson }
 import ./player { charge_comb, click_at, color, hold_comb_at, open_page, press_at, reading, scene }
@@ -88,16 +89,6 @@ test "after a damp spell the coach asks for a charge, but any other snag comes f
   expect heading(tab) == "The water is paused"
 }
 
-// Where the dot of a lesson's sign is on the canvas. Only its column is taken from the lesson.
-fn find_dot(tab: BrowserTab, lesson: Lesson) -> Vector {
-  x = (lesson.sign(0.0) else panic("it has no sign")).target.x
-  for y in reverse 0..175 {
-    if has_sign_dot(tab, x.to_int_clamped(0, 779), 4 * y) { return Vector { x, y: F64(4 * y - 3) } }
-  }
-
-  panic("its sign isn't showing")
-}
-
 fn drag_for_a_second(tab: BrowserTab, from: Vector, to: Vector) {
   press_at(tab, from.x, from.y)
   for frame in 1..=20 {
@@ -109,16 +100,25 @@ fn drag_for_a_second(tab: BrowserTab, from: Vector, to: Vector) {
   tab.pointer_up()
 }
 
-test "dragging the comb from sign to sign at an ordinary pace keeps it dry" {
-  set_time_limit(180s)
+// Waits for a sign's dot to show at a place, and then takes the comb there.
+fn go_to_sign(tab: BrowserTab, from: Vector, x: Int, y: Int, is_dragging: Bool) -> Vector {
+  expect becomes_true(5s, () => has_sign_dot(tab, x, y))
+  to = Vector { x: F64(x), y: F64(y) }
+  if is_dragging { drag_for_a_second(tab, from, to) } else { hold_comb_at(tab, to.x, to.y) }
+  to
+}
+
+test "going from sign to sign, by clicks or at an ordinary pace, keeps the comb dry" {
+  set_time_limit(240s)
+  is_dragging = each(false, true)
   tab = open_page()
   tab.type("Faucet", "60")
   charge_comb(tab)
-  high = find_dot(tab, :bend)
-  drag_for_a_second(tab, layout.comb_rest, high)
+  high = go_to_sign(tab, layout.comb_rest, 325, 220, is_dragging)
   wait(6s)
   expect heading(tab) == "Scatter the drops"
-  drag_for_a_second(tab, high, find_dot(tab, :scatter))
+  away = go_to_sign(tab, high, 200, 260, is_dragging)
+  _ = go_to_sign(tab, away, 357, 466, is_dragging)
   wait(3s)
   expect reading(tab, "comb-words") == "100% charged" and heading(tab) == "Tap out a beat"
 
@@ -127,9 +127,39 @@ test "dragging the comb from sign to sign at an ordinary pace keeps it dry" {
   expect heading(tab) == "Tap out a beat"
 }
 
+test "someone who starts with the strobe can click through every lesson, and is then left alone" {
+  set_time_limit(240s)
+  tab = open_page()
+  tab.type("Faucet", "0")
+  tab.click("Strobe")
+  tab.type("Flash timing", "-1")
+  charge_comb(tab)
+  hold_comb_at(tab, 305.0, 220.0)
+  tab.type("Faucet", "60")
+  wait(2s)
+  expect heading(tab) == "Bend the stream" and has_sign_dot(tab, 365, 170)
+  hold_comb_at(tab, 365.0, 170.0)
+  wait(500ms)
+  expect heading(tab) == "Scatter the drops" and has_sign_dot(tab, 200, 260)
+  hold_comb_at(tab, 200.0, 260.0)
+  wait(500ms)
+
+  // This sign goes by where the stream is breaking.
+  levels = List.filled_by(15, row => 340 + 6 * row)
+  level = levels.first_where(y => has_sign_dot(tab, 357, y)) else panic("there is no sign")
+  hold_comb_at(tab, 357.0, F64(level))
+  wait(500ms)
+  expect heading(tab) == "Fill the glass"
+  hold_comb_at(tab, 372.0, 215.0)
+  wait(5s)
+  expect heading(tab) == "The kitchen is yours" and reading(tab, "comb-words") == "100% charged"
+  wet_and_dry(tab)
+  expect heading(tab) == "The kitchen is yours"
+}
+
 test "the sign for tapping points at something that can be tapped" {
   tab = open_page()
-  spout = (Lesson.tap.sign(0.0) else panic("it has no sign")).target
+  spout = (Lesson.tap.sign(Faucet(10), 0.0) else panic("it has no sign")).target
   click_at(tab, spout.x, spout.y)
   wait(400ms)
   click_at(tab, spout.x, spout.y)
@@ -138,7 +168,7 @@ test "the sign for tapping points at something that can be tapped" {
 
 test "clicking the words of the first sign leaves the comb dry" {
   tab = open_page()
-  words = (Lesson.open.sign(0.0) else panic("it has no sign")).at
+  words = (Lesson.open.sign(Faucet(10), 0.0) else panic("it has no sign")).at
   hold_comb_at(tab, words.x, words.y)
   expect reading(tab, "comb-words") == "No charge"
 }

@@ -26,6 +26,9 @@ const tap_strength = 5.5
 // A tap that has no beat to follow shakes the faucet for this many slices.
 const lone_tap = 20
 
+// By this many slices after a stream starts, its tip has reached the sink.
+const first_fall = 250
+
 pub type Percent = Int where 0 <= it <= 100
 
 // The time from one tap to the next, in slices. A whole number makes every beat pour alike.
@@ -41,6 +44,7 @@ pub type Faucet {
   pub beat: Beat? = none,
   pub readonly radius: F64 = 0.0,
   pub readonly since_tap: Int = slowest_beat,
+  since_start: Int = first_fall,
   tremor: F64 = 0.0,
   noise: random.Rng = random.new(1),
 }
@@ -50,10 +54,14 @@ pub fn Faucet.new(opening: Percent) -> Faucet { Faucet { opening } }
 // Whether it's open to more than a trickle.
 pub fn Faucet.is_well_open(self) -> Bool { @opening >= 25 }
 
+// Whether the tip of a new stream may still be in the air.
+pub fn Faucet.has_just_started(self) -> Bool { @since_start < first_fall }
+
 pub fn Faucet.tap(edit self) { @since_tap = 0 }
 
 // The top of the next slice, or none if the faucet is shut.
 pub fn Faucet.next_slice(edit self) -> Joint? {
+  @since_start = if @radius == 0.0 and @opening > 0 { 0 } else { min(@since_start + 1, first_fall) }
   @turn_valve()
   @since_tap = min(@since_tap + 1, slowest_beat)
   if @beat is some(beat) and @since_tap >= beat { @tap() }

@@ -69,6 +69,10 @@ pub fn Kitchen.flow(edit self, ticks: Int) {
       is_cut_off(self) and @stream.charge_drawn == old @stream.charge_drawn
     }
 
+    invariant if (old @comb).is_wet() {
+      @comb.is_wet() and @stream.charge_drawn <= old @stream.charge_drawn
+    }
+
     @tick()
   }
 }

@@ -1,6 +1,7 @@
 // Things to try, in order, and how to tell that each has been done.
 import ./camera { Camera }
 import ./drop { Drop }
+import ./faucet { Faucet }
 import ./kitchen { Kitchen }
 import ./layout { lip }
 import ./vector { Vector }
@@ -8,8 +9,8 @@ import ./vector { Vector }
 pub table Lesson | title: Str          | advice: Str {
   open           | "Open the faucet"   | "It's only trickling. Click or drag its lever, and watch ripples grow until they pinch."
   charge         | "Charge the comb"   | "Drag the comb to the wool sleeve, and rub it to and fro until it's fully charged."
-  bend           | "Bend the stream"   | "Hold the comb beside the top of the stream, and watch it lean over. Don't touch!"
-  scatter        | "Scatter the drops" | "Ease the comb down to where the thread breaks. The drops leave charged, and repel each other."
+  bend           | "Bend the stream"   | "Hold the comb beside the top of the stream, and edge closer until it leans well over. Don't touch!"
+  scatter        | "Scatter the drops" | "Back away, then ease the comb in beside the break. The drops leave charged, and repel each other."
   tap            | "Tap out a beat"    | "Click the spout in rhythm. Each tap makes one large drop, and a spoon keeps your beat."
   strobe         | "Stop time"         | "Choose Strobe. It flashes once for each tap, so every bead is caught where the last one was."
   climb          | "Make water climb"  | "Slide the flash timing to the left. Each flash comes early, and the beads seem to rise."
@@ -33,7 +34,7 @@ pub fn Lesson.is_met(self, scene: Kitchen, watcher: Camera) -> Bool {
     // The signs that follow are placed for a full comb.
     :charge => scene.comb.percent_charged() == 100
     :bend => is_bent(scene)
-    :scatter => scene.stream.drops.count(is_highly_charged) >= 5
+    :scatter => is_scattered(scene)
     :tap => scene.faucet.beat is not none
     :strobe => is_strobing
     :climb => is_strobing and watcher.drift < 0
@@ -41,17 +42,23 @@ pub fn Lesson.is_met(self, scene: Kitchen, watcher: Camera) -> Bool {
   }
 }
 
-// A quick beat bends less from the sign than a slow one does from where the comb starts. So while
-// there's a beat, a smaller bend counts if the comb is where the lesson asks for it.
+fn is_large(drop: Drop) -> Bool { drop.radius() > 6.0 }
+
+// The drop at the tip of a new stream flies far wider than those behind it, so it isn't enough.
 fn is_bent(scene: Kitchen) -> Bool {
-  is_by_the_top = scene.comb.at.y < 280.0 and (scene.comb.at.x - lip.x).abs() < 220.0
-  enough = if scene.faucet.beat is not none and is_by_the_top { 15.0 } else { 45.0 }
-  scene.stream.drops.any(drop => drop.radius() > 6.0 and (drop.at.x - lip.x).abs() > enough)
+  needed = if scene.faucet.has_just_started() { 2 } else { 1 }
+  scene.stream.drops.count(drop => is_large(drop) and (drop.at.x - lip.x).abs() >= 60.0) >= needed
 }
 
-// A drop only gets this much charge if the comb is near it when it breaks off.
+// It takes a moment for newly charged drops to spread out enough to be seen.
+fn is_scattered(scene: Kitchen) -> Bool {
+  places = scene.stream.drops.filter(is_highly_charged).map(drop => drop.at.x).sorted()
+  places.size >= 5 and places[places.size - 1] - places[0] >= 100.0
+}
+
+// A drop only gets this much charge if the comb is close beside it when it breaks off.
 fn is_highly_charged(drop: Drop) -> Bool {
-  drop.radius() > 6.0 and drop.load.charge * 1000 >= drop.load.water * 17
+  is_large(drop) and drop.load.charge * 1000 >= drop.load.water * 20
 }
 
 // A small sign in the scene, which points at what the coach is talking about.
@@ -63,25 +70,40 @@ const lever_sign = Sign {
   target: Vector { x: 704.0, y: 152.0 },
 }
 
-const sleeve_sign = pointing_up("Rub the comb here", 130.0, 625.0)
+const sleeve_sign = pointing_up("Rub the comb here", Vector { x: 130.0, y: 625.0 })
+
+// It's nearly level with the bend. On a steeper way out, the comb would fling drops onto itself.
+const backing_sign = marking_place("Back away first", Vector { x: 200.0, y: 260.0 })
 
 // It stands well to the left, so that it doesn't hide the stream.
-fn marking_place(words: Literal, x: F64, y: F64) -> Sign {
-  Sign { words, at: Vector { x: x - 50.0, y: y - 52.0 }, target: Vector { x, y } }
+fn marking_place(words: Literal, target: Vector) -> Sign {
+  Sign { words, at: target - Vector { x: 50.0, y: 52.0 }, target }
 }
 
-fn pointing_up(words: Literal, x: F64, y: F64) -> Sign {
-  Sign { words, at: Vector { x, y: y + 52.0 }, target: Vector { x, y } }
+fn pointing_up(words: Literal, target: Vector) -> Sign {
+  Sign { words, at: target + Vector { y: 52.0 }, target }
 }
 
-// From any closer, the comb would bend the stream so far that the way down to the next sign would
-// lead into the drops.
-pub fn Lesson.sign(self, break_level: F64) -> Sign? {
+// A beat can break the thread early, which leaves less of it to pull on.
+fn bending_place(source: Faucet) -> Vector {
+  if source.beat is none { Vector { x: 325.0, y: 220.0 } } else { Vector { x: 365.0, y: 170.0 } }
+}
+
+// With no beat the break wanders, so this stays at its average level, which falls as the faucet is
+// opened. A thin stream then throws its specks further, so the comb keeps further from it.
+fn scattering_place(source: Faucet, break_level: F64) -> Vector {
+  closest = 357.0
+  if source.beat is not none { return Vector { x: closest, y: break_level + 15.0 } }
+  opening = F64(source.opening)
+  Vector { x: min(315.0 + 0.7 * opening, closest), y: 325.0 + 2.35 * opening }
+}
+
+pub fn Lesson.sign(self, source: Faucet, break_level: F64) -> Sign? {
   match self {
     :open => lever_sign
     :charge => sleeve_sign
-    :bend => marking_place("Hold it here", 305.0, 220.0)
-    :scatter => marking_place("Now down here", 320.0, break_level)
+    :bend => marking_place("Hold it here", bending_place(source))
+    :scatter => marking_place("Now down here", scattering_place(source, break_level))
     :tap => Sign {
       words: "Tap, tap, tap",
       at: Vector { x: 615.0, y: 190.0 },
@@ -98,15 +120,22 @@ pub fn Lesson.sign(self, break_level: F64) -> Sign? {
 
 fn Snag.sign(self) -> Sign? {
   match self {
-    :wet => pointing_up("Dry it here", 108.0, 315.0)
+    :wet => pointing_up("Dry it here", Vector { x: 108.0, y: 315.0 })
     :shut => lever_sign
     :uncharged => sleeve_sign
     :paused | :damp => none
   }
 }
 
-// The lessons can be done in any order, and one that's done stays done.
-pub type Progress { done: List<Lesson> = [] }
+// Water takes this many ticks to fall from the spout to below the lowest break.
+const straightening_ticks = 1000
+
+pub type Progress {
+  // The lessons can be done in any order, and one that's done stays done.
+  done: List<Lesson> = [],
+  // The tick by which the water that the comb has bent will have fallen out of its way.
+  straight_at: Int = 0,
+}
 
 pub fn Progress.new() -> Progress { Progress {} }
 
@@ -114,7 +143,16 @@ pub fn Progress.has_done(self, lesson: Lesson) -> Bool { @done.has(lesson) }
 
 pub fn Progress.next(self) -> Lesson? { Lesson.all.first_where(lesson => not @has_done(lesson)) }
 
+// A bent stream lies across the comb's way down to the break.
+fn Progress.must_back_away(self, scene: Kitchen) -> Bool { scene.ticks < @straight_at }
+
 pub fn Progress.note(edit self, scene: Kitchen, watcher: Camera) {
+  // Once the comb has been used for bending, the wait doesn't start until it has backed away.
+  (is_near, is_high) = (scene.comb.at.x > 280.0, scene.comb.at.y < 270.0)
+  if is_near and (is_high or not @has_done(:bend) or @must_back_away(scene)) {
+    @straight_at = scene.ticks + straightening_ticks
+  }
+
   for lesson in Lesson.all {
     if not @has_done(lesson) and lesson.is_met(scene, watcher) { @done.push(lesson) }
   }
@@ -150,5 +188,7 @@ pub fn Progress.sign(self, scene: Kitchen, is_paused: Bool, break_level: F64) ->
   }
 
   if @snag(scene, is_paused) is some(snag) { return snag.sign() }
-  (try @next()).sign(break_level)
+  lesson = try @next()
+  if lesson == :scatter and @must_back_away(scene) { return backing_sign }
+  lesson.sign(scene.faucet, break_level)
 }

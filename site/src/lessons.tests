@@ -44,7 +44,7 @@ fn Pupil.drag(edit self, to: Vector, ms: Int) {
 }
 
 fn Pupil.sign(self, lesson: Lesson) -> Vector {
-  (lesson.sign(@follower.focus.y) else panic("it has no sign")).target
+  (lesson.sign(@scene.faucet, @follower.focus.y) else panic("it has no sign")).target
 }
 
 fn Pupil.stroke(edit self, middle: Vector) {
@@ -69,8 +69,13 @@ fn Pupil.follow(edit self, lesson: Lesson, drag_ms: Int) {
   for _ in 0..100 {
     if @progress.has_done(lesson) { return }
     sign = @shown()
-    if sign.words != obeyed { @drag(sign.target, drag_ms) }
-    obeyed = sign.words
+    if sign.words != obeyed {
+      // A click this near the comb would pick it up, and wouldn't bring it to the sign.
+      expect not @scene.comb.touches(sign.target, 26.0)
+      @drag(sign.target, drag_ms)
+      obeyed = sign.words
+    }
+
     @wait(100)
   }
 }
@@ -171,6 +176,32 @@ test "the signs bend and scatter the stream with a dry comb, whatever the flow, 
   }
 }
 
+test "someone who has had to charge the comb again is led from the sleeve to a dry scatter" {
+  set_time_limit(120s)
+  var pupil = charged_pupil(each(25, 60, 100), each(none, some(14), some(30)))
+  pupil.follow(:bend, 1000)
+  pupil.scene.weather = :damp
+  pupil.wait(10_000)
+  pupil.scene.weather = :dry
+  sleeve = pupil.shown().target
+  pupil.drag(sleeve, 500)
+  while pupil.progress.snag(pupil.scene, false) == :uncharged { pupil.stroke(sleeve) }
+  pupil.follow(:scatter, each(frame_ms, 1000))
+  expect pupil.progress.has_done(:scatter) and not pupil.has_got_wet
+}
+
+test "wherever the stream was bent from, the coach waits for the comb to back away" {
+  var pupil = charged_pupil(60, none)
+  pupil.drag(each(Vector { x: 325.0, y: 220.0 }, Vector { x: 340.0, y: 320.0 }), 1000)
+  pupil.wait(8000)
+  expect pupil.shown().words == "Back away first"
+  pupil.drag(pupil.shown().target, frame_ms)
+  pupil.wait(1800)
+  expect pupil.shown().words == "Back away first"
+  pupil.wait(400)
+  expect pupil.shown().words == "Now down here"
+}
+
 test "at every beat, following the coach bends the stream 60 pixels and then scatters it" {
   set_time_limit(120s)
   var pupil = charged_pupil(each(5, 25, 60, 100), each(faucet.quickest_beat..=faucet.slowest_beat))
@@ -217,16 +248,40 @@ test "the bend lesson can be finished at its sign by someone who has already tri
 }
 
 test "a lean of 40 pixels doesn't count as bending, and the coach leads on from there" {
-  var scene = Kitchen(60)
+  var scene = Kitchen(0)
   scene.faucet.beat = 18
   kitchen.rub(edit scene, layout.sleeve)
   kitchen.hold(edit scene, 305.0, 220.0)
+
+  // The water can come at any point of the beat.
+  scene.flow(each(0..18) * faucet.ticks_per_slice)
+  scene.faucet.opening = 60
   var pupil = Pupil { watcher: Camera(scene), scene }
   pupil.hand.point_to(pupil.scene.comb.at)
   pupil.wait(8000)
   expect 30.0 < lean(pupil.scene) < 50.0 and pupil.progress.next() == :bend
   pupil.follow(:bend, each(frame_ms, 1000))
   expect pupil.progress.has_done(:bend) and not pupil.has_got_wet
+}
+
+test "a new stream that's well bent counts within its first four seconds" {
+  var scene = Kitchen(60)
+  kitchen.rub(edit scene, layout.sleeve)
+  kitchen.hold(edit scene, 365.0, 170.0)
+  while not is_bent(scene) and scene.ticks < 2000 { scene.flow(10) }
+  expect is_bent(scene) and scene.faucet.has_just_started()
+}
+
+test "the coach doesn't say that the drops are scattered until they've spread out" {
+  var pupil = charged_pupil(each(25, 60, 100), none)
+  pupil.drag(pupil.sign(:scatter), frame_ms)
+  for _ in 0..500 {
+    if not pupil.progress.has_done(:scatter) { pupil.wait(frame_ms) }
+  }
+
+  large = pupil.scene.stream.drops.filter(is_big)
+  expect pupil.progress.has_done(:scatter)
+  expect large.any(one => large.any(other => other.at.x - one.at.x >= 100.0))
 }
 
 test "at the coach's last sign for scattering, the drops fan out over 100 pixels" {
@@ -239,6 +294,12 @@ test "at the coach's last sign for scattering, the drops fan out over 100 pixels
   expect pupil.progress.has_done(:scatter)
   fan = pupil.measure_fan()
   expect fan >= 100.0 and not pupil.has_got_wet
+}
+
+fn bend_sign(beat: Beat?) -> Vector {
+  var source = Faucet(60)
+  source.beat = beat
+  bending_place(source)
 }
 
 // Whether a full comb that's kept still finishes the bend lesson. It's there before the water is.
@@ -260,13 +321,13 @@ test "at every beat, keeping the comb at its sign bends the stream enough, and l
   set_time_limit(120s)
   opening: Percent = each(5, 60, 100)
   beat: Beat = each(faucet.quickest_beat..=faucet.slowest_beat)
-  expect bends_from(Pupil().sign(:bend), opening, beat)
+  expect bends_from(bend_sign(beat), opening, beat)
   expect not bends_from(layout.comb_rest, opening, beat)
 }
 
 test "bending the stream to the right counts too" {
   beat: Beat? = each(none, some(18))
-  sign = Pupil().sign(:bend)
+  sign = bend_sign(beat)
   expect bends_from(Vector { x: 2.0 * lip.x - sign.x, y: sign.y }, 60, beat)
 }
 

@@ -101,8 +101,10 @@ fn paint_scene(pen: Pen, fitted: Lens) {
   faucet.paint(pen, bench.kitchen.faucet)
   spoon.paint(pen, seen.faucet)
   pen.clear_rect(visible.left, layout.sink_edge - 1.0, visible.right - visible.left, layout.height)
-  if bench.sign is some(sign) { signs.paint(pen, sign, fitted.scale) }
   comb.paint(pen, bench.kitchen.comb)
+
+  // The sign's dot shows over the comb, so that the comb's middle can be lined up with it.
+  if bench.sign is some(sign) { signs.paint(pen, sign, fitted.scale) }
 }
 
 // Wipes a canvas, gives it as many pixels as it covers, and has its pen draw in the scene's units.
