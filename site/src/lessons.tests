@@ -190,6 +190,17 @@ test "someone who has had to charge the comb again is led from the sleeve to a d
   expect pupil.progress.has_done(:scatter) and not pupil.has_got_wet
 }
 
+test "someone who has filled the glass while bending can still scatter the fewest drops" {
+  set_time_limit(120s)
+  var pupil = charged_pupil(each(60, 80, 100), faucet.slowest_beat)
+  pupil.watcher.switch_to(:eye)
+  pupil.follow(:bend, 1000)
+  pupil.wait(6000)
+  expect pupil.progress.has_done(:fill)
+  pupil.follow(:scatter, each(frame_ms, 1000, 3000))
+  expect pupil.progress.has_done(:scatter) and not pupil.has_got_wet
+}
+
 test "wherever the stream was bent from, the coach waits for the comb to back away" {
   var pupil = charged_pupil(60, none)
   pupil.drag(each(Vector { x: 325.0, y: 220.0 }, Vector { x: 340.0, y: 320.0 }), 1000)
