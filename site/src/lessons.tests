@@ -201,6 +201,20 @@ test "someone who has filled the glass while bending can still scatter the fewes
   expect pupil.progress.has_done(:scatter) and not pupil.has_got_wet
 }
 
+test "at every beat, scattering needs only a comb that's at its sign, however gently it came" {
+  set_time_limit(120s)
+  beat: Beat = each(faucet.quickest_beat..=faucet.slowest_beat)
+  var pupil = charged_pupil(each(25, 60, 100), beat)
+  pupil.wait(4000)
+  pupil.drag(pupil.sign(:scatter), 1000)
+
+  // Whatever its arrival stirred up has landed by now, and doesn't count.
+  pupil.wait(4000)
+  pupil.progress = Progress()
+  pupil.wait(2000)
+  expect pupil.progress.has_done(:scatter)
+}
+
 test "wherever the stream was bent from, the coach waits for the comb to back away" {
   var pupil = charged_pupil(60, none)
   pupil.drag(each(Vector { x: 325.0, y: 220.0 }, Vector { x: 340.0, y: 320.0 }), 1000)
