@@ -44,7 +44,8 @@ Places here are in the scene's pixels, with the spout at (500, 150).
   without. The sign stands closer while there's a beat. A large drop has a radius of over 6 pixels.
 - **Scattering** has two signs. "Back away first" stays until the comb has been clear of the stream
   for two seconds of the water's time, and "Now down here" then points beside the break. It counts
-  once five large drops that broke off close to the comb span 100 pixels from left to right.
+  once five large drops that broke off close to the comb are in the air. With no beat, they also have
+  to span 100 pixels from left to right.
 
 ## The rules
 
@@ -56,8 +57,8 @@ Places here are in the scene's pixels, with the spout at (500, 150).
 | Water that touches the comb wets it | After every tick of the water and every move of the comb, a comb that any drop or slice overlaps is wet. It can't jump: water anywhere along a move soaks it. | That a near miss leaves it dry, that drops stick, that none is taken away before it can touch, and a drop's radius and a slice's middle, which the proof takes as given. |
 | A wet comb loses its pull | A wet comb has no charge, draws none into the water and has no pull, however it's rubbed. Drying doesn't bring the charge back, and the air dries it as much in two short frames as in one long one. | That the water feels just that pull, that a dry, charged comb does pull, and how long drying takes. |
 | The comb keeps real time | The clock reads each frame's time to about half a millisecond, for its first 30 years, and a frame of up to 50 counts all the time between two readings. So no error builds up. | That a soaked comb takes 15 seconds to dry, at five frame rates and on the page. |
-| The coach sends only a full comb to the stream | It gives the lessons to bend, scatter and fill only when the comb reads 100%, and only then does any sign point between the sleeve and the stream. It asks for another charge only before those lessons, of a comb that reads less, and when no other advice comes first. | That the page shows the advice and the sign that were chosen, and that a lesson stays done. |
-| "Rub on sleeve" doesn't leave the comb by the stream | No errand is planned to end further right than x = 350, give or take a hundredth of a pixel. One that starts with a dry, idle comb is planned to end where that was if it can, and otherwise at (210, 425). | That the comb follows the plan, and stays dry. |
+| The coach sends only a full comb to the stream | Unless the comb reads 100%, it gives no lesson to bend, scatter or fill, and no sign points between the sleeve and the stream. It asks for another charge only before those lessons, of a comb that reads less, and when no other advice comes first. | That the page shows the advice and the sign that were chosen, and that a lesson stays done. |
+| "Rub on sleeve" doesn't leave the comb by the stream | No errand is planned to end further right than x = 350, give or take a hundredth of a pixel. One for a dry comb that isn't already on an errand is planned to end where the comb was, or at (210, 425) if that was further right. | That the comb follows the plan, and stays dry. |
 | Following the coach's signs keeps the comb dry | Nothing. | Going from sign to sign finishes bending and scattering with a dry comb: at three flows, three beats and four paces, and at one pace for four flows at every beat. At 60% untapped, the middle four fifths of the large drops then pass the glass's rim over at least 100 pixels. |
 
 It's also proved that the glass never holds more than fits, or more than has landed, that it only
@@ -87,7 +88,7 @@ fingers and keys, and read back the figures and the canvas's pixels.
   signs, that often happens with a quick beat or a thin stream, unless the charge has mostly gone.
 - The signs are for a comb on the left of the stream. "Rub on sleeve" brings one safely across.
 - The fan is only about 50 pixels wide at full flow. Some beats make every drop so alike that they
-  swing out in one curving file, which still counts as scattering.
+  stay in one curving file, which still counts as scattering.
 
 ## Where it isn't true to life
 

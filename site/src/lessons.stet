@@ -50,10 +50,12 @@ fn is_bent(scene: Kitchen) -> Bool {
   scene.stream.drops.count(drop => is_large(drop) and (drop.at.x - lip.x).abs() >= 60.0) >= needed
 }
 
-// It takes a moment for newly charged drops to spread out enough to be seen.
+// Newly charged drops take a moment to spread out enough to be seen. A beat can make them so alike
+// that they never do.
 fn is_scattered(scene: Kitchen) -> Bool {
   places = scene.stream.drops.filter(is_highly_charged).map(drop => drop.at.x).sorted()
-  places.size >= 5 and places[places.size - 1] - places[0] >= 100.0
+  places.size >= 5
+    and (scene.faucet.beat is not none or places[places.size - 1] - places[0] >= 100.0)
 }
 
 // A drop only gets this much charge if the comb is close beside it when it breaks off.
