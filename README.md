@@ -10,13 +10,6 @@ stack of thin slices of water, and the ripples, necks and little drops come from
 
 It's written in Stet, whose pages are experimental. It has only been tried in Chromium.
 
-## Open question
-
-- **Should the first drop of a new stream count as a bend?** A large drop that's 60 pixels out is
-  meant to count, and a comb that's at (305, 220) before a tapped stream comes is meant not to. But
-  the drop at that stream's tip flies up to 140 pixels, while the rest lean 40. So for the first four
-  seconds of a stream it takes two such drops.
-
 ## How to use it
 
 A coach suggests eight things to try. The ⓘ button lists them and the keys, and explains the physics.
@@ -24,28 +17,70 @@ Places here are in the scene's pixels, with the spout at (500, 150).
 
 - **Click or drag the lever** to open the faucet.
 - **Drag the comb** to and fro on the sleeve to charge it. Near the spout it bends the stream, far
-  enough to fill the glass. Beside the break it scatters the drops. If it gets wet, use the towel.
+  enough to fill a glass. Beside the break it scatters the drops. If it gets wet, use the towel.
   A click on the wall brings the comb there, but a dry one has to be dragged to cross the stream.
 - **Rub on sleeve** charges it for you, and puts it back. If its middle was further right than
   x = 350, it's left where it starts out, at (210, 425).
+- **Drag a glass** along the sink, or use its slider. A press on a glass takes it, unless the comb
+  covers that spot.
 - **Click the spout** in rhythm to set the beads' spacing. A spoon then keeps your beat.
 - **Choose Strobe** to hold the beads still, or mistime its flashes to make them climb. The picture
   is held between flashes, so the screen doesn't blink.
 - **Choose Damp day** to see why it never worked at home.
 - **Pause** stops the water and shows it sharply, in any view. The comb still moves, gets wet and
-  dries.
+  dries, and the glasses still slide.
+
+## The glasses
+
+- **They slide** between x = 250 and 700, stop 100 apart and never pass. Blue starts at 368, and
+  amber at 650.
+- **Water gets in only over the rim.** What's already below the rims when a glass is slid across it
+  falls behind that glass. A drop that's inside goes along, and so does a piece of thread that's
+  wholly inside. A thread that's only partly in stays where it is.
+- **The comb passes in front of both and stays dry.** Water that's in a glass can't touch it, even
+  while that water is still falling.
+- **A drop counts as it lands,** even in a full glass, which runs over. Water that lands as a thread
+  raises the level but neither count, down to the last of that thread. "Empty it" clears all three,
+  and leaves a drop that's still falling to land.
+- **The level** is rounded down, but any water reads at least 1%.
+- **The books** split the landed water into blue + amber + drained. Drained is whatever missed, ran
+  over, stuck to the comb or was emptied out.
 
 ## The coach
 
-- **Charging again.** Before bending, scattering or filling, it asks for a comb that reads under 100%
-  to be charged again. Its advice about a pause, a wet comb, a shut faucet and a damp day comes
-  first, in that order.
+- **Charging again.** Before bending, scattering or filling, and during a challenge, it asks for a
+  comb that reads under 100% to be charged again. Its advice about a pause, a wet comb, a shut faucet
+  and a damp day comes first, in that order.
 - **Bending** counts once a large drop is 60 pixels to either side of the spout, with a beat or
   without. The sign stands closer while there's a beat. A large drop has a radius of over 6 pixels.
+  In a stream's first four seconds it takes two such drops, since the one at its tip flies far wider
+  than the rest.
 - **Scattering** has two signs. "Back away first" stays until the comb has been clear of the stream
   for two seconds of the water's time, and "Now down here" then points beside the break. It counts
   once five large drops that broke off close to the comb are in the air. With no beat, they also have
   to span 100 pixels from left to right.
+- **Filling** takes either glass, and its sign follows the blue one. If water lands in a glass that's
+  less than 130 from the spout's line, that glass doesn't count until it's emptied. While this lesson
+  is next, the coach then says "Too close to the spout", after all its other warnings.
+
+## The challenges
+
+They start from the panel at any time, one at a time, and the coach offers them after its lessons.
+
+| Challenge | Won when | The coach asks for a glass to be emptied when |
+|-|-|-|
+| Little ones only | One glass has at least 20 little drops and no large one. | It has a large drop, unless the other glass has more little ones. |
+| Sort them | One has at least 20 little and no large, and the other at least 20 large and no little. | It has both sizes. If both have just the same size, it names the one with fewer. |
+| Both sides | Each has at least 10 large. The glasses are locked at 440 and 560 until it ends. | Never. |
+
+- **Starting** or restarting one empties both glasses and starts its clock. The faucet, comb, beat
+  and view stay as they are.
+- **The coach** shows the goal, a hint and the counts in place of its lesson, that lesson's sign and
+  "Too close to the spout". Its other warnings come first, and lessons met along the way still count.
+- **The clock** goes by the water's time, and emptying a glass doesn't reset it. It's shown in whole
+  tenths of a second.
+- **A win** ends it at the moment that the last drop lands. The panel keeps each one's best time
+  until a reload. "Give up" ends it with no time.
 
 ## The rules
 
