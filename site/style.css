@@ -53,7 +53,11 @@ h1 em { color: var(--water) }
 
 .heading > span.wet { color: var(--water) }
 
-.controls, .panel section.controls { display: flex; flex-wrap: wrap; justify-content: space-between; align-items: center; gap: 8px }
+.controls { display: flex; flex-wrap: wrap; justify-content: space-between; align-items: center; gap: 8px }
+
+.tint-blue { --tint: #8dbcff }
+.tint-amber { --tint: #ffb03a }
+.glass .heading > :first-child { color: var(--tint) }
 
 .gauge { height: 5px; margin-bottom: 3px; border-radius: 3px; background: var(--line); overflow: hidden }
 .gauge > div { height: 100%; background: var(--water) }

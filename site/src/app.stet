@@ -1,5 +1,6 @@
 import ./books
 import ./coach
+import ./glass { Tint }
 import ./help
 import ./keys
 import ./panel
@@ -18,7 +19,7 @@ view Page() {
       <panel.CombControls/>
       <panel.TapControls/>
       <panel.SightControls/>
-      <panel.GlassControls/>
+      for tint in Tint.all { <panel.GlassControls tint={tint}/> }
       <books.Books/>
     </div>
   </main>

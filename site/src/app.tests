@@ -132,7 +132,7 @@ test "bending the stream fills the glass, which is painted as full as it says" {
   tab = open_page()
   tab.type("Faucet", "60")
   player.charge_comb(tab)
-  expect reading(tab, "glass-words") == "0% full" and not player.is_water_at(tab, 368, 836)
+  expect reading(tab, "holds-blue") == "0% full" and not player.is_water_at(tab, 368, 836)
   player.hold_comb_at(tab, 365.0, 220.0)
   tab.click("Naked eye")
   wait(1500ms)
@@ -140,11 +140,11 @@ test "bending the stream fills the glass, which is painted as full as it says" {
   wait(100ms)
 
   // The glass is 105 pixels deep, and its bottom is at 842. The surface is 10 pixels across.
-  percent = reading(tab, "glass-words").cut('%').0.to_int() else 0
+  percent = reading(tab, "holds-blue").cut('%').0.to_int() else 0
   surface = 842 - percent * 105 / 100
   expect 20 < percent < 80
   expect player.is_water_at(tab, 410, surface + 7) and not player.is_water_at(tab, 410, surface - 8)
-  tab.click("Empty it")
+  tab.click("Empty it: blue glass")
   wait(100ms)
-  expect reading(tab, "glass-words") == "0% full" and not player.is_water_at(tab, 410, 836)
+  expect reading(tab, "holds-blue") == "0% full" and not player.is_water_at(tab, 410, 836)
 }

@@ -2,6 +2,7 @@
 import ./camera { Camera, Drift, Sight }
 import ./comb { Weather }
 import ./faucet { Beat, Percent }
+import ./glass { Tint }
 import ./hand { Hand }
 import ./kitchen { Kitchen }
 import ./layout { Area }
@@ -70,7 +71,7 @@ pub fn set_drift(drift: Drift) { @camera.drift = drift }
 
 pub fn toggle_pause() { @is_paused = not @is_paused }
 
-pub fn empty_glass() { @kitchen.empty_glass() }
+pub fn empty_glass(tint: Tint) { @kitchen.empty_glass(tint) }
 
 pub fn set_weather(weather: Weather) { @kitchen.weather = weather }
 

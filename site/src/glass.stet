@@ -1,37 +1,108 @@
-// A glass that stands to one side in the sink, where only a bent stream can reach it.
-import ./layout
+// Two glasses that stand in the sink, and the water that they hold.
+import ./layout { Area }
 import ./vector { Vector }
 
 pub const capacity = 2_500_000
+pub const width = 100
 
 // A full glass has its surface this far below the rim.
 const headroom = 9.0
 
-pub type Glass { pub readonly water: Int = 0 }
-  claim 0 <= @water <= capacity
-
-pub fn Glass.new() -> Glass { Glass {} }
-
-// What doesn't fit runs over into the sink.
-pub fn Glass.fill(edit self, amount: Int) {
-  require amount >= 0
-  claim @water == min(old @water + amount, capacity)
-
-  @water += min(amount, capacity - @water)
+pub table Tint | label: Str {
+  blue         | "Blue"
+  amber        | "Amber"
 }
 
-// This rounds down, so that only a full glass reads as 100.
+// Where a glass's middle is.
+pub const leftmost = 250
+pub const rightmost = 700
+pub type Place = Int where leftmost <= it <= rightmost
+
+pub type Glass { pub readonly place: Place, pub readonly water: Int = 0 }
+  claim 0 <= @water <= capacity
+
+// Returns what didn't fit, and has run over.
+fn Glass.fill(edit self, amount: Int) -> Int {
+  require amount >= 0
+  claim @water == min(old @water + amount, capacity) and @water + result == old @water + amount
+
+  kept = min(amount, capacity - @water)
+  @water += kept
+  amount - kept
+}
+
+pub fn Glass.is_full(self) -> Bool { @water == capacity }
+
+// Only a full glass reads as 100, and only an empty one as 0.
 pub fn Glass.percent_full(self) -> Int {
   claim 0 <= result <= 100 and (result == 100) == (@water == capacity)
+  claim (result == 0) == (@water == 0)
 
-  @water * 100 / capacity
+  if @water == 0 { 0 } else { max(@water * 100 / capacity, 1) }
+}
+
+pub fn Glass.area(self) -> Area {
+  Area {
+    left: F64(@place - width / 2),
+    top: layout.rim_level,
+    right: F64(@place + width / 2),
+    bottom: layout.glass_bottom,
+  }
 }
 
 pub fn Glass.surface(self) -> F64 {
-  depth = layout.glass.bottom - layout.glass.top - headroom
-  layout.glass.bottom - depth * F64(@water) / F64(capacity)
+  depth = layout.glass_bottom - layout.rim_level - headroom
+  layout.glass_bottom - depth * F64(@water) / F64(capacity)
 }
 
 pub fn Glass.catches(self, at: Vector) -> Bool {
-  layout.glass.left < at.x < layout.glass.right and at.y > @surface()
+  @area().left < at.x < @area().right and at.y > @surface()
+}
+
+pub type Glasses {
+  pub readonly blue: Glass = Glass { place: 368 },
+  pub readonly amber: Glass = Glass { place: 650 },
+  // The water that has missed them, run over, stuck to the comb or been emptied out.
+  pub readonly drained: Int = 0,
+}
+  // They never overlap or pass each other.
+  claim @amber.place - @blue.place >= width
+  claim @drained >= 0
+
+pub fn Glasses.new() -> Glasses { Glasses {} }
+
+pub fn Glasses.get(self, tint: Tint) -> read Glass {
+  if tint == :blue { @blue } else { @amber }
+}
+
+// Only this file may change a glass, so that the claims above hold.
+fn Glasses.own(self, tint: Tint) -> edit Glass {
+  if tint == :blue { @blue } else { @amber }
+}
+
+// All the water that they've been told of.
+pub spec fn Glasses.total(self) -> Int { @blue.water + @amber.water + @drained }
+
+pub fn Glasses.fill(edit self, tint: Tint, amount: Int) {
+  require amount >= 0
+  claim @total() == (old self).total() + amount
+
+  spilled = @own(tint).fill(amount)
+  @drained += spilled
+}
+
+pub fn Glasses.drain(edit self, amount: Int) {
+  require amount >= 0
+  claim identical(self, Glasses { ..old self, drained: old @drained + amount })
+
+  @drained += amount
+}
+
+pub fn Glasses.empty(edit self, tint: Tint) {
+  claim @get(tint).water == 0 and @drained == old @drained + (old self).get(tint).water
+  claim every other: Tint { other == tint or @get(other) == (old self).get(other) }
+
+  @drained += @get(tint).water
+  edit emptied = @own(tint)
+  emptied = Glass { place: emptied.place }
 }

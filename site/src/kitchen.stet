@@ -1,7 +1,7 @@
 // The whole experiment, which knows nothing about the page.
 import ./comb { Comb, Weather }
 import ./faucet { Faucet, Percent, ticks_per_slice }
-import ./glass { Glass }
+import ./glass { Glasses, Tint }
 import ./layout { Area, lip }
 import ./motion { tick_seconds }
 import ./stream { Stream }
@@ -21,11 +21,11 @@ pub type Kitchen {
   pub weather: Weather = :dry,
   pub readonly comb: Comb = Comb(layout.comb_rest),
   pub readonly stream: Stream = Stream(),
-  pub readonly glass: Glass = Glass(),
+  pub readonly glasses: Glasses = Glasses(),
   pub readonly ticks: Int = 0,
 }
-  // The glass only ever holds water that has come from the stream.
-  claim @glass.water <= @stream.landed.water
+  // Every unit that has landed is in the blue glass, is in the amber one or has drained away.
+  claim @stream.landed.water == @glasses.blue.water + @glasses.amber.water + @glasses.drained
   // A comb that water is touching is wet, whichever of the two moved last.
   claim if is_in_water(@comb, @stream) { @comb.is_wet() }
 
@@ -84,12 +84,12 @@ fn Kitchen.tick(edit self) {
   if @ticks % ticks_per_push == 0 {
     push(edit @stream, @comb)
     @stream.collide()
-    collect(edit @stream, edit @glass)
+    collect(edit @stream, edit @glasses)
   }
 
   @stream.advance(lip.y)
   held = copy @comb
-  wet(edit @comb, edit @stream, (at, radius) => held.touches(at, radius))
+  @glasses.drain(wet(edit @comb, edit @stream, (at, radius) => held.touches(at, radius)))
   @ticks += 1
 }
 
@@ -109,25 +109,30 @@ fn push(edit water: Stream, held: Comb) {
   water.repel(seconds)
 }
 
-// A thread slips between the comb's teeth, so only thinning ever breaks it. Drops stick.
-fn wet(edit held: Comb, edit water: Stream, is_touched: fn(Vector, F64) -> Bool) {
+// A thread slips between the comb's teeth, so only thinning ever breaks it. Drops stick, and
+// this returns how much water they were.
+fn wet(edit held: Comb, edit water: Stream, is_touched: fn(Vector, F64) -> Bool) -> Int {
   claim identical(water.threads, old water.threads)
 
-  if not water.touches(is_touched) { return }
+  if not water.touches(is_touched) { return 0 }
   held.soak()
   water.collect_drops(at => is_touched(at, 0.0))
 }
 
-fn collect(edit water: Stream, edit tumbler: Glass) {
-  for x in [layout.glass.left, layout.glass.right] {
-    water.bounce_off(Vector { x, y: layout.glass.top })
+fn collect(edit water: Stream, edit glasses: Glasses) {
+  for tint in Tint.all {
+    tumbler = copy glasses.get(tint)
+    for x in [tumbler.area().left, tumbler.area().right] {
+      water.bounce_off(Vector { x, y: layout.rim_level })
+    }
+
+    glasses.fill(tint, water.collect(at => tumbler.catches(at)))
   }
 
-  tumbler.fill(water.collect(at => tumbler.catches(at)))
-  _ = water.collect(at => at.y > layout.sink_level)
+  glasses.drain(water.collect(at => at.y > layout.sink_level))
 }
 
-pub fn Kitchen.empty_glass(edit self) { @glass = Glass() }
+pub fn Kitchen.empty_glass(edit self, tint: Tint) { @glasses.empty(tint) }
 
 // The comb is worked by hand, so it goes by real time and not by the water's.
 pub fn Kitchen.carry_comb(edit self, toward: Vector, ms: u16) {
@@ -150,7 +155,8 @@ pub fn Kitchen.carry_comb(edit self, toward: Vector, ms: u16) {
   if is_on(@comb.at, layout.towel) { @comb.wipe(step.length()) }
   @comb.air(ms, @weather)
   held = copy @comb
-  wet(edit @comb, edit @stream, (at, radius) => held.touched_since(start, at, radius))
+  stuck = wet(edit @comb, edit @stream, (at, radius) => held.touched_since(start, at, radius))
+  @glasses.drain(stuck)
 }
 
 fn is_on(comb_at: Vector, cloth: Area) -> Bool {

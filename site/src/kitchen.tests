@@ -129,7 +129,7 @@ pub fn teased(x: F64, y: F64) -> Kitchen {
 // How far to the left of the spout the large drops are headed, at the level of the sink. It goes by
 // the lowest one that's still clear of the glass.
 fn deflection(kitchen: Kitchen) -> F64 {
-  clear = from_the_top(kitchen).filter(drop => drop.at.y < layout.glass.top)
+  clear = from_the_top(kitchen).filter(drop => drop.at.y < layout.rim_level)
   lowest = clear.last_where(is_large) else panic("there are no drops")
   lip.x - lowest.at.x - lowest.velocity.x / lowest.velocity.y * (layout.sink_level - lowest.at.y)
 }
@@ -244,6 +244,7 @@ test "a drop that falls on the comb wets it as soon as it touches, and sticks" {
   expect kitchen.comb.is_wet() and kitchen.comb.charge == 0
   kitchen.flow(25)
   expect kitchen.stream.drops.is_empty() and kitchen.stream.landed.water == 21_447
+  expect kitchen.glasses.drained == 21_447
 }
 
 test "a drop that grazes either end of the comb wets it, and one that just misses doesn't" {
@@ -355,19 +356,19 @@ test "a comb that rests on the sleeve gains nothing" {
 }
 
 test "a straight stream misses the glass, and a bent one fills it to the brim and no further" {
-  expect running(55).glass.water == 0
+  expect running(55).glasses.blue.water == 0
   var kitchen = teased(375.0, 220.0)
-  expect 0 < kitchen.glass.percent_full() < 100
+  expect 0 < kitchen.glasses.blue.percent_full() < 100
   kitchen.flow(5 * settling_ticks)
-  expect kitchen.glass.water == glass.capacity
-  kitchen.empty_glass()
-  expect kitchen.glass.water == 0
+  expect kitchen.glasses.blue.water == glass.capacity
+  kitchen.empty_glass(:blue)
+  expect kitchen.glasses.blue.water == 0
 }
 
 test "no drop gets into the glass through its side" {
   var kitchen = teased(each(330.0, 345.0, 360.0), each(220.0, 430.0))
   kitchen.faucet.beat = none
-  inside = layout.glass.grown(0.0, -4.0)
+  inside = kitchen.glasses.blue.area().grown(0.0, -4.0)
   for _ in 0..1500 {
     before = copy kitchen.stream.drops
     kitchen.flow(ticks_per_push)
@@ -384,7 +385,7 @@ test "a drop bounces off either side of the glass, and one from above falls to i
   kitchen.flow(450)
   expect kitchen.stream.drops.size == 1
   kitchen.flow(450)
-  expect kitchen.stream.drops.is_empty() and kitchen.glass.water == caught
+  expect kitchen.stream.drops.is_empty() and kitchen.glasses.blue.water == caught
 }
 
 type Pixel = Int where 0 <= it <= 900
@@ -433,4 +434,11 @@ test "wherever an uncharged comb is put in the stream, the threads fall as they 
     combed.flow(100)
     expect combed.stream.threads == clear.stream.threads
   }
+}
+
+test "a drop lands in the glass that it's over, and otherwise drains away" {
+  (x, split) = each((368.0, (21_447, 0, 0)), (650.0, (0, 21_447, 0)), (500.0, (0, 0, 21_447)))
+  var kitchen = lone_drop(layout.comb_rest, Vector { x, y: 720.0 }, Vector { y: 200.0 })
+  kitchen.flow(500)
+  expect (kitchen.glasses.blue.water, kitchen.glasses.amber.water, kitchen.glasses.drained) == split
 }

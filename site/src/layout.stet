@@ -15,6 +15,10 @@ pub const valve = Vector { x: 655.0, y: 78.0 }
 pub const sink_edge = 850.0
 pub const sink_level = 868.0
 
+// The top and the bottom of each glass.
+pub const rim_level = 728.0
+pub const glass_bottom = 842.0
+
 pub data Area { left: F64, top: F64, right: F64, bottom: F64 }
 
 pub fn Area.has(self, at: Vector) -> Bool { @left <= at.x <= @right and @top <= at.y <= @bottom }
@@ -34,7 +38,6 @@ pub const scene = Area { left: 0.0, top: 0.0, right: width, bottom: height }
 // The arm reaches in from beyond the edge of even a wide window.
 pub const sleeve = Area { left: -5000.0, top: 520.0, right: 195.0, bottom: 630.0 }
 pub const spout = Area { left: 462.0, top: 35.0, right: 625.0, bottom: 155.0 }
-pub const glass = Area { left: 318.0, top: 728.0, right: 418.0, bottom: 842.0 }
 pub const towel = Area { left: 40.0, top: 95.0, right: 175.0, bottom: 325.0 }
 
 // Where the comb is to begin with.

@@ -2,6 +2,7 @@
 import ./camera { Camera }
 import ./drop { Drop }
 import ./faucet { Faucet }
+import ./glass { Tint }
 import ./kitchen { Kitchen }
 import ./layout { lip }
 import ./vector { Vector }
@@ -38,7 +39,7 @@ pub fn Lesson.is_met(self, scene: Kitchen, watcher: Camera) -> Bool {
     :tap => scene.faucet.beat is not none
     :strobe => is_strobing
     :climb => is_strobing and watcher.drift < 0
-    :fill => scene.glass.percent_full() == 100
+    :fill => Tint.all.any(tint => scene.glasses.get(tint).is_full())
   }
 }
 

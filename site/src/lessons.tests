@@ -98,7 +98,7 @@ fn Pupil.measure_fan(edit self) -> F64 {
   for _ in 0..10_000 / frame_ms {
     for drop in @scene.stream.drops {
       fall = drop.velocity.y * F64(frame_ms) / 1000.0
-      if is_big(drop) and drop.at.y <= layout.glass.top < drop.at.y + fall {
+      if is_big(drop) and drop.at.y <= layout.rim_level < drop.at.y + fall {
         places.push(drop.at.x)
       }
     }
@@ -147,7 +147,7 @@ test "following each lesson's advice finishes that lesson, and no other" {
   pupil.drag(Vector { x: 372.0, y: 215.0 }, 1000)
   for _ in 0..50 {
     pupil.wait(100)
-    expect pupil.progress.has_done(:fill) == (pupil.scene.glass.water == glass.capacity)
+    expect pupil.progress.has_done(:fill) == (pupil.scene.glasses.blue.water == glass.capacity)
   }
 
   expect pupil.progress.next() is none and not pupil.has_got_wet

@@ -4,6 +4,7 @@ import ./bench
 import ./camera { Drift, Sight }
 import ./comb { Weather }
 import ./faucet { quickest_beat, slowest_beat }
+import ./glass { Tint }
 import ./keys
 
 pub view FaucetControls() {
@@ -150,14 +151,22 @@ fn drift_words(drift: Drift, is_tapping: Bool) -> Str {
   }
 }
 
-pub view GlassControls() {
-  live percent = bench.kitchen.glass.percent_full()
+pub view GlassControls(tint: Tint) {
+  live tumbler = bench.kitchen.glasses.get(tint)
 
-  <section aria-label="The glass" class="controls">
+  <section aria-label="The {tint.name} glass" class="glass tint-{tint.name}">
     <div class="heading">
-      <h2>"Glass"</h2>
-      <span id="glass-words">"{@percent}% full"</span>
+      <h2>"{tint.label} glass"</h2>
+      <span id="holds-{tint.name}">"{@tumbler.percent_full()}% full"</span>
     </div>
-    <button class="small" on.click={bench.empty_glass()}>"Empty it"</button>
+    <div class="controls">
+      <button
+        class="small"
+        aria-label="Empty it: {tint.name} glass"
+        on.click={bench.empty_glass(tint)}
+      >
+        "Empty it"
+      </button>
+    </div>
   </section>
 }

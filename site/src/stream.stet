@@ -208,11 +208,14 @@ pub fn Stream.bounce_off(edit self, wall_top: Vector) {
   for index in 0..@drops.size { @drops[index].bounce_off(wall_top) }
 }
 
-// Takes out the drops that have reached somewhere.
-pub fn Stream.collect_drops(edit self, has_landed: fn(Vector) -> Bool) {
+// Takes out the drops that have reached somewhere, and returns how much water they were.
+pub fn Stream.collect_drops(edit self, has_landed: fn(Vector) -> Bool) -> Int {
+  before = @landed.water
   for index in reverse 0..@drops.size {
     if has_landed(@drops[index].at) { @landed = @landed.plus(@drops.remove(index).load) }
   }
+
+  @landed.water - before
 }
 
 // Takes out the water that has reached somewhere, and returns how much it was. A thread is only
@@ -222,7 +225,7 @@ pub fn Stream.collect(edit self, has_landed: fn(Vector) -> Bool) -> Int {
   claim if @is_attached() { (old self).is_attached() }
 
   before = @landed.water
-  @collect_drops(has_landed)
+  _ = @collect_drops(has_landed)
   for index in reverse 0..@threads.size {
     if has_landed(@threads[index].bottom().at) { @land_lowest_slice(index) }
   }
