@@ -76,8 +76,10 @@ h1 em { color: var(--water) }
 
 .panel section.books { gap: 2px }
 .books dl { display: grid; grid-template-columns: auto 1fr; gap: 0 8px; margin: 0 0 4px; font-size: 0.85rem; color: var(--faint) }
-.books dd { margin: 0; text-align: right; font-variant-numeric: tabular-nums }
-.books dd > * { display: inline-block; min-width: 8ch; font-weight: 400; color: var(--ink) }
+.books dd { display: flex; flex-wrap: wrap; justify-content: end; margin: 0; text-align: right; font-variant-numeric: tabular-nums }
+.books .term { display: flex }
+.books i { width: 2.4ch; font-style: normal; text-align: center }
+.books b, .books .term > span { min-width: 7.5ch; font-weight: 400; color: var(--ink) }
 .books dd > b { color: var(--water) }
 
 dialog.help { width: min(38rem, 100% - 24px); max-width: none; background: #10262d }

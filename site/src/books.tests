@@ -3,7 +3,7 @@ import ./player { charge_comb, hold_comb_at, open_page }
 
 with test_tabs
 
-// The three numbers in each of a list's sums.
+// The numbers in each of a list's sums.
 fn sums(tab: BrowserTab, list: Str) -> List<List<Int>> {
   tab.texts(css("#{list} dd"))
     .map(line => line.replace(",", "").split(' ').list().filter_map(word => word.to_int()))
@@ -59,4 +59,28 @@ test "the upper piece of a pinch is listed first" {
   }
 
   expect seen_whole_thread
+}
+
+test "what's emptied out of a full glass has drained, and just as much has landed" {
+  set_time_limit(120s)
+  tab = open_page()
+  tab.type("Faucet", "60")
+  charge_comb(tab)
+  hold_comb_at(tab, 372.0, 215.0)
+  tab.click("Strobe")
+  wait(4s)
+  tab.type("Faucet", "0")
+  wait(1500ms)
+  tab.click("Empty it: amber glass")
+  wait(100ms)
+  [landed, falling] = sums(tab, "totals")[0][1..] else panic("it has three figures")
+  expect falling == 0 and sums(tab, "landed") == [[landed, 2_500_000, 0, landed - 2_500_000]]
+  expect tab.texts(css("#landed dd"))[0].contains(" = 2,500,000 + 0 + ")
+
+  // It's running down the outside.
+  expect player.is_water_at(tab, 313, 790) and player.is_water_at(tab, 422, 790)
+  tab.click("Empty it: blue glass")
+  wait(100ms)
+  expect sums(tab, "landed") == [[landed, 0, 0, landed]]
+  expect not player.is_water_at(tab, 313, 790) and not player.is_water_at(tab, 422, 790)
 }

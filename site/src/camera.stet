@@ -1,6 +1,7 @@
 // The ways of looking at the water. The camera runs the kitchen's clock, and keeps what it has
 // seen.
 import ./faucet { Beat, Faucet, ticks_per_slice }
+import ./glass { Glasses }
 import ./kitchen { Kitchen }
 import ./motion { tick_seconds }
 import ./stream { Stream }
@@ -20,7 +21,13 @@ pub type Drift = Int where -8 <= it <= 8
 const glimpses = 12
 const ticks_per_glimpse = 12
 
-pub data Exposure { stream: Stream, faucet: Faucet }
+pub type Exposure {
+  pub readonly stream: Stream,
+  pub readonly faucet: Faucet,
+  pub readonly glasses: Glasses,
+}
+  // The books are read from one moment, so they add up even while a picture is held.
+  claim @stream.landed.water == @glasses.blue.water + @glasses.amber.water + @glasses.drained
 
 pub type Camera {
   pub readonly sight: Sight = :slow,
@@ -34,7 +41,7 @@ pub type Camera {
   claim @exposures.size >= 1
 
 fn exposure_of(scene: Kitchen) -> Exposure {
-  Exposure { stream: scene.stream, faucet: scene.faucet }
+  Exposure { stream: scene.stream, faucet: scene.faucet, glasses: scene.glasses }
 }
 
 pub fn Camera.new(scene: Kitchen) -> Camera { Camera { exposures: [exposure_of(scene)] } }
