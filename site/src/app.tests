@@ -132,7 +132,8 @@ test "bending the stream fills the glass, which is painted as full as it says" {
   tab = open_page()
   tab.type("Faucet", "60")
   player.charge_comb(tab)
-  expect reading(tab, "holds-blue") == "0% full" and not player.is_water_at(tab, 368, 836)
+  expect reading(tab, "holds-blue") == "0% full, 0 little, 0 large"
+    and not player.is_water_at(tab, 368, 836)
   player.hold_comb_at(tab, 365.0, 220.0)
   tab.click("Naked eye")
   wait(1500ms)
@@ -146,5 +147,6 @@ test "bending the stream fills the glass, which is painted as full as it says" {
   expect player.is_water_at(tab, 410, surface + 7) and not player.is_water_at(tab, 410, surface - 8)
   tab.click("Empty it: blue glass")
   wait(100ms)
-  expect reading(tab, "holds-blue") == "0% full" and not player.is_water_at(tab, 410, 836)
+  expect reading(tab, "holds-blue") == "0% full, 0 little, 0 large"
+    and not player.is_water_at(tab, 410, 836)
 }

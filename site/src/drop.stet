@@ -31,6 +31,8 @@ pub data Drop {
   velocity: Vector,
   stretch: F64 = 0.0,
   stretching: F64 = 0.0,
+  // The last of a thread that's landing gets short enough to be a ball, but isn't counted as a drop.
+  is_remnant: Bool = false,
 }
 
 pub fn water_in_drop(drop: Drop) -> Int { drop.load.water }
@@ -39,6 +41,8 @@ pub fn charge_in_drop(drop: Drop) -> Int { drop.load.charge }
 fn ball_radius(load: Load) -> F64 { (load.volume() * 0.75 / pi).cbrt() }
 
 pub fn Drop.radius(self) -> F64 { ball_radius(@load) }
+
+pub fn Drop.is_large(self) -> Bool { @radius() > 6.0 }
 
 // The drop that a piece of thread has become, or none if it's still too long.
 pub fn from_thread(piece: Thread) -> Drop? {
@@ -51,7 +55,7 @@ pub fn from_thread(piece: Thread) -> Drop? {
   if piece.slices.size > 2 and tallness > roundness { return none }
   center = motion.center_of_mass(piece.joints, piece.slices)
   stretch = tallness.clamp(1.0, roundness) - 1.0
-  Drop { load, at: center.at, velocity: center.velocity, stretch }
+  Drop { load, at: center.at, velocity: center.velocity, stretch, is_remnant: piece.bottom().is_landing }
 }
 
 pub fn Drop.advance(edit self) {
@@ -119,5 +123,6 @@ pub fn Drop.merged_with(self, other: Drop) -> Drop {
     velocity: @velocity.toward(other.velocity, share),
     stretch: min(@stretch + (other.stretch - @stretch) * share + 0.8 * evenness, 0.4),
     stretching: @stretching + (other.stretching - @stretching) * share,
+    is_remnant: @is_remnant and other.is_remnant,
   }
 }

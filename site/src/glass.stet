@@ -1,5 +1,6 @@
 // Two glasses that stand in the sink, and the water that they hold.
 import ./layout { Area }
+import ./load { Units }
 import ./vector { Vector }
 
 pub const capacity = 2_500_000
@@ -18,17 +19,28 @@ pub const leftmost = 250
 pub const rightmost = 700
 pub type Place = Int where leftmost <= it <= rightmost
 
-pub type Glass { pub readonly place: Place, pub readonly water: Int = 0 }
+// Some water that has landed, and how many drops of each size were part of it.
+pub data Catch { water: Units = 0, little: Units = 0, large: Units = 0 }
+
+pub type Glass {
+  pub readonly place: Place,
+  pub readonly water: Int = 0,
+  pub readonly little: Units = 0,
+  pub readonly large: Units = 0,
+}
   claim 0 <= @water <= capacity
 
-// Returns what didn't fit, and has run over.
-fn Glass.fill(edit self, amount: Int) -> Int {
-  require amount >= 0
-  claim @water == min(old @water + amount, capacity) and @water + result == old @water + amount
+// Returns what didn't fit, and has run over. Its drops count all the same.
+fn Glass.fill(edit self, caught: Catch) -> Int {
+  claim @water == min(old @water + caught.water, capacity)
+  claim @water + result == old @water + caught.water
+  claim @little == old @little + caught.little and @large == old @large + caught.large
 
-  kept = min(amount, capacity - @water)
+  kept = min(caught.water, capacity - @water)
   @water += kept
-  amount - kept
+  @little += caught.little
+  @large += caught.large
+  caught.water - kept
 }
 
 pub fn Glass.is_full(self) -> Bool { @water == capacity }
@@ -83,11 +95,10 @@ fn Glasses.own(self, tint: Tint) -> edit Glass {
 // All the water that they've been told of.
 pub spec fn Glasses.total(self) -> Int { @blue.water + @amber.water + @drained }
 
-pub fn Glasses.fill(edit self, tint: Tint, amount: Int) {
-  require amount >= 0
-  claim @total() == (old self).total() + amount
+pub fn Glasses.fill(edit self, tint: Tint, caught: Catch) {
+  claim @total() == (old self).total() + caught.water
 
-  spilled = @own(tint).fill(amount)
+  spilled = @own(tint).fill(caught)
   @drained += spilled
 }
 
@@ -99,7 +110,8 @@ pub fn Glasses.drain(edit self, amount: Int) {
 }
 
 pub fn Glasses.empty(edit self, tint: Tint) {
-  claim @get(tint).water == 0 and @drained == old @drained + (old self).get(tint).water
+  claim @get(tint) == Glass { place: (old self).get(tint).place }
+  claim @drained == old @drained + (old self).get(tint).water
   claim every other: Tint { other == tint or @get(other) == (old self).get(other) }
 
   @drained += @get(tint).water

@@ -2,15 +2,25 @@ test "a glass reads 1% from its first unit, and is otherwise rounded down" {
   (water, percent) =
     each((0, 0), (1, 1), (49_999, 1), (50_000, 2), (2_499_999, 99), (2_500_000, 100))
   var glasses = Glasses()
-  glasses.fill(:amber, water)
+  glasses.fill(:amber, Catch { water })
   expect glasses.amber.percent_full() == percent and glasses.blue.percent_full() == 0
 }
 
 test "what runs over or is emptied out has drained" {
   var glasses = Glasses()
-  glasses.fill(:blue, 2_500_070)
-  glasses.fill(:amber, 300)
+  glasses.fill(:blue, Catch { water: 2_500_070 })
+  glasses.fill(:amber, Catch { water: 300 })
   expect (glasses.blue.water, glasses.amber.water, glasses.drained) == (2_500_000, 300, 70)
   glasses.empty(:blue)
   expect (glasses.blue.water, glasses.amber.water, glasses.drained) == (0, 300, 2_500_070)
+}
+
+test "drops count even in a full glass, and emptying clears that glass's counts alone" {
+  var glasses = Glasses()
+  glasses.fill(:blue, Catch { water: capacity, little: 1, large: 40 })
+  glasses.fill(:blue, Catch { water: 70_000, little: 2, large: 1 })
+  glasses.fill(:amber, Catch { water: 300, little: 1 })
+  expect (glasses.blue.little, glasses.blue.large) == (3, 41)
+  glasses.empty(:blue)
+  expect (glasses.blue.little, glasses.blue.large, glasses.amber.little) == (0, 0, 1)
 }

@@ -116,7 +116,7 @@ fn wet(edit held: Comb, edit water: Stream, is_touched: fn(Vector, F64) -> Bool)
 
   if not water.touches(is_touched) { return 0 }
   held.soak()
-  water.collect_drops(at => is_touched(at, 0.0))
+  water.collect_drops(at => is_touched(at, 0.0)).water
 }
 
 fn collect(edit water: Stream, edit glasses: Glasses) {
@@ -129,7 +129,7 @@ fn collect(edit water: Stream, edit glasses: Glasses) {
     glasses.fill(tint, water.collect(at => tumbler.catches(at)))
   }
 
-  glasses.drain(water.collect(at => at.y > layout.sink_level))
+  glasses.drain(water.collect(at => at.y > layout.sink_level).water)
 }
 
 pub fn Kitchen.empty_glass(edit self, tint: Tint) { @glasses.empty(tint) }

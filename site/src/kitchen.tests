@@ -442,3 +442,26 @@ test "a drop lands in the glass that it's over, and otherwise drains away" {
   kitchen.flow(500)
   expect (kitchen.glasses.blue.water, kitchen.glasses.amber.water, kitchen.glasses.drained) == split
 }
+
+// One piece of thread that's just above the rims, with the faucet shut.
+pub fn lone_thread(x: F64, slices: Int) -> Kitchen {
+  Kitchen {
+    faucet: Faucet(0),
+    stream: stream.of_thread(thread.falling(Vector { x, y: 726.0 }, slices)),
+  }
+}
+
+test "water that lands as a thread raises the level but neither count, down to the last of it" {
+  slices = each(24, 30, 40)
+  var kitchen = lone_thread(368.0, slices)
+  kitchen.flow(1000)
+  blue = kitchen.glasses.blue
+  expect kitchen.stream.pinches == 0 and blue.water == 3393 * slices
+  expect blue.little == 0 and blue.large == 0
+}
+
+test "a short piece that rounds off before it lands counts as one drop" {
+  var kitchen = lone_thread(368.0, 10)
+  kitchen.flow(1000)
+  expect (kitchen.glasses.blue.water, kitchen.glasses.blue.large) == (33_930, 1)
+}

@@ -43,12 +43,10 @@ pub fn Lesson.is_met(self, scene: Kitchen, watcher: Camera) -> Bool {
   }
 }
 
-fn is_large(drop: Drop) -> Bool { drop.radius() > 6.0 }
-
 // The drop at the tip of a new stream flies far wider than those behind it, so it isn't enough.
 fn is_bent(scene: Kitchen) -> Bool {
   needed = if scene.faucet.has_just_started() { 2 } else { 1 }
-  scene.stream.drops.count(drop => is_large(drop) and (drop.at.x - lip.x).abs() >= 60.0) >= needed
+  scene.stream.drops.count(drop => drop.is_large() and (drop.at.x - lip.x).abs() >= 60.0) >= needed
 }
 
 // Newly charged drops take a moment to spread out enough to be seen. A beat can make them so alike
@@ -61,7 +59,7 @@ fn is_scattered(scene: Kitchen) -> Bool {
 
 // A drop only gets this much charge if the comb is close beside it when it breaks off.
 fn is_highly_charged(drop: Drop) -> Bool {
-  is_large(drop) and drop.load.charge * 1000 >= drop.load.water * 20
+  drop.is_large() and drop.load.charge * 1000 >= drop.load.water * 20
 }
 
 // A small sign in the scene, which points at what the coach is talking about.

@@ -4,7 +4,7 @@ import ./bench
 import ./camera { Drift, Sight }
 import ./comb { Weather }
 import ./faucet { quickest_beat, slowest_beat }
-import ./glass { Tint }
+import ./glass { Glass, Tint }
 import ./keys
 
 pub view FaucetControls() {
@@ -157,7 +157,7 @@ pub view GlassControls(tint: Tint) {
   <section aria-label="The {tint.name} glass" class="glass tint-{tint.name}">
     <div class="heading">
       <h2>"{tint.label} glass"</h2>
-      <span id="holds-{tint.name}">"{@tumbler.percent_full()}% full"</span>
+      <span id="holds-{tint.name}">"{@tumbler.percent_full()}% full, {counts(@tumbler)}"</span>
     </div>
     <div class="controls">
       <button
@@ -169,4 +169,8 @@ pub view GlassControls(tint: Tint) {
       </button>
     </div>
   </section>
+}
+
+pub fn counts(tumbler: Glass) -> Text {
+  "{tumbler.little.with_commas()} little, {tumbler.large.with_commas()} large"
 }

@@ -1,5 +1,6 @@
 // All the water that's in the air, and the books that account for it.
 import ./drop { Drop, charge_in_drop, water_in_drop }
+import ./glass { Catch }
 import ./load { Load, Units }
 import ./thread { Joint, Thread, charge_in, water_in }
 import ./vector { Vector }
@@ -208,29 +209,36 @@ pub fn Stream.bounce_off(edit self, wall_top: Vector) {
   for index in 0..@drops.size { @drops[index].bounce_off(wall_top) }
 }
 
-// Takes out the drops that have reached somewhere, and returns how much water they were.
-pub fn Stream.collect_drops(edit self, has_landed: fn(Vector) -> Bool) -> Int {
-  before = @landed.water
+// Takes out the drops that have reached somewhere, and counts them.
+pub fn Stream.collect_drops(edit self, has_landed: fn(Vector) -> Bool) -> Catch {
+  claim result.water == @landed.water - old @landed.water
+
+  var caught = Catch {}
   for index in reverse 0..@drops.size {
-    if has_landed(@drops[index].at) { @landed = @landed.plus(@drops.remove(index).load) }
+    if not has_landed(@drops[index].at) { continue }
+    landing = @drops.remove(index)
+    @landed = @landed.plus(landing.load)
+    caught.water += landing.load.water
+    if landing.is_remnant { continue }
+    if landing.is_large() { caught.large += 1 } else { caught.little += 1 }
   }
 
-  @landed.water - before
+  caught
 }
 
-// Takes out the water that has reached somewhere, and returns how much it was. A thread is only
-// ever taken from its lower end, so this can't cut one in two.
-pub fn Stream.collect(edit self, has_landed: fn(Vector) -> Bool) -> Int {
-  claim result == @landed.water - old @landed.water and result >= 0
+// Takes out the water that has reached somewhere, and returns what it was. A thread is only ever
+// taken from its lower end, so this can't cut one in two.
+pub fn Stream.collect(edit self, has_landed: fn(Vector) -> Bool) -> Catch {
+  claim result.water == @landed.water - old @landed.water
   claim if @is_attached() { (old self).is_attached() }
 
   before = @landed.water
-  _ = @collect_drops(has_landed)
+  as_drops = @collect_drops(has_landed)
   for index in reverse 0..@threads.size {
     if has_landed(@threads[index].bottom().at) { @land_lowest_slice(index) }
   }
 
-  @landed.water - before
+  Catch { ..as_drops, water: @landed.water - before }
 }
 
 fn Stream.land_lowest_slice(edit self, index: Int) {

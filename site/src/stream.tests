@@ -20,6 +20,10 @@ pub fn holding(drops: List<Drop>) -> Stream {
   Stream { drops, water_poured, charge_drawn: drops.sum(charge_in_drop), starts: drops.size }
 }
 
+pub fn of_thread(piece: Thread) -> Stream {
+  Stream { threads: [piece], water_poured: piece.load().water, starts: 1 }
+}
+
 test "a wobbling thread pinches into one large drop for each wobble" {
   var stream = Stream()
   pour_for(edit stream, 300)
@@ -53,7 +57,7 @@ test "drops that meet gently bounce apart, and keep their momentum" {
 
 test "only what has reached the floor lands" {
   var stream = holding([drop_at(100.0, 0.0, 500, 3), drop_at(300.0, 0.0, 70, 2)])
-  expect stream.collect(at => at.y > 200.0) == 70
+  expect stream.collect(at => at.y > 200.0) == Catch { water: 70, little: 1 }
   expect stream.landed == Load { water: 70, charge: 2 }
   expect stream.falling() == Load { water: 500, charge: 3 }
 }
@@ -61,8 +65,8 @@ test "only what has reached the floor lands" {
 test "something in the middle of a thread takes no water from it" {
   var stream = Stream()
   pour_for(edit stream, 30)
-  expect stream.collect(at => 20.0 < at.y < 40.0) == 0
-  expect stream.collect(at => at.y > 20.0) > 0
+  expect stream.collect(at => 20.0 < at.y < 40.0) == Catch {}
+  expect stream.collect(at => at.y > 20.0).water > 0
   expect stream.threads.size == 1
 }
 
@@ -77,4 +81,10 @@ test "an uncharged drop isn't pushed" {
   var stream = holding([drop_at(100.0, 0.0, 90_000, 0), drop_at(150.0, 0.0, 10_000, 300)])
   stream.repel(0.1)
   expect stream.drops.all(drop => drop.velocity == Vector {})
+}
+
+test "a drop is large once its radius is over 6, which takes 9,048 units" {
+  var stream = holding([9047, 9048, 50_000].map(water => drop_at(300.0, 0.0, water, 0)))
+  expect stream.collect(at => at.y > 200.0) == Catch { water: 68_095, little: 1, large: 2 }
+  expect stream.collect(at => at.y > 200.0) == Catch {}
 }

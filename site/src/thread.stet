@@ -12,7 +12,12 @@ const shortest_slice = 1.2
 const tallest_slice = 3.0
 
 // The boundary between two slices, or one end of a thread.
-pub data Joint { at: Vector, velocity: Vector = Vector {} }
+pub data Joint {
+  at: Vector,
+  velocity: Vector = Vector {},
+  // Whether it's the lower end because the water below it has landed.
+  is_landing: Bool = false,
+}
 
 // A stack of round slices, from the top down. Slice i lies between joints i and i + 1, and keeps
 // its water as they move, so it gets thinner as they draw apart.
@@ -103,6 +108,7 @@ pub fn Thread.drain(edit self) -> Load {
   claim @slices + [result] == old @slices
 
   @joints.truncate(@slices.size)
+  @joints[@slices.size - 1].is_landing = true
   @slices.remove(@slices.size - 1)
 }
 

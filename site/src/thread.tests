@@ -10,6 +10,18 @@ pub fn stack(loads: [(Int, Int)]) -> Thread {
   }
 }
 
+// A piece that has let go, and is falling at 300 pixels a second. Its radius is 6.
+pub fn falling(bottom: Vector, slices: Int) -> Thread {
+  Thread {
+    slices: List.filled(slices, Load { water: 3393 }),
+    joints: List.filled_by(slices + 1, i => Joint {
+      at: bottom - Vector { y: 3.0 * F64(slices - i) },
+      velocity: Vector { y: 300.0 },
+    }),
+    is_hanging: false,
+  }
+}
+
 pub fn contents(thread: Thread) -> List<(Int, Int)> {
   thread.slices.map(slice => (Int(slice.water), Int(slice.charge)))
 }
