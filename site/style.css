@@ -36,7 +36,7 @@ h1 em { color: var(--water) }
 .darkened #room { opacity: 0.36 }
 
 #scene { touch-action: none; user-select: none; -webkit-tap-highlight-color: transparent }
-#scene.over-comb, #scene.over-lever { cursor: grab }
+#scene.over-comb, #scene.over-lever, #scene.over-glass { cursor: grab }
 #scene.over-spout { cursor: pointer }
 #scene.holding { cursor: grabbing }
 
@@ -58,6 +58,7 @@ h1 em { color: var(--water) }
 .tint-blue { --tint: #8dbcff }
 .tint-amber { --tint: #ffb03a }
 .glass .heading > :first-child { color: var(--tint) }
+.panel .glass input[type="range"] { flex: 1; width: 0; accent-color: var(--tint) }
 
 .gauge { height: 5px; margin-bottom: 3px; border-radius: 3px; background: var(--line); overflow: hidden }
 .gauge > div { height: 100%; background: var(--water) }

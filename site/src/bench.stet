@@ -2,7 +2,7 @@
 import ./camera { Camera, Drift, Sight }
 import ./comb { Weather }
 import ./faucet { Beat, Percent }
-import ./glass { Tint }
+import ./glass { Place, Tint }
 import ./hand { Hand }
 import ./kitchen { Kitchen }
 import ./layout { Area }
@@ -70,6 +70,8 @@ pub fn look_with(sight: Sight) {
 pub fn set_drift(drift: Drift) { @camera.drift = drift }
 
 pub fn toggle_pause() { @is_paused = not @is_paused }
+
+pub fn slide_glass(tint: Tint, toward: Place) { @kitchen.slide_glass(tint, toward) }
 
 pub fn empty_glass(tint: Tint) { @kitchen.empty_glass(tint) }
 

@@ -1,5 +1,6 @@
 // A piece of the stream that has pulled itself into a ball.
 import math { pi }
+import ./glass { Side }
 import ./load { Load }
 import ./motion { surface_tension, tick_seconds }
 import ./thread { Thread, charge_in, water_in }
@@ -31,7 +32,9 @@ pub data Drop {
   velocity: Vector,
   stretch: F64 = 0.0,
   stretching: F64 = 0.0,
-  // The last of a thread that's landing gets short enough to be a ball, but isn't counted as a drop.
+  side: Side = :above,
+  // The last of a thread that's landing gets short enough to be a ball, but isn't counted as a
+  // drop.
   is_remnant: Bool = false,
 }
 
@@ -55,7 +58,14 @@ pub fn from_thread(piece: Thread) -> Drop? {
   if piece.slices.size > 2 and tallness > roundness { return none }
   center = motion.center_of_mass(piece.joints, piece.slices)
   stretch = tallness.clamp(1.0, roundness) - 1.0
-  Drop { load, at: center.at, velocity: center.velocity, stretch, is_remnant: piece.bottom().is_landing }
+  Drop {
+    load,
+    at: center.at,
+    velocity: center.velocity,
+    stretch,
+    side: piece.bottom().side,
+    is_remnant: piece.bottom().is_landing,
+  }
 }
 
 pub fn Drop.advance(edit self) {
@@ -91,6 +101,7 @@ pub fn Drop.repulsion_from(self, other: Drop) -> Vector {
 pub fn Drop.touches(self, other: Drop) -> Bool {
   // Most drops are far apart, and this saves working out their sizes.
   if (@at.y - other.at.y).abs() > 60.0 { return false }
+  if @side.is_walled_off_from(other.side) { return false }
   @at.distance_to(other.at) < @radius() + other.radius()
 }
 
@@ -123,6 +134,7 @@ pub fn Drop.merged_with(self, other: Drop) -> Drop {
     velocity: @velocity.toward(other.velocity, share),
     stretch: min(@stretch + (other.stretch - @stretch) * share + 0.8 * evenness, 0.4),
     stretching: @stretching + (other.stretching - @stretching) * share,
+    side: if @side == :above { other.side } else { @side },
     is_remnant: @is_remnant and other.is_remnant,
   }
 }

@@ -19,6 +19,16 @@ pub const leftmost = 250
 pub const rightmost = 700
 pub type Place = Int where leftmost <= it <= rightmost
 
+// Which side of the glasses' walls some water is on. Its position can't say, since a glass may have
+// been slid in front of it.
+pub type Side = above | outside | inside(Tint)
+
+pub fn Side.is_in_glass(self) -> Bool { self is :inside(_) }
+
+pub fn Side.is_walled_off_from(self, other: Side) -> Bool {
+  self != :above and other != :above and self != other
+}
+
 // Some water that has landed, and how many drops of each size were part of it.
 pub data Catch { water: Units = 0, little: Units = 0, large: Units = 0 }
 
@@ -67,9 +77,7 @@ pub fn Glass.surface(self) -> F64 {
   layout.glass_bottom - depth * F64(@water) / F64(capacity)
 }
 
-pub fn Glass.catches(self, at: Vector) -> Bool {
-  @area().left < at.x < @area().right and at.y > @surface()
-}
+fn Glass.spans(self, x: F64) -> Bool { @area().left < x < @area().right }
 
 pub type Glasses {
   pub readonly blue: Glass = Glass { place: 368 },
@@ -90,6 +98,46 @@ pub fn Glasses.get(self, tint: Tint) -> read Glass {
 // Only this file may change a glass, so that the claims above hold.
 fn Glasses.own(self, tint: Tint) -> edit Glass {
   if tint == :blue { @blue } else { @amber }
+}
+
+// The side that water is on, now that it has moved to `at`.
+pub fn Glasses.side_of(self, at: Vector, was: Side) -> Side {
+  // It can only have got into a glass from above that glass's rim.
+  claim if result is :inside(tint) {
+    (was == :above or was == result) and (at.x - F64(@get(tint).place)).abs() <= 50.0
+  }
+
+  // Water that's below the rims is never left free to get in later.
+  claim (result == :above) == not (at.y > layout.rim_level)
+
+  if not (at.y > layout.rim_level) { return :above }
+  for tint in Tint.all {
+    if @get(tint).spans(at.x) and (was == :above or was == :inside(tint)) { return :inside(tint) }
+  }
+
+  :outside
+}
+
+// Moves a glass as near to `toward` as the other one allows.
+pub fn Glasses.slide(edit self, tint: Tint, toward: Place) {
+  claim match tint {
+    :blue => @blue.place == min(toward, @amber.place - 100) and @amber == old @amber
+    :amber => @amber.place == max(toward, @blue.place + 100) and @blue == old @blue
+  }
+
+  claim holds_the_same(self, old self)
+
+  match tint {
+    :blue => @blue.place = min(toward, @amber.place - width)
+    :amber => @amber.place = max(toward, @blue.place + width)
+  }
+}
+
+// The two differ in nothing but where the glasses stand.
+pub spec fn holds_the_same(one: Glasses, other: Glasses) -> Bool {
+  one.blue == Glass { ..other.blue, place: one.blue.place }
+    and one.amber == Glass { ..other.amber, place: one.amber.place }
+    and one.drained == other.drained
 }
 
 // All the water that they've been told of.

@@ -24,3 +24,12 @@ test "drops count even in a full glass, and emptying clears that glass's counts 
   glasses.empty(:blue)
   expect (glasses.blue.little, glasses.blue.large, glasses.amber.little) == (0, 0, 1)
 }
+
+test "the glasses stop against each other" {
+  var glasses = Glasses()
+  glasses.slide(:blue, 700)
+  expect (glasses.blue.place, glasses.amber.place) == (550, 650)
+  glasses.slide(:blue, 250)
+  glasses.slide(:amber, 250)
+  expect (glasses.blue.place, glasses.amber.place) == (250, 350)
+}

@@ -71,3 +71,23 @@ test "the help lists the keys, and takes them while it's open" {
   tab.press("escape")
   expect not tab.is_visible(role(:dialog)) and reading(tab, "opening-words") == "10% open"
 }
+
+test "the glasses' sliders stop where the glasses do, and their arrows leave the comb alone" {
+  tab = open_page()
+  for (slider, key, blue, amber) in [
+    ("Blue glass", "right", "369", "650"),
+    ("Blue glass", "end", "550", "650"),
+    ("Blue glass", "right", "550", "650"),
+    ("Blue glass", "left", "549", "650"),
+    ("Blue glass", "home", "250", "650"),
+    ("Amber glass", "home", "250", "350"),
+    ("Amber glass", "left", "250", "350"),
+    ("Amber glass", "end", "250", "700"),
+  ] {
+    tab.press_in(slider, key)
+    expect player.glass_places(tab) == (blue, amber)
+  }
+
+  wait(400ms)
+  expect is_comb_at(tab, 210, 425)
+}

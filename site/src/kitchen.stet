@@ -1,7 +1,7 @@
 // The whole experiment, which knows nothing about the page.
 import ./comb { Comb, Weather }
 import ./faucet { Faucet, Percent, ticks_per_slice }
-import ./glass { Glasses, Tint }
+import ./glass { Glasses, Place, Tint }
 import ./layout { Area, lip }
 import ./motion { tick_seconds }
 import ./stream { Stream }
@@ -31,22 +31,28 @@ pub type Kitchen {
 
 pub fn Kitchen.new(opening: Percent) -> Kitchen { Kitchen { faucet: Faucet(opening) } }
 
-// Whether any drop, or any slice of any thread, is touching the comb.
+// Whether any drop, or any slice of any thread, is touching the comb. The comb passes in front of
+// the glasses, so it can't touch water that's in one.
 spec fn is_in_water(held: Comb, water: Stream) -> Bool {
-  (any drop in water.drops { held.touches(drop.at, drop.radius()) })
+  (any drop in water.drops {
+    held.touches(drop.at, drop.radius()) and not drop.side.is_in_glass()
+  })
     or any thread in water.threads {
       any slice in 0..thread.slices.size {
-        held.touches(thread.middle(slice), thread.radius(slice))
+        held.touches(thread.middle(slice), thread.radius(slice)) and not thread.is_in_glass(slice)
       }
     }
 }
 
 // Whether any of them was touching it on its way from `start`.
 spec fn was_in_water(held: Comb, start: Vector, water: Stream) -> Bool {
-  (any drop in water.drops { held.touched_since(start, drop.at, drop.radius()) })
+  (any drop in water.drops {
+    held.touched_since(start, drop.at, drop.radius()) and not drop.side.is_in_glass()
+  })
     or any thread in water.threads {
       any slice in 0..thread.slices.size {
         held.touched_since(start, thread.middle(slice), thread.radius(slice))
+          and not thread.is_in_glass(slice)
       }
     }
 }
@@ -83,6 +89,7 @@ fn Kitchen.tick(edit self) {
   if @ticks % ticks_per_slice == 0 { pour(edit @stream, edit @faucet) }
   if @ticks % ticks_per_push == 0 {
     push(edit @stream, @comb)
+    locate(edit @stream, @glasses)
     @stream.collide()
     collect(edit @stream, edit @glasses)
   }
@@ -116,7 +123,11 @@ fn wet(edit held: Comb, edit water: Stream, is_touched: fn(Vector, F64) -> Bool)
 
   if not water.touches(is_touched) { return 0 }
   held.soak()
-  water.collect_drops(at => is_touched(at, 0.0)).water
+  water.collect_drops((at, side) => is_touched(at, 0.0) and not side.is_in_glass()).water
+}
+
+fn locate(edit water: Stream, glasses: Glasses) {
+  water.locate((at, was) => glasses.side_of(at, was))
 }
 
 fn collect(edit water: Stream, edit glasses: Glasses) {
@@ -126,13 +137,32 @@ fn collect(edit water: Stream, edit glasses: Glasses) {
       water.bounce_off(Vector { x, y: layout.rim_level })
     }
 
-    glasses.fill(tint, water.collect(at => tumbler.catches(at)))
+    glasses.fill(
+      tint,
+      water.collect((at, side) => side == :inside(tint) and at.y > tumbler.surface()),
+    )
   }
 
-  glasses.drain(water.collect(at => at.y > layout.sink_level).water)
+  glasses.drain(water.collect((at, _) => at.y > layout.sink_level).water)
 }
 
 pub fn Kitchen.empty_glass(edit self, tint: Tint) { @glasses.empty(tint) }
+
+pub fn Kitchen.slide_glass(edit self, tint: Tint, toward: Place) {
+  // It changes nothing that a glass holds, and cuts no thread.
+  claim glass.holds_the_same(@glasses, old @glasses)
+  claim stream.has_same_loads(@stream, old @stream)
+
+  // Water that has only just passed the rims goes by where the glasses stood as it did.
+  locate(edit @stream, @glasses)
+  from = copy @glasses.get(tint).place
+  @glasses.slide(tint, toward)
+  @stream.carry(:inside(tint), F64(@glasses.get(tint).place - from))
+
+  // A thread that's left behind no longer has the glass between it and the comb.
+  locate(edit @stream, @glasses)
+  if @stream.touches((at, radius) => @comb.touches(at, radius)) { @comb.soak() }
+}
 
 // The comb is worked by hand, so it goes by real time and not by the water's.
 pub fn Kitchen.carry_comb(edit self, toward: Vector, ms: u16) {

@@ -389,7 +389,17 @@ test "a drop bounces off either side of the glass, and one from above falls to i
 }
 
 type Pixel = Int where 0 <= it <= 900
-type Move = open(Percent) | keep(Beat?) | tap | charge | dry | hold(Pixel, Pixel) | wait(u8)
+
+type Move =
+  | open(Percent)
+  | keep(Beat?)
+  | tap
+  | charge
+  | dry
+  | hold(Pixel, Pixel)
+  | wait(u8)
+  | slide(Tint, Place)
+  | empty(Tint)
 
 fn is_sound(thread: Thread) -> Bool {
   thread.joints.all(joint => joint.at.length() < 3000.0 and joint.velocity.length() < 1500.0)
@@ -408,11 +418,15 @@ test "whatever is done to it, the water stays calm and accounted for" (moves: Li
       :dry => rub(edit kitchen, layout.towel)
       :hold(x, y) => hold(edit kitchen, F64(x), F64(y))
       :wait(ticks) => kitchen.flow(4 * Int(ticks))
+      :slide(tint, place) => kitchen.slide_glass(tint, place)
+      :empty(tint) => kitchen.empty_glass(tint)
     }
 
     kitchen.flow(40)
     stream = kitchen.stream
     expect stream.falling().water + stream.landed.water == stream.water_poured
+    Glasses { blue, amber, drained } = kitchen.glasses
+    expect blue.water + amber.water + drained == stream.landed.water
     expect stream.threads.all(is_sound) and stream.drops.size < 150
     expect stream.drops.all(drop => drop.velocity.length() < 1500.0)
   }
@@ -464,4 +478,108 @@ test "a short piece that rounds off before it lands counts as one drop" {
   var kitchen = lone_thread(368.0, 10)
   kitchen.flow(1000)
   expect (kitchen.glasses.blue.water, kitchen.glasses.blue.large) == (33_930, 1)
+}
+
+// One drop that has just fallen past the rims, and is at about y = 780.
+fn sunken_drop(x: F64, comb_at: Vector = layout.comb_rest) -> Kitchen {
+  var kitchen = lone_drop(comb_at, Vector { x, y: 700.0 }, Vector { y: 200.0 })
+  while kitchen.stream.drops[0].at.y < 780.0 { kitchen.flow(1) }
+  kitchen
+}
+
+fn slide_by_steps(edit kitchen: Kitchen, tint: Tint, to: Place, step: Int) {
+  while kitchen.glasses.get(tint).place != to {
+    from: Int = kitchen.glasses.get(tint).place
+    kitchen.slide_glass(tint, from + (to - from).clamp(-step, step))
+  }
+}
+
+test "a glass that's slid across a drop below the rims never gets it, slowly or in one jump" {
+  var kitchen = sunken_drop(500.0)
+  slide_by_steps(edit kitchen, each(:blue, :amber), 500, each(1, 500))
+  kitchen.flow(500)
+  expect kitchen.glasses.blue.water == 0 and kitchen.glasses.amber.water == 0
+  expect kitchen.glasses.drained == 21_447
+}
+
+test "a drop that's inside a glass goes along with it, and lands in it once" {
+  var kitchen = sunken_drop(368.0)
+  slide_by_steps(edit kitchen, :blue, 268, each(1, 500))
+  expect kitchen.stream.drops.map(drop => drop.at.x) == [268.0]
+  kitchen.flow(500)
+  blue = kitchen.glasses.blue
+  expect (blue.water, blue.little, blue.large, kitchen.glasses.drained) == (21_447, 0, 1, 0)
+}
+
+test "to the tick, a drop goes by where the glass stood as it passed the rim" {
+  (from, to) = each((368, 500), (500, 368))
+  var kitchen = lone_drop(layout.comb_rest, Vector { x: 500.0, y: 725.0 }, Vector { y: 200.0 })
+  kitchen.slide_glass(:blue, from)
+  kitchen.flow(each(0..16))
+  stood_at = if kitchen.stream.drops[0].at.y > 728.0 { from } else { to }
+  kitchen.slide_glass(:blue, to)
+  kitchen.flow(500)
+  expect kitchen.glasses.blue.large == if stood_at == 500 { 1 } else { 0 }
+}
+
+test "a drop that's behind a glass can't get in by merging with one that's inside" {
+  drops = [368.0, 500.0].map(x => Drop {
+    load: Load { water: 21_447 },
+    at: Vector { x, y: 727.0 },
+    velocity: Vector { y: 200.0 },
+  })
+
+  var kitchen = Kitchen { faucet: Faucet(0), stream: stream.holding(drops) }
+  kitchen.flow(100)
+  kitchen.slide_glass(:blue, 500)
+  expect kitchen.stream.drops[0].at == kitchen.stream.drops[1].at
+  kitchen.flow(500)
+  expect kitchen.glasses.blue.water == 21_447 and kitchen.glasses.drained == 21_447
+}
+
+test "a glass that's slid across a thread gets just the part that was still above its rim" {
+  var kitchen = lone_thread(500.0, 40)
+  kitchen.flow(100)
+  piece = copy kitchen.stream.threads[0]
+  kitchen.slide_glass(:blue, 500)
+  expect kitchen.stream.threads.map(thread => thread.slices) == [piece.slices]
+  above = List
+    .filled_by(piece.slices.size, slice => slice)
+    .filter(slice => piece.joints[slice + 1].at.y <= 728.0)
+    .sum(slice => Int(piece.slices[slice].water))
+  kitchen.flow(1000)
+  expect 0 < above < piece.load().water
+
+  // As the piece shortens, the slices at the rim are joined to the ones that are behind the glass.
+  expect above - 2 * 3393 <= kitchen.glasses.blue.water <= above
+}
+
+test "a piece of thread goes along with a glass if it's wholly inside, and otherwise stays put" {
+  (ticks, x, caught) = each((40, 368.0, 0), (130, 268.0, 24 * 3393))
+  var kitchen = lone_thread(368.0, 24)
+  kitchen.flow(ticks)
+  kitchen.slide_glass(:blue, 268)
+  expect kitchen.stream.threads.size == 1
+  expect kitchen.stream.threads[0].joints.all(joint => joint.at.x == x)
+  kitchen.flow(1000)
+  expect kitchen.glasses.blue.water == caught
+}
+
+test "the comb stays dry in front of a glass, as water falls in it or is carried past" {
+  in_front = Vector { x: 368.0, y: 790.0 }
+  var kitchen = sunken_drop(368.0, in_front)
+  kitchen.slide_glass(:blue, 550)
+  kitchen.slide_glass(:blue, 368)
+  hold(edit kitchen, 200.0, 790.0)
+  hold(edit kitchen, in_front.x, in_front.y)
+  kitchen.flow(500)
+  expect not kitchen.comb.is_wet() and kitchen.glasses.blue.large == 1
+}
+
+test "a thread wets the comb as soon as the glass that was between them is slid away" {
+  var kitchen = Kitchen { ..lone_thread(368.0, 40), comb: Comb(Vector { x: 368.0, y: 790.0 }) }
+  kitchen.flow(110)
+  expect not kitchen.comb.is_wet()
+  kitchen.slide_glass(:blue, 250)
+  expect kitchen.comb.is_wet()
 }

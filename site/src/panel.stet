@@ -156,10 +156,19 @@ pub view GlassControls(tint: Tint) {
 
   <section aria-label="The {tint.name} glass" class="glass tint-{tint.name}">
     <div class="heading">
-      <h2>"{tint.label} glass"</h2>
+      <label for="place-{tint.name}">"{tint.label} glass"</label>
       <span id="holds-{tint.name}">"{@tumbler.percent_full()}% full, {counts(@tumbler)}"</span>
     </div>
     <div class="controls">
+      <input
+        id="place-{tint.name}"
+        type="range"
+        min={glass.leftmost}
+        max={glass.rightmost}
+        value={@tumbler.place}
+        on.input={bench.slide_glass(tint, value)}
+        on.keydown={keys.keep_arrows(event)}
+      />
       <button
         class="small"
         aria-label="Empty it: {tint.name} glass"

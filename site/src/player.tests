@@ -75,3 +75,13 @@ pub fn water_across(tab: BrowserTab, y: Int, from: Int, to: Int) -> Int? {
 pub fn beads(tab: BrowserTab) -> List<Bool> {
   List.filled_by(40, i => is_water_at(tab, 500, 480 + 7 * i))
 }
+
+pub fn drag(tab: BrowserTab, y: F64, from: F64, to: F64) {
+  press_at(tab, from, y)
+  tab.point_at(scene(), to, y)
+  tab.pointer_up()
+}
+
+pub fn glass_places(tab: BrowserTab) -> (Text, Text) {
+  (tab.value("Blue glass"), tab.value("Amber glass"))
+}

@@ -1,7 +1,7 @@
-import test_tabs { becomes_true, wait }
+import test_tabs { BrowserTab, becomes_true, wait }
 import ./player {
-  charge_comb, click_at, hold_comb_at, is_comb_at, open_page, press_at, reading, scene,
-  water_across,
+  charge_comb, click_at, drag, glass_places, hold_comb_at, is_comb_at, open_page, press_at, reading,
+  scene, water_across,
 }
 
 with test_tabs
@@ -177,4 +177,88 @@ test "a click on the loupe doesn't drag the comb through the stream" {
   tab = open_page()
   hold_comb_at(tab, 660.0, 385.0)
   expect is_comb_at(tab, 210, 425) and reading(tab, "comb-words") == "No charge"
+}
+
+// A glass's base is painted in its own color, from one wall to the other.
+fn is_base_at(tab: BrowserTab, x: Int, is_blue: Bool) -> Bool {
+  ends = [x - 48, x + 47].map(end => player.color(tab, end, 845))
+  ends.all(seen => seen.a > 200 and (seen.b > seen.r) == is_blue)
+    and [x - 53, x + 52].any(beyond => player.color(tab, beyond, 845).a == 0)
+}
+
+test "a glass is dragged as far as the other one or the end of the sink, and the comb stays put" {
+  tab = open_page()
+  expect glass_places(tab) == ("368", "650")
+  drag(tab, 790.0, 368.0, 775.0)
+  wait(100ms)
+  expect glass_places(tab) == ("550", "650")
+  expect is_base_at(tab, 550, true) and is_base_at(tab, 650, false)
+  drag(tab, 790.0, 550.0, 5.0)
+  expect glass_places(tab) == ("250", "650")
+  drag(tab, 790.0, 650.0, 5.0)
+  expect glass_places(tab) == ("250", "350")
+  drag(tab, 790.0, 350.0, 775.0)
+  wait(500ms)
+  expect glass_places(tab) == ("250", "700") and is_comb_at(tab, 210, 425)
+  expect is_base_at(tab, 250, true) and is_base_at(tab, 700, false)
+}
+
+test "a glass that's picked up by its edge doesn't jump, and stays where it's let go" {
+  tab = open_page()
+  drag(tab, 740.0, 410.0, 430.0)
+  tab.point_at(scene(), 300.0, 740.0)
+  expect glass_places(tab) == ("388", "650")
+}
+
+test "a press on a glass takes the comb only where the comb covers it" {
+  tab = open_page()
+  hold_comb_at(tab, 300.0, 650.0)
+  press_at(tab, 300.0, 650.0)
+  tab.point_at(scene(), 300.0, 780.0)
+  tab.pointer_up()
+  wait(500ms)
+
+  // This is just below the comb's teeth, where it could otherwise be picked up.
+  drag(tab, 805.0, 360.0, 350.0)
+  wait(500ms)
+  expect glass_places(tab) == ("358", "650") and is_comb_at(tab, 300, 780)
+  drag(tab, 780.0, 360.0, 340.0)
+  wait(500ms)
+  expect glass_places(tab) == ("358", "650") and is_comb_at(tab, 280, 780)
+}
+
+test "two fingers slide both glasses at once, and a third takes neither" {
+  tab = open_page()
+  tab.finger_down(scene(), 368.0, 790.0)
+  tab.finger_down(scene(), 650.0, 790.0, finger: 2)
+  tab.finger_down(scene(), 380.0, 760.0, finger: 3)
+  tab.finger_move(scene(), 450.0, 790.0)
+  tab.finger_move(scene(), 400.0, 790.0, finger: 2)
+  tab.finger_move(scene(), 260.0, 760.0, finger: 3)
+  expect glass_places(tab) == ("450", "550")
+}
+
+test "on a phone, a finger slides the glasses while the water is paused" {
+  tab = test_tabs.open_blank_tab()
+  tab.add_touch_screen()
+  tab.resize(390, 800)
+  tab.set_frame_rate(10)
+  tab.visit("/")
+  tab.tap("Pause")
+
+  // The scene is at half its size here.
+  for (from, to, blue, amber) in [
+    (184.0, 385.0, "550", "650"),
+    (275.0, 5.0, "250", "650"),
+    (325.0, 5.0, "250", "350"),
+    (175.0, 385.0, "250", "700"),
+  ] {
+    tab.finger_down(scene(), from, 395.0)
+    tab.finger_move(scene(), to, 395.0)
+    tab.finger_up()
+    expect glass_places(tab) == (blue, amber)
+  }
+
+  wait(500ms)
+  expect tab.is_visible("Play") and player.color(tab, 142, 207).r > 200
 }

@@ -1,6 +1,6 @@
 // All the water that's in the air, and the books that account for it.
 import ./drop { Drop, charge_in_drop, water_in_drop }
-import ./glass { Catch }
+import ./glass { Catch, Side }
 import ./load { Load, Units }
 import ./thread { Joint, Thread, charge_in, water_in }
 import ./vector { Vector }
@@ -79,7 +79,7 @@ pub fn Stream.recharge(edit self, wanted: fn(Vector, F64, F64) -> Units) {
 }
 
 // Each slice and each drop has the same water and charge in one as in the other.
-spec fn has_same_loads(one: Stream, other: Stream) -> Bool {
+pub spec fn has_same_loads(one: Stream, other: Stream) -> Bool {
   one.threads.size == other.threads.size
     and one.drops.size == other.drops.size
     and (every i, thread in one.threads { thread.slices == other.threads[i].slices })
@@ -100,17 +100,23 @@ pub fn Stream.repel(edit self, seconds: F64) {
   }
 }
 
-// Whether `is_touched` is true of any slice or drop, given its middle and its radius.
+// Whether `is_touched` is true of any slice or drop that isn't in a glass, given its middle and its
+// radius.
 pub fn Stream.touches(self, is_touched: fn(Vector, F64) -> Bool) -> Bool {
-  spec by_drop = any drop in @drops { is_touched(drop.at, drop.radius()) }
+  spec by_drop = any drop in @drops {
+    is_touched(drop.at, drop.radius()) and not drop.side.is_in_glass()
+  }
+
   spec by_thread = any thread in @threads {
-    any slice in 0..thread.slices.size { is_touched(thread.middle(slice), thread.radius(slice)) }
+    any slice in 0..thread.slices.size {
+      is_touched(thread.middle(slice), thread.radius(slice)) and not thread.is_in_glass(slice)
+    }
   }
 
   claim result == (by_drop or by_thread)
 
   @threads.any(thread => thread.touches(is_touched))
-    or @drops.any(drop => is_touched(drop.at, drop.radius()))
+    or @drops.any(drop => is_touched(drop.at, drop.radius()) and not drop.side.is_in_glass())
 }
 
 // Speeds up all the water that has left the spout. `acceleration` is given a place, and the water
@@ -209,13 +215,34 @@ pub fn Stream.bounce_off(edit self, wall_top: Vector) {
   for index in 0..@drops.size { @drops[index].bounce_off(wall_top) }
 }
 
+// Notes which side of the glasses' walls everything is on. `side_of` is given a place, and the side
+// that the water there was on.
+pub fn Stream.locate(edit self, side_of: fn(Vector, Side) -> Side) {
+  claim has_same_loads(self, old self)
+
+  for index in 0..@threads.size { @threads[index].locate(side_of) }
+  for index in 0..@drops.size {
+    @drops[index].side = side_of(@drops[index].at, @drops[index].side)
+  }
+}
+
+// Moves the pieces that are on one side, as a glass does with what's in it.
+pub fn Stream.carry(edit self, side: Side, distance: F64) {
+  claim has_same_loads(self, old self)
+
+  for index in 0..@threads.size { @threads[index].carry(side, distance) }
+  for index in 0..@drops.size {
+    if @drops[index].side == side { @drops[index].at.x += distance }
+  }
+}
+
 // Takes out the drops that have reached somewhere, and counts them.
-pub fn Stream.collect_drops(edit self, has_landed: fn(Vector) -> Bool) -> Catch {
+pub fn Stream.collect_drops(edit self, has_landed: fn(Vector, Side) -> Bool) -> Catch {
   claim result.water == @landed.water - old @landed.water
 
   var caught = Catch {}
   for index in reverse 0..@drops.size {
-    if not has_landed(@drops[index].at) { continue }
+    if not has_landed(@drops[index].at, @drops[index].side) { continue }
     landing = @drops.remove(index)
     @landed = @landed.plus(landing.load)
     caught.water += landing.load.water
@@ -228,14 +255,15 @@ pub fn Stream.collect_drops(edit self, has_landed: fn(Vector) -> Bool) -> Catch 
 
 // Takes out the water that has reached somewhere, and returns what it was. A thread is only ever
 // taken from its lower end, so this can't cut one in two.
-pub fn Stream.collect(edit self, has_landed: fn(Vector) -> Bool) -> Catch {
+pub fn Stream.collect(edit self, has_landed: fn(Vector, Side) -> Bool) -> Catch {
   claim result.water == @landed.water - old @landed.water
   claim if @is_attached() { (old self).is_attached() }
 
   before = @landed.water
   as_drops = @collect_drops(has_landed)
   for index in reverse 0..@threads.size {
-    if has_landed(@threads[index].bottom().at) { @land_lowest_slice(index) }
+    end = @threads[index].bottom()
+    if has_landed(end.at, end.side) { @land_lowest_slice(index) }
   }
 
   Catch { ..as_drops, water: @landed.water - before }

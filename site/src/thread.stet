@@ -1,5 +1,6 @@
 // An unbroken length of water, and the rule for where it breaks.
 import math { pi }
+import ./glass { Side }
 import ./load { Load, Units, charge, total, water }
 import ./motion
 import ./vector { Vector }
@@ -15,6 +16,8 @@ const tallest_slice = 3.0
 pub data Joint {
   at: Vector,
   velocity: Vector = Vector {},
+  // This goes for the slice above it too.
+  side: Side = :above,
   // Whether it's the lower end because the water below it has landed.
   is_landing: Bool = false,
 }
@@ -78,12 +81,20 @@ pub proof fn radius_fits_water(thread: Thread, slice: Int) {
   claim radius > 0.0 and (units - F64(thread.slices[slice].water)).abs() <= 0.001
 }
 
-// Whether `is_touched` is true of any slice, given its middle and its radius.
+pub fn Thread.is_in_glass(self, slice: Int) -> Bool {
+  require 0 <= slice < @slices.size
+
+  @joints[slice + 1].side.is_in_glass()
+}
+
+// Whether `is_touched` is true of any slice that isn't in a glass, given its middle and its radius.
 pub fn Thread.touches(self, is_touched: fn(Vector, F64) -> Bool) -> Bool {
-  claim result == any slice in 0..@slices.size { is_touched(@middle(slice), @radius(slice)) }
+  claim result == any slice in 0..@slices.size {
+    is_touched(@middle(slice), @radius(slice)) and not @is_in_glass(slice)
+  }
 
   for slice in 0..@slices.size {
-    if is_touched(@middle(slice), @radius(slice)) { return true }
+    if is_touched(@middle(slice), @radius(slice)) and not @is_in_glass(slice) { return true }
   }
 
   false
@@ -141,6 +152,23 @@ pub fn Thread.accelerate(
     around = @slices[max(joint - 1, 0)].plus(@slices[min(joint, @slices.size - 1)])
     @joints[joint].velocity += acceleration(at, around) * seconds
   }
+}
+
+// `side_of` is given each joint's place, and the side that it was on.
+pub fn Thread.locate(edit self, side_of: fn(Vector, Side) -> Side) {
+  claim @slices == old @slices
+
+  for joint in 0..@joints.size {
+    @joints[joint].side = side_of(@joints[joint].at, @joints[joint].side)
+  }
+}
+
+// Moves it sideways if all of it is on that side. Moving just a part would tear it.
+pub fn Thread.carry(edit self, side: Side, distance: F64) {
+  claim @slices == old @slices
+
+  if not @joints.all(joint => joint.side == side) { return }
+  for joint in 0..@joints.size { @joints[joint].at.x += distance }
 }
 
 // Moves the thread on by one tick. The part that's above `lip` is still in the spout.
@@ -210,6 +238,7 @@ fn Thread.subdivide(edit self, slice: Int) {
   between = Joint {
     at: top.at.toward(bottom.at, share),
     velocity: top.velocity.toward(bottom.velocity, upper.volume() / @slices[slice].volume()),
+    side: bottom.side,
   }
 
   @joints.insert(slice + 1, between)
