@@ -71,6 +71,7 @@ h1 em { color: var(--water) }
 .coach h2 { margin-bottom: 3px; font-size: 1.2rem; font-weight: 500; color: #ffe2a3 }
 .coach.snag h2 { color: var(--water) }
 .coach p { font-size: 0.92rem; line-height: 1.38 }
+.coach b { font-weight: 600; color: var(--water) }
 .beads { position: absolute; top: 19px; right: 14px; display: flex; gap: 3px }
 .beads span { width: 8px; height: 8px; border: 1px solid var(--faint); border-radius: 50% }
 .beads .done { border-color: var(--water); background: var(--water) }

@@ -1,5 +1,6 @@
 // Says what to try next, or what has gone wrong.
 import ./bench
+import ./glass { Tint }
 import ./lessons { Lesson }
 
 pub view Coach() {
@@ -9,7 +10,12 @@ pub view Coach() {
     <div role="status">
       if bench.snag is some(snag) {
         <h2>{snag.title}</h2>
-        <p>{snag.advice}</p>
+        <p>
+          {snag.advice}
+          if snag == :too_close {
+            " " <b>"Empty {named(lessons.too_close(bench.kitchen))}."</b>
+          }
+        </p>
       } else if bench.lesson is some(lesson) {
         <h2>{lesson.title}</h2>
         <p>{lesson.advice}</p>
@@ -26,4 +32,8 @@ pub view Coach() {
       }
     </div>
   </section>
+}
+
+fn named(tints: [Tint]) -> Text {
+  if tints is [tint] { "the {tint.name} glass" } else { "both glasses" }
 }

@@ -1,5 +1,5 @@
 import test_tabs { BrowserTab, becomes_true, css, wait }
-import ./faucet { Faucet }
+import ./kitchen { Kitchen }
 import ./layout
 import ./lessons { Lesson }
 import ./player { charge_comb, click_at, color, hold_comb_at, open_page, press_at, reading, scene }
@@ -127,8 +127,8 @@ test "going from sign to sign, by clicks or at an ordinary pace, keeps the comb 
   expect heading(tab) == "Tap out a beat"
 }
 
-test "someone who starts with the strobe can click through every lesson, and is then left alone" {
-  set_time_limit(240s)
+// Leaves a full comb beside the break, under the strobe.
+fn open_at_last_lesson() -> BrowserTab {
   tab = open_page()
   tab.type("Faucet", "0")
   tab.click("Strobe")
@@ -150,6 +150,12 @@ test "someone who starts with the strobe can click through every lesson, and is 
   hold_comb_at(tab, 357.0, F64(level))
   wait(500ms)
   expect heading(tab) == "Fill the glass"
+  tab
+}
+
+test "someone who starts with the strobe can click through every lesson, and is then left alone" {
+  set_time_limit(240s)
+  tab = open_at_last_lesson()
   hold_comb_at(tab, 372.0, 215.0)
   wait(5s)
   expect heading(tab) == "The kitchen is yours" and reading(tab, "comb-words") == "100% charged"
@@ -157,9 +163,35 @@ test "someone who starts with the strobe can click through every lesson, and is 
   expect heading(tab) == "The kitchen is yours"
 }
 
+test "a glass that's filled under the spout doesn't count until it's emptied, wherever it goes" {
+  set_time_limit(240s)
+  tab = open_at_last_lesson()
+  hold_comb_at(tab, 210.0, 425.0)
+  expect has_sign_dot(tab, 314, 765)
+  tab.type("Blue glass", "250")
+  wait(100ms)
+  expect has_sign_dot(tab, 196, 765) and not has_sign_dot(tab, 314, 765)
+  tab.type("Amber glass", "500")
+
+  // Under the strobe, this is 20 seconds of the water's time.
+  wait(4s)
+  expect reading(tab, "holds-amber").starts_with("100% full") and player.is_water_at(tab, 554, 790)
+  expect heading(tab) == "Too close to the spout"
+  expect tab.texts(css(".coach b")) == ["Empty the amber glass."]
+  tab.type("Amber glass", "650")
+  wait(300ms)
+  expect heading(tab) == "Too close to the spout" and tab.name_of(css(".beads")) == "7 of 8 done"
+  tab.click("Empty it: amber glass")
+  expect heading(tab) == "Fill the glass"
+  tab.type("Blue glass", "368")
+  hold_comb_at(tab, 372.0, 215.0)
+  wait(5s)
+  expect heading(tab) == "The kitchen is yours"
+}
+
 test "the sign for tapping points at something that can be tapped" {
   tab = open_page()
-  spout = (Lesson.tap.sign(Faucet(10), 0.0) else panic("it has no sign")).target
+  spout = (Lesson.tap.sign(Kitchen(10), 0.0) else panic("it has no sign")).target
   click_at(tab, spout.x, spout.y)
   wait(400ms)
   click_at(tab, spout.x, spout.y)
@@ -168,7 +200,7 @@ test "the sign for tapping points at something that can be tapped" {
 
 test "clicking the words of the first sign leaves the comb dry" {
   tab = open_page()
-  words = (Lesson.open.sign(Faucet(10), 0.0) else panic("it has no sign")).at
+  words = (Lesson.open.sign(Kitchen(10), 0.0) else panic("it has no sign")).at
   hold_comb_at(tab, words.x, words.y)
   expect reading(tab, "comb-words") == "No charge"
 }

@@ -9,6 +9,9 @@ pub const width = 100
 // A full glass has its surface this far below the rim.
 const headroom = 9.0
 
+// A glass that's nearer than this to the spout's line can be filled without much of a bend.
+const fair_distance = 130.0
+
 pub table Tint | label: Str {
   blue         | "Blue"
   amber        | "Amber"
@@ -37,6 +40,8 @@ pub type Glass {
   pub readonly water: Int = 0,
   pub readonly little: Units = 0,
   pub readonly large: Units = 0,
+  // Whether any of its water was caught close to the spout, wherever it stands now.
+  pub readonly was_too_close: Bool = false,
 }
   claim 0 <= @water <= capacity
 
@@ -45,6 +50,11 @@ fn Glass.fill(edit self, caught: Catch) -> Int {
   claim @water == min(old @water + caught.water, capacity)
   claim @water + result == old @water + caught.water
   claim @little == old @little + caught.little and @large == old @large + caught.large
+  claim @was_too_close == (old @was_too_close or (caught.water > 0 and 370 < @place < 630))
+
+  if caught.water > 0 and (F64(@place) - layout.lip.x).abs() < fair_distance {
+    @was_too_close = true
+  }
 
   kept = min(caught.water, capacity - @water)
   @water += kept

@@ -2,7 +2,7 @@
 import ./camera { Camera }
 import ./drop { Drop }
 import ./faucet { Faucet }
-import ./glass { Tint }
+import ./glass { Glass, Tint }
 import ./kitchen { Kitchen }
 import ./layout { lip }
 import ./vector { Vector }
@@ -19,12 +19,13 @@ pub table Lesson | title: Str          | advice: Str {
 }
 
 // Something that's in the way of the experiment. Its advice is given in place of a lesson's.
-pub table Snag | title: Str              | advice: Str {
-  paused       | "The water is paused"   | "Press Play to let it fall again."
-  wet          | "The comb got wet"      | "Its charge has drained away. Rub it dry on the towel, and then charge it again."
-  shut         | "The faucet is shut"    | "Click or drag its lever to get the water going."
-  damp         | "It's a damp day"       | "The charge creeps away almost as fast as you can rub. That's why it never worked at home."
-  uncharged    | "Charge the comb again" | "It needs a full charge for what comes next. Rub it on the wool sleeve until it reads 100%."
+pub table Snag | title: Str               | advice: Str {
+  paused       | "The water is paused"    | "Press Play to let it fall again."
+  wet          | "The comb got wet"       | "Its charge has drained away. Rub it dry on the towel, and then charge it again."
+  shut         | "The faucet is shut"     | "Click or drag its lever to get the water going."
+  damp         | "It's a damp day"        | "The charge creeps away almost as fast as you can rub. That's why it never worked at home."
+  uncharged    | "Charge the comb again"  | "It needs a full charge for what comes next. Rub it on the wool sleeve until it reads 100%."
+  too_close    | "Too close to the spout" | "Water that's caught so near doesn't count. Stand the glass further off."
 }
 
 pub fn Lesson.is_met(self, scene: Kitchen, watcher: Camera) -> Bool {
@@ -39,8 +40,15 @@ pub fn Lesson.is_met(self, scene: Kitchen, watcher: Camera) -> Bool {
     :tap => scene.faucet.beat is not none
     :strobe => is_strobing
     :climb => is_strobing and watcher.drift < 0
-    :fill => Tint.all.any(tint => scene.glasses.get(tint).is_full())
+    :fill => is_well_filled(scene.glasses.blue) or is_well_filled(scene.glasses.amber)
   }
+}
+
+fn is_well_filled(tumbler: Glass) -> Bool { tumbler.is_full() and not tumbler.was_too_close }
+
+// The glasses that won't count for filling until they're emptied.
+pub fn too_close(scene: Kitchen) -> List<Tint> {
+  Tint.all.filter(tint => scene.glasses.get(tint).was_too_close)
 }
 
 // The drop at the tip of a new stream flies far wider than those behind it, so it isn't enough.
@@ -99,22 +107,25 @@ fn scattering_place(source: Faucet, break_level: F64) -> Vector {
   Vector { x: min(315.0 + 0.7 * opening, closest), y: 325.0 + 2.35 * opening }
 }
 
-pub fn Lesson.sign(self, source: Faucet, break_level: F64) -> Sign? {
+pub fn Lesson.sign(self, scene: Kitchen, break_level: F64) -> Sign? {
   match self {
     :open => lever_sign
     :charge => sleeve_sign
-    :bend => marking_place("Hold it here", bending_place(source))
-    :scatter => marking_place("Now down here", scattering_place(source, break_level))
+    :bend => marking_place("Hold it here", bending_place(scene.faucet))
+    :scatter => marking_place("Now down here", scattering_place(scene.faucet, break_level))
     :tap => Sign {
       words: "Tap, tap, tap",
       at: Vector { x: 615.0, y: 190.0 },
       target: Vector { x: 572.0, y: 96.0 },
     }
     :strobe | :climb => none
-    :fill => Sign {
-      words: "Aim for the glass",
-      at: Vector { x: 185.0, y: 730.0 },
-      target: Vector { x: 314.0, y: 765.0 },
+    :fill => {
+      wall = scene.glasses.blue.area().left
+      Sign {
+        words: "Aim for the glass",
+        at: Vector { x: wall - 133.0, y: 730.0 },
+        target: Vector { x: wall - 4.0, y: 765.0 },
+      }
     }
   }
 }
@@ -124,7 +135,7 @@ fn Snag.sign(self) -> Sign? {
     :wet => pointing_up("Dry it here", Vector { x: 108.0, y: 315.0 })
     :shut => lever_sign
     :uncharged => sleeve_sign
-    :paused | :damp => none
+    :paused | :damp | :too_close => none
   }
 }
 
@@ -161,7 +172,7 @@ pub fn Progress.note(edit self, scene: Kitchen, watcher: Camera) {
 
 pub fn Progress.snag(self, scene: Kitchen, is_paused: Bool) -> Snag? {
   // No lesson that takes the comb to the stream is given unless the comb is fully charged.
-  claim if result is none and @next() is some(:bend | :scatter | :fill) {
+  claim if result is none | some(:too_close) and @next() is some(:bend | :scatter | :fill) {
     scene.comb.percent_charged() == 100
   }
 
@@ -173,12 +184,20 @@ pub fn Progress.snag(self, scene: Kitchen, is_paused: Bool) -> Snag? {
       and scene.weather == :dry
   }
 
+  // A glass that won't count is pointed out while filling is next, once nothing else is in the way.
+  claim if result is none | some(:too_close) {
+    (result == :too_close)
+      == (@next() == :fill
+        and (scene.glasses.blue.was_too_close or scene.glasses.amber.was_too_close))
+  }
+
   if is_paused { return :paused }
   if scene.comb.is_wet() { return :wet }
   if scene.faucet.opening == 0 { return :shut }
   if scene.weather == :damp { return :damp }
   needs_pull = @next() is some(:bend | :scatter | :fill)
-  if needs_pull and scene.comb.percent_charged() < 100 { :uncharged } else { none }
+  if needs_pull and scene.comb.percent_charged() < 100 { return :uncharged }
+  if @next() == :fill and not too_close(scene).is_empty() { :too_close } else { none }
 }
 
 // The sign that the coach is showing.
@@ -191,5 +210,5 @@ pub fn Progress.sign(self, scene: Kitchen, is_paused: Bool, break_level: F64) ->
   if @snag(scene, is_paused) is some(snag) { return snag.sign() }
   lesson = try @next()
   if lesson == :scatter and @must_back_away(scene) { return backing_sign }
-  lesson.sign(scene.faucet, break_level)
+  lesson.sign(scene, break_level)
 }

@@ -44,7 +44,7 @@ fn Pupil.drag(edit self, to: Vector, ms: Int) {
 }
 
 fn Pupil.sign(self, lesson: Lesson) -> Vector {
-  (lesson.sign(@scene.faucet, @follower.focus.y) else panic("it has no sign")).target
+  (lesson.sign(@scene, @follower.focus.y) else panic("it has no sign")).target
 }
 
 fn Pupil.stroke(edit self, middle: Vector) {
@@ -402,4 +402,38 @@ test "a comb that has lost its charge is sent to the sleeve, but only by a lesso
   }
 
   expect scene.comb.percent_charged() == 100
+}
+
+test "either glass counts for filling, if it's at least 130 from the spout's line" {
+  (tint, place, counts) = each(
+    (Tint.blue, 370, true),
+    (Tint.blue, 371, false),
+    (Tint.amber, 629, false),
+    (Tint.amber, 630, true),
+  )
+
+  var glasses = glass.Glasses()
+  glasses.slide(tint, place)
+  glasses.fill(tint, glass.Catch { water: glass.capacity })
+  expect is_well_filled(glasses.get(tint)) == counts
+}
+
+test "a glass that only stands near the spout, or is slid past it, still counts" {
+  var scene = Kitchen(0)
+  scene.slide_glass(:blue, 500)
+  scene.flow(100)
+  expect too_close(scene).is_empty()
+}
+
+test "a glass that's too close is pointed out only before filling, and after every other snag" {
+  var scene = Kitchen(60)
+  scene.slide_glass(:blue, 500)
+  scene.flow(2000)
+  progress = Progress { done: Lesson.all[..7] }
+  expect progress.snag(scene, false) == :uncharged
+  kitchen.rub(edit scene, layout.sleeve)
+  expect progress.snag(scene, true) == :paused
+  done = each(0..=8)
+  expect Progress { done: Lesson.all[..done] }.snag(scene, false)
+    == if done == 7 { some(Snag.too_close) } else { none }
 }
