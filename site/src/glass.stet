@@ -17,6 +17,8 @@ pub table Tint | label: Str {
   amber        | "Amber"
 }
 
+pub fn Tint.other(self) -> Tint { if self == :blue { :amber } else { :blue } }
+
 // Where a glass's middle is.
 pub const leftmost = 250
 pub const rightmost = 700

@@ -1,4 +1,5 @@
 // The whole experiment, which knows nothing about the page.
+import ./challenges { Challenge, Contest, amber_station, blue_station }
 import ./comb { Comb, Weather }
 import ./faucet { Faucet, Percent, ticks_per_slice }
 import ./glass { Glasses, Place, Tint }
@@ -22,10 +23,14 @@ pub type Kitchen {
   pub readonly comb: Comb = Comb(layout.comb_rest),
   pub readonly stream: Stream = Stream(),
   pub readonly glasses: Glasses = Glasses(),
+  pub readonly contest: Contest = Contest(),
   pub readonly ticks: Int = 0,
 }
   // Every unit that has landed is in the blue glass, is in the amber one or has drained away.
   claim @stream.landed.water == @glasses.blue.water + @glasses.amber.water + @glasses.drained
+  // A challenge ends as soon as it's won, and "Both sides" keeps the glasses where it stood them.
+  claim if @contest.running() is some(challenge) { not challenge.is_won(@glasses) }
+  claim if @contest.locks_glasses() { @glasses.blue.place == 440 and @glasses.amber.place == 560 }
   // A comb that water is touching is wet, whichever of the two moved last.
   claim if is_in_water(@comb, @stream) { @comb.is_wet() }
 
@@ -92,6 +97,7 @@ fn Kitchen.tick(edit self) {
     locate(edit @stream, @glasses)
     @stream.collide()
     collect(edit @stream, edit @glasses)
+    @contest.judge(@glasses, @ticks)
   }
 
   @stream.advance(lip.y)
@@ -153,6 +159,8 @@ pub fn Kitchen.slide_glass(edit self, tint: Tint, toward: Place) {
   claim glass.holds_the_same(@glasses, old @glasses)
   claim stream.has_same_loads(@stream, old @stream)
 
+  if @contest.locks_glasses() { return }
+
   // Water that has only just passed the rims goes by where the glasses stood as it did.
   locate(edit @stream, @glasses)
   from = copy @glasses.get(tint).place
@@ -163,6 +171,31 @@ pub fn Kitchen.slide_glass(edit self, tint: Tint, toward: Place) {
   locate(edit @stream, @glasses)
   if @stream.touches((at, radius) => @comb.touches(at, radius)) { @comb.soak() }
 }
+
+pub fn Kitchen.start(edit self, challenge: Challenge) {
+  claim @contest.attempt == challenges.Attempt { challenge, started_at: @ticks }
+  claim every tint: Tint {
+    @glasses.get(tint).water == 0
+      and @glasses.get(tint).little == 0
+      and @glasses.get(tint).large == 0
+  }
+
+  claim identical(@faucet, old @faucet) and identical(@comb.at, old @comb.at)
+
+  @contest.give_up()
+  @glasses.empty(:blue)
+  @glasses.empty(:amber)
+  if challenge == :both_sides {
+    // Amber may be in blue's way at first.
+    @slide_glass(:blue, blue_station)
+    @slide_glass(:amber, amber_station)
+    @slide_glass(:blue, blue_station)
+  }
+
+  @contest.start(challenge, @ticks)
+}
+
+pub fn Kitchen.give_up(edit self) { @contest.give_up() }
 
 // The comb is worked by hand, so it goes by real time and not by the water's.
 pub fn Kitchen.carry_comb(edit self, toward: Vector, ms: u16) {

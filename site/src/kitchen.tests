@@ -400,6 +400,7 @@ type Move =
   | wait(u8)
   | slide(Tint, Place)
   | empty(Tint)
+  | start(Challenge)
 
 fn is_sound(thread: Thread) -> Bool {
   thread.joints.all(joint => joint.at.length() < 3000.0 and joint.velocity.length() < 1500.0)
@@ -420,6 +421,7 @@ test "whatever is done to it, the water stays calm and accounted for" (moves: Li
       :wait(ticks) => kitchen.flow(4 * Int(ticks))
       :slide(tint, place) => kitchen.slide_glass(tint, place)
       :empty(tint) => kitchen.empty_glass(tint)
+      :start(challenge) => kitchen.start(challenge)
     }
 
     kitchen.flow(40)
