@@ -58,7 +58,7 @@ h1 em { color: var(--water) }
 .tint-blue { --tint: #8dbcff }
 .tint-amber { --tint: #ffb03a }
 .glass .heading > :first-child { color: var(--tint) }
-.panel .glass input[type="range"] { flex: 1; width: 0; accent-color: var(--tint) }
+.panel .glass input[type="range"] { flex: 1; width: 0; accent-color: var(--tint); --primary: var(--tint) }
 
 .gauge { height: 5px; margin-bottom: 3px; border-radius: 3px; background: var(--line); overflow: hidden }
 .gauge > div { height: 100%; background: var(--water) }
@@ -75,6 +75,25 @@ h1 em { color: var(--water) }
 .beads { position: absolute; top: 19px; right: 14px; display: flex; gap: 3px }
 .beads span { width: 8px; height: 8px; border: 1px solid var(--faint); border-radius: 50% }
 .beads .done { border-color: var(--water); background: var(--water) }
+
+.challenges .heading > h2 { flex: 1 }
+#clock.won { color: var(--brass) }
+.challenges .controls > div { display: grid; flex: auto; gap: 2px; text-align: center }
+.challenges .controls button { padding-inline: 6px; font-size: 0.9rem }
+.challenges [aria-current="true"] { box-shadow: inset 0 0 0 1px var(--brass); color: #ffe2a3 }
+.challenges small { color: var(--faint); font-size: 0.8rem }
+
+/* A win is announced over the picture, and the comb can still be reached through it. */
+.toasts { --toasts-inset: 52px auto auto 16px; overflow: visible; pointer-events: none }
+.toast { overflow: visible; border: 1px solid var(--brass); background: #2a1c05; color: #ffe2a3; font-size: 1.05rem; pointer-events: none }
+.toast button { pointer-events: auto }
+.trophy { position: relative; display: grid; flex: none; place-items: center; color: var(--brass) }
+.trophy svg { width: 2rem; height: 2rem }
+.trophy i { position: absolute; width: 7px; height: 12px; border-radius: 2px; background: var(--brass); opacity: 0; pointer-events: none; --flight: -150px }
+.trophy i:nth-of-type(3n) { background: var(--water); --flight: -110px }
+.trophy i:nth-of-type(3n + 1) { background: #ff7a66; --flight: -190px }
+@media (prefers-reduced-motion: no-preference) { .trophy i { animation: confetti 1.4s ease-out 2 } }
+@keyframes confetti { 0%, 60% { opacity: 1 } to { transform: translateY(var(--flight)) rotate(540deg) } }
 
 .panel section.books { gap: 2px }
 .books dl { display: grid; grid-template-columns: auto 1fr; gap: 0 8px; margin: 0 0 4px; font-size: 0.85rem; color: var(--faint) }

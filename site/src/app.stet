@@ -1,4 +1,5 @@
 import ./books
+import ./cheers
 import ./coach
 import ./glass { Tint }
 import ./help
@@ -15,6 +16,7 @@ view Page() {
     <stage.Stage/>
     <div class="panel">
       <coach.Coach/>
+      <panel.ChallengeControls/>
       <panel.FaucetControls/>
       <panel.CombControls/>
       <panel.TapControls/>
@@ -22,5 +24,6 @@ view Page() {
       for tint in Tint.all { <panel.GlassControls tint={tint}/> }
       <books.Books/>
     </div>
+    <cheers.Cheers/>
   </main>
 }

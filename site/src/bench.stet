@@ -1,5 +1,7 @@
 // The state of the experiment, and what the page can do to it.
+import widgets/toasts
 import ./camera { Camera, Drift, Sight }
+import ./challenges { Challenge, Win }
 import ./comb { Weather }
 import ./faucet { Beat, Percent }
 import ./glass { Place, Tint }
@@ -25,6 +27,7 @@ pub var progress = Progress()
 var rhythm = Rhythm()
 var stopwatch = Stopwatch()
 
+pub live challenge = @kitchen.contest.running()
 pub live lesson = @progress.next()
 pub live snag = @progress.snag(@kitchen, @is_paused)
 pub live sign = @progress.sign(@kitchen, @is_paused, @loupe.focus.y)
@@ -75,6 +78,10 @@ pub fn slide_glass(tint: Tint, toward: Place) { @kitchen.slide_glass(tint, towar
 
 pub fn empty_glass(tint: Tint) { @kitchen.empty_glass(tint) }
 
+pub fn start(chosen: Challenge) { @kitchen.start(chosen) }
+
+pub fn give_up() { @kitchen.give_up() }
+
 pub fn set_weather(weather: Weather) { @kitchen.weather = weather }
 
 pub fn point_comb_to(target: Vector) { @hand.point_to(target) }
@@ -88,6 +95,7 @@ pub fn tend_comb() { @hand.tend(@kitchen.comb) }
 pub fn advance(now_ms: F64, visible: Area) {
   lap = @stopwatch.lap(now_ms)
   ms = F64(lap)
+  was_trying = @kitchen.contest.attempt is not none
   @kitchen.carry_comb(@hand.guide(@kitchen.comb.at, ms, visible), lap)
   if @is_paused {
     @camera.hold(edit @kitchen, @beat)
@@ -97,4 +105,11 @@ pub fn advance(now_ms: F64, visible: Area) {
 
   @loupe.follow(@camera.latest().stream, ms)
   @progress.note(@kitchen, @camera)
+  if was_trying and @kitchen.contest.win is some(win) { celebrate(win) }
+}
+
+fn celebrate(win: Win) {
+  cheer = if win.is_best { " That's your best time." } else { "" }
+  words = "You won “{win.challenge.title}” in {challenges.seconds(win.ticks)} seconds!{cheer}"
+  toasts.show(words, kind: :success, duration: 8s)
 }

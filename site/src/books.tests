@@ -77,10 +77,37 @@ test "what's emptied out of a full glass has drained, and just as much has lande
   expect falling == 0 and sums(tab, "landed") == [[landed, 2_500_000, 0, landed - 2_500_000]]
   expect tab.texts(css("#landed dd"))[0].contains(" = 2,500,000 + 0 + ")
 
+  for place in ["550", "250", "368"] {
+    tab.type("Blue glass", place)
+    wait(100ms)
+    expect sums(tab, "landed") == [[landed, 2_500_000, 0, landed - 2_500_000]]
+  }
+
   // It's running down the outside.
   expect player.is_water_at(tab, 313, 790) and player.is_water_at(tab, 422, 790)
   tab.click("Empty it: blue glass")
   wait(100ms)
   expect sums(tab, "landed") == [[landed, 0, 0, landed]]
   expect not player.is_water_at(tab, 313, 790) and not player.is_water_at(tab, 422, 790)
+}
+
+test "with water running into both glasses, the landed line adds up in every frame of every view" {
+  set_time_limit(240s)
+  tab = player.open_sorting_stream()
+  tab.type("Amber glass", "470")
+  wait(500ms)
+  for button in ["Naked eye", "Slow motion", "Strobe", "Pause"] {
+    tab.click(button)
+    for frame in 0..16 {
+      if frame == 8 {
+        tab.type("Blue glass", if button == "Strobe" { "340" } else { "360" })
+      }
+
+      [landed, blue, amber, drained] = sums(tab, "landed")[0][..] else panic("it has four figures")
+      expect landed == blue + amber + drained and landed == sums(tab, "totals")[0][1]
+      expect blue > 0 and drained > 0 and (amber == 0) == (button == "Pause" and frame > 12)
+      if frame == 12 and button == "Pause" { tab.click("Empty it: amber glass") }
+      wait(50ms)
+    }
+  }
 }

@@ -2,10 +2,51 @@
 import icons { Icon }
 import ./bench
 import ./camera { Drift, Sight }
+import ./challenges { Challenge, seconds }
 import ./comb { Weather }
 import ./faucet { quickest_beat, slowest_beat }
 import ./glass { Glass, Tint }
 import ./keys
+
+pub view ChallengeControls() {
+  live contest = bench.kitchen.contest
+
+  <section aria-label="The challenges" class="challenges">
+    <div class="heading">
+      <h2>"Challenges"</h2>
+      <span id="clock" role="timer" class.won={@contest.win is not none}>
+        if @contest.attempt is some(attempt) {
+          "{seconds(bench.kitchen.ticks - attempt.started_at)} s"
+        } else if @contest.win is some(win) {
+          "Won in {seconds(win.ticks)} s"
+        }
+      </span>
+      <button class="small" disabled={bench.challenge is none} on.click={bench.give_up()}>
+        "Give up"
+      </button>
+    </div>
+    <div class="controls">
+      for choice in Challenge.all {
+        <div>
+          <button
+            aria-current={bench.challenge == choice}
+            aria-describedby="best-{choice.name}"
+            on.click={bench.start(choice)}
+          >
+            {choice.title}
+          </button>
+          <small id="best-{choice.name}">
+            if @contest.best.get(choice) is some(ticks) {
+              "Best {seconds(ticks)} s"
+            } else {
+              "Not won yet"
+            }
+          </small>
+        </div>
+      }
+    </div>
+  </section>
+}
 
 pub view FaucetControls() {
   live opening = bench.kitchen.faucet.opening
@@ -165,6 +206,7 @@ pub view GlassControls(tint: Tint) {
         type="range"
         min={glass.leftmost}
         max={glass.rightmost}
+        disabled={bench.kitchen.contest.locks_glasses()}
         value={@tumbler.place}
         on.input={bench.slide_glass(tint, value)}
         on.keydown={keys.keep_arrows(event)}

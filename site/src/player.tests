@@ -85,3 +85,15 @@ pub fn drag(tab: BrowserTab, y: F64, from: F64, to: F64) {
 pub fn glass_places(tab: BrowserTab) -> (Text, Text) {
   (tab.value("Blue glass"), tab.value("Amber glass"))
 }
+
+// Under the strobe, its little drops pass the rims near x = 344, and its large ones near 452.
+pub fn open_sorting_stream() -> BrowserTab {
+  tab = open_page()
+  tab.type("Faucet", "60")
+  tab.type("Spacing", "18")
+  charge_comb(tab)
+  hold_comb_at(tab, 325.0, 220.0)
+  tab.click("Strobe")
+  wait(1600ms)
+  tab
+}
