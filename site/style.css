@@ -58,7 +58,7 @@ h1 em { color: var(--water) }
 .tint-blue { --tint: #8dbcff }
 .tint-amber { --tint: #ffb03a }
 .glass .heading > :first-child { color: var(--tint) }
-.panel .glass input[type="range"] { flex: 1; width: 0; accent-color: var(--tint); --primary: var(--tint) }
+.panel .glass input[type="range"] { flex: 1; width: 0 }
 
 .gauge { height: 5px; margin-bottom: 3px; border-radius: 3px; background: var(--line); overflow: hidden }
 .gauge > div { height: 100%; background: var(--water) }
@@ -70,8 +70,15 @@ h1 em { color: var(--water) }
 .panel .coach + section { border-top: 0 }
 .coach h2 { margin-bottom: 3px; font-size: 1.2rem; font-weight: 500; color: #ffe2a3 }
 .coach.snag h2 { color: var(--water) }
-.coach p { font-size: 0.92rem; line-height: 1.38 }
-.coach b { font-weight: 600; color: var(--water) }
+.coach p { margin: 0; font-size: 0.92rem; line-height: 1.38 }
+.coach b { font-weight: 600; color: var(--tint, #ffab99) }
+
+/* It's taller for as long as a challenge lasts, with the counts along the bottom. */
+.panel section.coach.challenged { display: flex; flex-direction: column; justify-content: space-between; gap: 0; min-height: 12.6rem }
+.coach p + p { margin-top: 3px }
+.coach .hint { color: var(--faint) }
+.counts { margin: 0; padding: 0; list-style: none; font-size: 0.92rem; line-height: 1.38; font-variant-numeric: tabular-nums }
+.counts li { margin: 0 }
 .beads { position: absolute; top: 19px; right: 14px; display: flex; gap: 3px }
 .beads span { width: 8px; height: 8px; border: 1px solid var(--faint); border-radius: 50% }
 .beads .done { border-color: var(--water); background: var(--water) }

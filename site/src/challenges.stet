@@ -4,7 +4,7 @@ import ./motion
 
 pub table Challenge | title: Str         | goal: Str | hint: Str {
   little_only       | "Little ones only" | "Catch 20 little drops in one glass, and no large one." | "Keep a beat and hold the comb high. Little drops fly much further than large ones."
-  sort              | "Sort them"        | "Catch 20 little drops in one glass and 20 large in the other, with no strays." | "Keep a beat and hold the comb high. Stand a glass under each of the two files."
+  sort              | "Sort them"        | "Catch 20 little drops in one glass and 20 large in the other, with no strays." | "Keep a beat and hold the comb high. Put a glass under each string of drops."
   both_sides        | "Both sides"       | "Catch 10 large drops in each glass. They're locked in place." | "Stop the beat, and ease the comb in beside the break. The drops repel each other."
 }
 

@@ -1,12 +1,19 @@
 // Says what to try next, or what has gone wrong.
 import ./bench
+import ./challenges { Challenge }
 import ./glass { Tint }
 import ./lessons { Lesson }
+import ./panel
 
 pub view Coach() {
   live done = Lesson.all.count(lesson => bench.progress.has_done(lesson))
 
-  <section class="coach" aria-label="What to try" class.snag={bench.snag is not none}>
+  <section
+    class="coach"
+    aria-label="What to try"
+    class.snag={bench.snag is not none}
+    class.challenged={bench.challenge is not none}
+  >
     <div role="status">
       if bench.snag is some(snag) {
         <h2>{snag.title}</h2>
@@ -16,22 +23,44 @@ pub view Coach() {
             " " <b>"Empty {named(lessons.too_close(bench.kitchen))}."</b>
           }
         </p>
+      } else if bench.challenge is some(challenge) {
+        <Brief challenge={challenge}/>
       } else if bench.lesson is some(lesson) {
         <h2>{lesson.title}</h2>
         <p>{lesson.advice}</p>
       } else {
         <h2>"The kitchen is yours"</h2>
         <p>
-          "Try a thinner stream, a slower beat or a damp day. Then go and try it at a real sink."
+          "Race the clock in one of the three challenges below. Then go and try it at a real sink."
         </p>
       }
     </div>
+    // These change too often to be read out, so they're outside the status.
+    if bench.challenge is not none {
+      <ul class="counts">
+        for tint in Tint.all {
+          <li class="tint-{tint.name}">
+            <b>"{tint.label}: "</b>
+            {panel.counts(bench.kitchen.glasses.get(tint))}
+          </li>
+        }
+      </ul>
+    }
     <div class="beads" role="img" aria-label="{@done} of {Lesson.all.size} done">
       for lesson in Lesson.all {
         <span title={lesson.title} class.done={bench.progress.has_done(lesson)}></span>
       }
     </div>
   </section>
+}
+
+view Brief(challenge: Challenge) {
+  live spoiled = Tint.all.filter(tint => challenge.must_empty(bench.kitchen.glasses, tint))
+
+  <h2>{challenge.title}</h2>
+  <p>{challenge.goal}</p>
+  <p class="hint">{challenge.hint}</p>
+  if not @spoiled.is_empty() { <p><b>"A wrong drop! Empty {named(@spoiled)}."</b></p> }
 }
 
 fn named(tints: [Tint]) -> Text {

@@ -1,4 +1,5 @@
 import test_tabs { BrowserTab, becomes_true, css, wait }
+import ./challenges { Challenge }
 import ./kitchen { Kitchen }
 import ./layout
 import ./lessons { Lesson }
@@ -159,6 +160,7 @@ test "someone who starts with the strobe can click through every lesson, and is 
   hold_comb_at(tab, 372.0, 215.0)
   wait(5s)
   expect heading(tab) == "The kitchen is yours" and reading(tab, "comb-words") == "100% charged"
+  expect tab.has_text(css(".coach"), "challenges")
   wet_and_dry(tab)
   expect heading(tab) == "The kitchen is yours"
 }
@@ -223,4 +225,60 @@ test "a click on the lever opens the faucet for just as long as the coach is ask
   expect is_asking == (opening < 25)
   click_at(tab, 704.0, 152.0)
   expect reading(tab, "opening-words") == if is_asking { "60% open" } else { "Shut" }
+}
+
+fn counts(tab: BrowserTab) -> List<Text> { tab.texts(css(".coach .counts li")) }
+
+test "a challenge takes the place of the lesson and its sign, until it's given up" {
+  set_time_limit(240s)
+  tab = player.open_sorting_stream()
+  expect heading(tab) == "Scatter the drops" and has_sign_dot(tab, 200, 260)
+  tab.type("Blue glass", "450")
+  wait(200ms)
+  tab.click("Sort them")
+
+  // That's 7.5 seconds of the water's time, or 26 beats. The rising surface meets one more drop.
+  wait(1500ms)
+  expect heading(tab) == "Sort them" and not has_sign_dot(tab, 200, 260)
+  expect tab.texts(css(".coach p")) == [Challenge.sort.goal, Challenge.sort.hint]
+  expect counts(tab) == ["Blue: 0 little, 27 large", "Amber: 0 little, 0 large"]
+  tab.click("Give up")
+  wait(100ms)
+  expect heading(tab) == "Scatter the drops" and has_sign_dot(tab, 200, 260)
+  expect counts(tab).is_empty()
+}
+
+test "the coach says which glass a wrong drop has spoiled, and keeps its height" {
+  set_time_limit(240s)
+  tab = player.open_sorting_stream()
+  tab.click("Little ones only")
+  height = tab.bounding_box(css(".coach")).height
+  tab.type("Blue glass", "450")
+  wait(400ms)
+  tab.type("Blue glass", "340")
+  wait(2s)
+  expect tab.texts(css(".coach p b")) == ["A wrong drop! Empty the blue glass."]
+  expect tab.bounding_box(css(".coach")).height == height
+  tab.click("Empty it: blue glass")
+  expect heading(tab) == "Little ones only" and tab.texts(css(".coach p b")).is_empty()
+  wait(1500ms)
+  expect heading(tab) == "Scatter the drops"
+}
+
+test "during a challenge the snags come first, and lessons that are met still count" {
+  set_time_limit(240s)
+  tab = open_page()
+  tab.type("Blue glass", "500")
+  tab.click("Little ones only")
+  tab.type("Faucet", "60")
+  tab.click("Strobe")
+  wait(2s)
+  expect heading(tab) == "Charge the comb again" and has_sign_dot(tab, 130, 625)
+  expect tab.name_of(css(".beads")) == "3 of 8 done" and counts(tab).size == 2
+  tab.click("Damp day")
+  expect heading(tab) == "It's a damp day"
+  tab.type("Faucet", "0")
+  expect heading(tab) == "The faucet is shut"
+  tab.click("Pause")
+  expect heading(tab) == "The water is paused"
 }

@@ -155,6 +155,11 @@ pub fn Progress.has_done(self, lesson: Lesson) -> Bool { @done.has(lesson) }
 
 pub fn Progress.next(self) -> Lesson? { Lesson.all.first_where(lesson => not @has_done(lesson)) }
 
+// The lesson that the coach is giving. A challenge takes its place.
+fn Progress.lesson(self, scene: Kitchen) -> Lesson? {
+  if scene.contest.attempt is none { @next() } else { none }
+}
+
 // A bent stream lies across the comb's way down to the break.
 fn Progress.must_back_away(self, scene: Kitchen) -> Bool { scene.ticks < @straight_at }
 
@@ -171,14 +176,17 @@ pub fn Progress.note(edit self, scene: Kitchen, watcher: Camera) {
 }
 
 pub fn Progress.snag(self, scene: Kitchen, is_paused: Bool) -> Snag? {
-  // No lesson that takes the comb to the stream is given unless the comb is fully charged.
-  claim if result is none | some(:too_close) and @next() is some(:bend | :scatter | :fill) {
+  spec is_challenged = scene.contest.attempt is not none
+  spec is_sent_to_stream = is_challenged or @next() is some(:bend | :scatter | :fill)
+
+  // No lesson or challenge that takes the comb to the stream is given unless it's fully charged.
+  claim if result is none | some(:too_close) and is_sent_to_stream {
     scene.comb.percent_charged() == 100
   }
 
   // It asks for a charge at no other time, and only when nothing else is in the way.
   claim if result == :uncharged {
-    @next() is some(:bend | :scatter | :fill)
+    is_sent_to_stream
       and scene.comb.percent_charged() < 100
       and not (is_paused or scene.comb.is_wet() or scene.faucet.opening == 0)
       and scene.weather == :dry
@@ -187,7 +195,8 @@ pub fn Progress.snag(self, scene: Kitchen, is_paused: Bool) -> Snag? {
   // A glass that won't count is pointed out while filling is next, once nothing else is in the way.
   claim if result is none | some(:too_close) {
     (result == :too_close)
-      == (@next() == :fill
+      == (not is_challenged
+        and @next() == :fill
         and (scene.glasses.blue.was_too_close or scene.glasses.amber.was_too_close))
   }
 
@@ -195,9 +204,10 @@ pub fn Progress.snag(self, scene: Kitchen, is_paused: Bool) -> Snag? {
   if scene.comb.is_wet() { return :wet }
   if scene.faucet.opening == 0 { return :shut }
   if scene.weather == :damp { return :damp }
-  needs_pull = @next() is some(:bend | :scatter | :fill)
+  lesson = @lesson(scene)
+  needs_pull = scene.contest.attempt is not none or lesson is some(:bend | :scatter | :fill)
   if needs_pull and scene.comb.percent_charged() < 100 { return :uncharged }
-  if @next() == :fill and not too_close(scene).is_empty() { :too_close } else { none }
+  if lesson == :fill and not too_close(scene).is_empty() { :too_close } else { none }
 }
 
 // The sign that the coach is showing.
@@ -207,8 +217,11 @@ pub fn Progress.sign(self, scene: Kitchen, is_paused: Bool, break_level: F64) ->
     scene.comb.percent_charged() == 100 and not scene.comb.is_wet()
   }
 
+  // During a challenge, only a snag has a sign.
+  claim if scene.contest.attempt is not none and @snag(scene, is_paused) is none { result is none }
+
   if @snag(scene, is_paused) is some(snag) { return snag.sign() }
-  lesson = try @next()
+  lesson = try @lesson(scene)
   if lesson == :scatter and @must_back_away(scene) { return backing_sign }
   lesson.sign(scene, break_level)
 }

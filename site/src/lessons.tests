@@ -437,3 +437,16 @@ test "a glass that's too close is pointed out only before filling, and after eve
   expect Progress { done: Lesson.all[..done] }.snag(scene, false)
     == if done == 7 { some(Snag.too_close) } else { none }
 }
+
+test "a challenge needs a full comb whichever lesson is next, and has no lesson's sign or warning" {
+  progress = Progress { done: Lesson.all[..each(0..=8)] }
+  var scene = Kitchen(60)
+  scene.slide_glass(:blue, 500)
+  scene.start(:little_only)
+  scene.flow(2000)
+  expect progress.snag(scene, false) == :uncharged and too_close(scene) == [:blue]
+  kitchen.rub(edit scene, layout.sleeve)
+  expect progress.snag(scene, false) is none and progress.sign(scene, false, 450.0) is none
+  kitchen.hold(edit scene, 480.0, 230.0)
+  expect progress.snag(scene, false) == :wet
+}
