@@ -26,7 +26,10 @@ fn has_large_ones(tumbler: Glass) -> Bool { tumbler.large >= 20 and tumbler.litt
 
 pub fn Challenge.is_won(self, glasses: Glasses) -> Bool {
   // Nothing is won with under 20 drops, and only "Both sides" with both sizes in each glass.
-  claim if result { Tint.all.sum(tint => drops_in(glasses.get(tint))) >= 20 }
+  claim if result {
+    glasses.blue.little + glasses.blue.large + glasses.amber.little + glasses.amber.large >= 20
+  }
+
   claim if result and self != :both_sides {
     not (is_mixed(glasses.blue) and is_mixed(glasses.amber))
   }
@@ -133,7 +136,7 @@ pub fn Contest.judge(edit self, glasses: Glasses, now: Int) {
   Attempt { challenge, started_at } = copy @attempt else return
   if not challenge.is_won(glasses) { return }
   ticks = now - started_at
-  is_best = ticks < (@best.get(challenge) else Int.max_value())
+  is_best = not (@best.get(challenge) is some(record) and record <= ticks)
   if is_best { @best[challenge] = ticks }
   @attempt = none
   @win = Win { challenge, ticks, is_best }

@@ -17,7 +17,9 @@ pub table Tint | label: Str {
   amber        | "Amber"
 }
 
-pub fn Tint.other(self) -> Tint { if self == :blue { :amber } else { :blue } }
+pub fn Tint.other(self) -> Tint {
+  if self == :blue { :amber } else { :blue }
+}
 
 // Where a glass's middle is.
 pub const leftmost = 250
@@ -116,7 +118,18 @@ fn Glasses.own(self, tint: Tint) -> edit Glass {
 pub fn Glasses.side_of(self, at: Vector, was: Side) -> Side {
   // It can only have got into a glass from above that glass's rim.
   claim if result is :inside(tint) {
-    (was == :above or was == result) and (at.x - F64(@get(tint).place)).abs() <= 50.0
+    (was == :above or was == result)
+      and F64(@get(tint).place - 50) < at.x < F64(@get(tint).place + 50)
+  }
+
+  // Water that comes down between a glass's walls does get in, and stays in while it's between
+  // them.
+  claim every tint: Tint {
+    if (was == :above or was == :inside(tint))
+        and at.y > layout.rim_level
+        and @get(tint).spans(at.x) {
+      result == :inside(tint)
+    }
   }
 
   // Water that's below the rims is never left free to get in later.
@@ -157,6 +170,7 @@ pub spec fn Glasses.total(self) -> Int { @blue.water + @amber.water + @drained }
 
 pub fn Glasses.fill(edit self, tint: Tint, caught: Catch) {
   claim @total() == (old self).total() + caught.water
+  claim @get(tint.other()) == (old self).get(tint.other())
 
   spilled = @own(tint).fill(caught)
   @drained += spilled

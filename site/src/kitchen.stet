@@ -136,7 +136,14 @@ fn locate(edit water: Stream, glasses: Glasses) {
   water.locate((at, was) => glasses.side_of(at, was))
 }
 
+spec fn counted(glasses: Glasses) -> Int {
+  glasses.blue.little + glasses.blue.large + glasses.amber.little + glasses.amber.large
+}
+
 fn collect(edit water: Stream, edit glasses: Glasses) {
+  // No drop is counted twice, in one glass or in both: each that's counted has left the air.
+  claim counted(glasses) - counted(old glasses) <= (old water).drops.size - water.drops.size
+
   for tint in Tint.all {
     tumbler = copy glasses.get(tint)
     for x in [tumbler.area().left, tumbler.area().right] {
@@ -158,6 +165,14 @@ pub fn Kitchen.slide_glass(edit self, tint: Tint, toward: Place) {
   // It changes nothing that a glass holds, and cuts no thread.
   claim glass.holds_the_same(@glasses, old @glasses)
   claim stream.has_same_loads(@stream, old @stream)
+
+  // However far it goes, it scoops up no drop: one that's in a glass afterward was already in that
+  // glass, or had just come down between its walls as they stood.
+  claim every i, drop in (old @stream).drops {
+    if @stream.drops[i].side is :inside(holder) {
+      drop.side == :inside(holder) or (old @glasses).side_of(drop.at, drop.side) == :inside(holder)
+    }
+  }
 
   if @contest.locks_glasses() { return }
 

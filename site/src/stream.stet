@@ -219,6 +219,9 @@ pub fn Stream.bounce_off(edit self, wall_top: Vector) {
 // that the water there was on.
 pub fn Stream.locate(edit self, side_of: fn(Vector, Side) -> Side) {
   claim has_same_loads(self, old self)
+  claim every i, drop in old @drops {
+    identical(@drops[i], Drop { ..drop, side: side_of(drop.at, drop.side) })
+  }
 
   for index in 0..@threads.size { @threads[index].locate(side_of) }
   for index in 0..@drops.size {
@@ -229,6 +232,9 @@ pub fn Stream.locate(edit self, side_of: fn(Vector, Side) -> Side) {
 // Moves the pieces that are on one side, as a glass does with what's in it.
 pub fn Stream.carry(edit self, side: Side, distance: F64) {
   claim has_same_loads(self, old self)
+  claim every i, drop in old @drops {
+    @drops[i].side == drop.side and identical(@drops[i].at.y, drop.at.y)
+  }
 
   for index in 0..@threads.size { @threads[index].carry(side, distance) }
   for index in 0..@drops.size {
@@ -239,6 +245,9 @@ pub fn Stream.carry(edit self, side: Side, distance: F64) {
 // Takes out the drops that have reached somewhere, and counts them.
 pub fn Stream.collect_drops(edit self, has_landed: fn(Vector, Side) -> Bool) -> Catch {
   claim result.water == @landed.water - old @landed.water
+
+  // Each drop that's counted has been taken out of the air, so it can't be counted again.
+  claim result.little + result.large <= (old @drops).size - @drops.size
 
   var caught = Catch {}
   for index in reverse 0..@drops.size {
