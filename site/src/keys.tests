@@ -91,3 +91,12 @@ test "the glasses' sliders stop where the glasses do, and their arrows leave the
   wait(400ms)
   expect is_comb_at(tab, 210, 425)
 }
+
+test "the keys still work after giving up, which turns off the button that has the focus" {
+  tab = open_page()
+  tab.press_in("Sort them", "enter")
+  tab.press_in("Give up", "enter")
+  wait(100ms)
+  tab.press("f")
+  expect tab.is_disabled("Give up") and reading(tab, "opening-words") == "60% open"
+}

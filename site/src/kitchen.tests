@@ -585,3 +585,21 @@ test "a thread wets the comb as soon as the glass that was between them is slid 
   kitchen.slide_glass(:blue, 250)
   expect kitchen.comb.is_wet()
 }
+
+test "a glass under the spout gets every unit of a burst, however much of it is still thread" {
+  var kitchen = Kitchen(each(5, 60, 100))
+  kitchen.faucet.beat = each(none, some(14), some(30))
+  kitchen.slide_glass(:blue, 500)
+  kitchen.flow(each(200, 700, 1200, 2500))
+  kitchen.faucet.opening = 0
+  kitchen.flow(settling_ticks)
+  blue = kitchen.glasses.blue
+  expect blue.water == kitchen.stream.water_poured and kitchen.glasses.drained == 0
+  expect blue.little + blue.large <= kitchen.stream.pinches + 1
+}
+
+test "no part of a long, fast thread goes through the bottom of a glass" {
+  var kitchen = lone_thread(368.0, each(50, 60, 80, 100))
+  kitchen.flow(1500)
+  expect kitchen.glasses.blue.water == kitchen.stream.water_poured
+}

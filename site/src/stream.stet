@@ -270,20 +270,20 @@ pub fn Stream.collect(edit self, has_landed: fn(Vector, Side) -> Bool) -> Catch 
 
   before = @landed.water
   as_drops = @collect_drops(has_landed)
-  for index in reverse 0..@threads.size {
-    end = @threads[index].bottom()
-    if has_landed(end.at, end.side) { @land_lowest_slice(index) }
-  }
-
+  for index in reverse 0..@threads.size { @land_lower_end(index, has_landed) }
   Catch { ..as_drops, water: @landed.water - before }
 }
 
-fn Stream.land_lowest_slice(edit self, index: Int) {
+// It takes every slice that has arrived, or a fast thread would go through the bottom of a glass.
+fn Stream.land_lower_end(edit self, index: Int, has_landed: fn(Vector, Side) -> Bool) {
   require 0 <= index < @threads.size
 
-  if @threads[index].slices.size == 1 {
-    @landed = @landed.plus(@threads.remove(index).load())
-  } else {
+  while has_landed(@threads[index].bottom().at, @threads[index].bottom().side) {
+    if @threads[index].slices.size == 1 {
+      @landed = @landed.plus(@threads.remove(index).load())
+      return
+    }
+
     @landed = @landed.plus(@threads[index].drain())
   }
 }
