@@ -10,6 +10,15 @@ stack of thin slices of water, and the ripples, necks and little drops come from
 
 It's written in Stet, whose pages are experimental. It has only been tried in Chromium.
 
+## Open questions
+
+- **Should a drop that's still falling inside a glass wet a comb in front of it?** The comb is meant
+  to stay dry there, and any water that overlaps it is meant to wet it. The glass is between them, so
+  it stays dry.
+- **Should "Empty it" also tip out a drop that's inside but hasn't landed?** A drop counts as it
+  lands, so it doesn't. A large one can then spoil a glass just after it's emptied or a challenge
+  starts.
+
 ## How to use it
 
 A coach suggests eight things to try. The ⓘ button lists them and the keys, and explains the physics.
@@ -70,7 +79,7 @@ They start from the panel at any time, one at a time, and the coach offers them 
 | Challenge | Won when | The coach asks for a glass to be emptied when |
 |-|-|-|
 | Little ones only | One glass has at least 20 little drops and no large one. | It has a large drop, unless the other glass has more little ones. |
-| Sort them | One has at least 20 little and no large, and the other at least 20 large and no little. | It has both sizes. If both have just the same size, it names the one with fewer. |
+| Sort them | One has at least 20 little and no large, and the other at least 20 large and no little. | It has both sizes. If both have only the same size, it names the one with fewer. |
 | Both sides | Each has at least 10 large. The glasses are locked at 440 and 560 until it ends. | Never. |
 
 - **Starting** or restarting one empties both glasses and starts its clock. The faucet, comb, beat
@@ -87,18 +96,24 @@ They start from the panel at any time, one at a time, and the coach offers them 
 | Rule | Proved | Only tested |
 |-|-|-|
 | A pinch loses nothing | The two pieces hold exactly the whole units of water and charge that the thread did. Each gains half of the neck's, and only the two slices beside the neck change. The record of a pinch is of that thread and those pieces. Every unit that has come from the faucet is in a thread, is in a drop or has landed. | That the panel shows those sums, and that the faucet pours at the right rate. |
-| The stream breaks only where it's thinnest | A thread pinches only at a slice that's thin enough to snap, when no slice of that thread is thinner. A slice between its ends that's thin enough, and thinner than all the rest, does break when it's checked. A slice's radius fits its water and its height. There are never more pieces than the faucet's starts and the pinches account for. Moving or wetting the comb leaves every thread as it was. | That every thread is checked as it falls, that only the sink and the glass take water from its end, that a thin tip can't hide a neck, and that no slice is turned inside out. |
+| The stream breaks only where it's thinnest | A thread pinches only at a slice that's thin enough to snap, when no slice of that thread is thinner. A slice between its ends that's thin enough, and thinner than all the rest, does break when it's checked. A slice's radius fits its water and its height. There are never more pieces than the faucet's starts and the pinches account for. Moving or wetting the comb leaves every thread as it was, and sliding a glass cuts none. | That every thread is checked as it falls, that only the sink and the glasses take water from its end, that a thin tip can't hide a neck, and that no slice is turned inside out. |
 | A piece that has broken off keeps its charge | Only a thread that hangs from the faucet can take charge from the pipes or give it back. There's at most one, and a piece that has let go never hangs again. Moving, being pulled and being repelled change no piece's charge. Nor do collisions in which nothing merges, and drops that merge add theirs up. | That a hanging thread gets the right amount, and that a merge leaves the other drops alone. |
-| Water that touches the comb wets it | After every tick of the water and every move of the comb, a comb that any drop or slice overlaps is wet. It can't jump: water anywhere along a move soaks it. | That a near miss leaves it dry, that drops stick, that none is taken away before it can touch, and a drop's radius and a slice's middle, which the proof takes as given. |
+| Water that touches the comb wets it | After every tick of the water and every move of the comb, a comb that any drop or slice overlaps is wet, unless that water is in a glass. It can't jump: such water anywhere along a move soaks it, and nothing else on a move does. | That water in a glass leaves it dry as it falls or is carried past, that a near miss does too, that drops stick, that none is taken away before it can touch, and a drop's radius and a slice's middle, which the proof takes as given. |
 | A wet comb loses its pull | A wet comb has no charge, draws none into the water and has no pull, however it's rubbed. Drying doesn't bring the charge back, and the air dries it as much in two short frames as in one long one. | That the water feels just that pull, that a dry, charged comb does pull, and how long drying takes. |
 | The comb keeps real time | The clock reads each frame's time to about half a millisecond, for its first 30 years, and a frame of up to 50 counts all the time between two readings. So no error builds up. | That a soaked comb takes 15 seconds to dry, at five frame rates and on the page. |
-| The coach sends only a full comb to the stream | Unless the comb reads 100%, it gives no lesson to bend, scatter or fill, and no sign points between the sleeve and the stream. It asks for another charge only before those lessons, of a comb that reads less, and when no other advice comes first. | That the page shows the advice and the sign that were chosen, and that a lesson stays done. |
+| The coach sends only a full comb to the stream | Unless the comb reads 100%, it gives no challenge and no lesson to bend, scatter or fill, and no sign points between the sleeve and the stream. It asks for another charge only at those times, of a comb that reads less, and when no other advice comes first. | That the page shows the advice and the sign that were chosen, and that a lesson stays done. |
 | "Rub on sleeve" doesn't leave the comb by the stream | No errand is planned to end further right than x = 350, give or take a hundredth of a pixel. One for a dry comb that isn't already on an errand is planned to end where the comb was, or at (210, 425) if that was further right. | That the comb follows the plan, and stays dry. |
-| Following the coach's signs keeps the comb dry | Nothing. | Going from sign to sign finishes bending and scattering with a dry comb: at three flows, three beats and four paces, and at one pace for four flows at every beat. At 60% untapped, the middle four fifths of the large drops then pass the glass's rim over at least 100 pixels. |
+| Following the coach's signs keeps the comb dry | Nothing. | Going from sign to sign finishes bending and scattering with a dry comb: at three flows, three beats and four paces, and at one pace for four flows at every beat. At 60% untapped, the middle four fifths of the large drops then pass the rims over at least 100 pixels. |
+| Every unit that has landed is in blue, in amber or drained | The three add up to the landed water, at all times and in every picture that the camera keeps. A glass keeps what fits of the water that it's given, and emptying moves just what it held to drained. | That the books show those figures, and that water goes to the glass that it fell into. |
+| Sliding a glass changes nothing that it holds | Both levels, all the counts and the drained water stay the same, and so does the water of every slice and drop. The glasses stay from 250 to 700, at least 100 apart and in order. | That the mouse, fingers and sliders move them, and that what's inside goes along. |
+| Water gets in only over the rim | Water is marked as in a glass only if it's between that glass's walls, and was above the rims or already in it when last looked at. A slide, however far, scoops up no drop. | That falling water is looked at often enough, that only marked water lands in a glass, and that the mark is handed on when pieces form or merge. For a thread, that's right to within two slices. |
+| No drop is counted twice | As water lands, the counts rise by no more than the number of drops that leave the air. | That each drop is counted, at the right size, and that a thread isn't. |
+| A glass that's too close doesn't count | A glass is marked just when it gets water between x = 370 and 630. Sliding doesn't clear that, and emptying does. Once nothing else is in the way, the coach warns just when filling is next, there's no challenge and a glass is marked. | That the lesson waits for a full glass with no mark. |
+| A challenge is timed fairly | Starting one empties both glasses, and none goes on once it's won. A win's time is the ticks from its start to its end, and a best time is the least so far. Giving up changes no time. During "Both sides" the glasses are at 440 and 560. If a challenge can't be won as the glasses are, one is picked to be emptied. | Which counts win, that the sorting stream gets them, that those ticks are the water's in every view, and all that the page shows of it. |
 
-It's also proved that the glass never holds more than fits, or more than has landed, that it only
-reads 100% when it's full, and that the comb only reads 0% when it has no charge. The camera's
-picture during a pause is proved to be of the water as it is.
+It's also proved that a glass never holds more than fits, that it only reads 100% when it's full and
+0% when it's empty, and that the comb only reads 0% when it has no charge. The camera's picture
+during a pause is proved to be of the water as it is.
 
 The proofs stop at the page: that it calls these rules and draws what they say is only tested. They
 cover calls that return, so an overflow or a bad index is checked at run time where it isn't ruled
@@ -124,6 +139,7 @@ fingers and keys, and read back the figures and the canvas's pixels.
 - The signs are for a comb on the left of the stream. "Rub on sleeve" brings one safely across.
 - The fan is only about 50 pixels wide at full flow. Some beats make every drop so alike that they
   stay in one curving file, which still counts as scattering.
+- The books go by the picture, so under the strobe they can be one flash behind a glass's reading.
 
 ## Where it isn't true to life
 
@@ -131,7 +147,9 @@ fingers and keys, and read back the figures and the canvas's pixels.
   fall fits in the picture. "Naked eye" is six times slow motion, and not a real speed.
 - The spoon silences the pipe's own tremor, and dry air leaks no charge. Both keep the strobe steady.
 - A thread slips through the comb's teeth unbroken. Water passes in front of the arm and the towel,
-  and a thread doesn't collide with drops or with the side of the glass.
+  and a thread doesn't collide with drops or with the side of a glass. It can leave through the
+  side, but never gets in that way.
+- A glass slides without sloshing, and a full one is painted running over until it's emptied.
 - For touching the comb, a drop or a slice counts as the square around it. So one can wet a corner
   of the comb from a few pixels away.
 
@@ -142,11 +160,13 @@ Everything is in site/src.
 | Part | Files |
 |-|-|
 | The water | `load` counts units, `thread` has the pinch, `motion` has surface tension, `drop` has collisions and repulsion, and `stream` keeps the books |
-| The kitchen | `faucet`, `comb`, `glass` and `layout`, which `kitchen` puts together |
+| The kitchen | `faucet`, `comb`, `glass`, `challenges` and `layout`, which `kitchen` puts together |
 | Playing and watching | `hand`, `lever`, `rhythm`, `stopwatch`, `camera`, `loupe`, `lessons`, `lens` and `outline` |
 | The page's state and input | `bench`, `pointers` and `keys` |
-| Views | `app`, `stage`, `panel`, `coach`, `books` and `help`, with the drawing in paint/ |
+| Views | `app`, `stage`, `panel`, `coach`, `books`, `cheers` and `help`, with the drawing in paint/ |
 
-The first three parts have no vars or views. The page uses Stet's look, icons, dialog and shortcuts.
-It leaves out extra/data_table, since the books are four equations with nothing to sort or filter,
-and extra/zoomable, since a drag carries the comb and the loupe follows the break by itself.
+The first three parts have no vars or views. The page uses Stet's look, icons, dialog, shortcuts
+and toasts. It leaves out extra/data_table, since the books are five equations with nothing to sort
+or filter, and extra/zoomable, since a drag carries the comb and the loupe follows the break by
+itself. It leaves out widgets/range_slider too, since each glass has its own slider beside its own
+reading, and the two have to stay 100 apart.
