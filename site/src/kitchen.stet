@@ -143,6 +143,7 @@ spec fn counted(glasses: Glasses) -> Int {
 fn collect(edit water: Stream, edit glasses: Glasses) {
   // No drop is counted twice, in one glass or in both: each that's counted has left the air.
   claim counted(glasses) - counted(old glasses) <= (old water).drops.size - water.drops.size
+  claim if water.is_attached() { (old water).is_attached() }
 
   for tint in Tint.all {
     tumbler = copy glasses.get(tint)

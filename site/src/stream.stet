@@ -218,7 +218,7 @@ pub fn Stream.bounce_off(edit self, wall_top: Vector) {
 // Notes which side of the glasses' walls everything is on. `side_of` is given a place, and the side
 // that the water there was on.
 pub fn Stream.locate(edit self, side_of: fn(Vector, Side) -> Side) {
-  claim has_same_loads(self, old self)
+  claim has_same_loads(self, old self) and @is_attached() == (old self).is_attached()
   claim every i, drop in old @drops {
     identical(@drops[i], Drop { ..drop, side: side_of(drop.at, drop.side) })
   }
