@@ -12,12 +12,11 @@ It's written in Stet, whose pages are experimental. It has only been tried in Ch
 
 ## Open questions
 
-- **Should a drop that's still falling inside a glass wet a comb in front of it?** The comb is meant
-  to stay dry there, and any water that overlaps it is meant to wet it. The glass is between them, so
-  it stays dry.
-- **Should "Empty it" also tip out a drop that's inside but hasn't landed?** A drop counts as it
-  lands, so it doesn't. A large one can then spoil a glass just after it's emptied or a challenge
-  starts.
+- **Should water that's still falling belong to a fresh count?** It does here, since it has yet to
+  land. So with the faucet open, "Count afresh" gives N = 0 + N and not 0 = 0 + 0. The other choice
+  is to leave it out, but "Landed" would then stay at 0 for some three seconds while a glass filled.
+- **Should water that's already in a glass belong to it?** It doesn't here, since it's from an
+  earlier try. So the books can show less for a glass than it holds, until it's next emptied.
 
 ## How to use it
 
@@ -38,6 +37,9 @@ Places here are in the scene's pixels, with the spout at (500, 150).
 - **Choose Damp day** to see why it never worked at home.
 - **Pause** stops the water and shows it sharply, in any view. The comb still moves, gets wet and
   dries, and the glasses still slide.
+- **Count afresh,** or the key C, makes the books begin again.
+- **The loupe** follows the break. It and its ring are put away while the picture has no water in
+  the air, and under "Naked eye".
 
 ## The glasses
 
@@ -46,14 +48,28 @@ Places here are in the scene's pixels, with the spout at (500, 150).
 - **Water gets in only over the rim.** What's already below the rims when a glass is slid across it
   falls behind that glass. A drop that's inside goes along, and so does a piece of thread that's
   wholly inside. A thread that's only partly in stays where it is.
-- **The comb passes in front of both and stays dry.** Water that's in a glass can't touch it, even
-  while that water is still falling.
-- **A drop counts as it lands,** even in a full glass, which runs over. Water that lands as a thread
-  raises the level but neither count, down to the last of that thread. "Empty it" clears all three,
-  and leaves a drop that's still falling to land.
+- **The comb passes in front of both and stays dry.** Water inside a glass leaves it dry, even while
+  that water is still falling.
+- **A drop counts as it lands,** even in a full glass. Water that lands as a thread raises the level
+  but neither count, down to the last of that thread.
+- **Emptying** a glass, by "Empty it" or by starting a challenge, clears all three. It also tips out
+  any drop that's inside, and any loose piece of thread that's wholly inside. That water is drained,
+  and raises no count. A drop is inside once its middle is below the rim.
+- **A full glass runs over** until one second of the water's time after its last spill, and then
+  stands full to the brim.
 - **The level** is rounded down, but any water reads at least 1%.
-- **The books** split the landed water into blue + amber + drained. Drained is whatever missed, ran
-  over, stuck to the comb or was emptied out.
+
+## The books
+
+- **The landed water** is split into blue + amber + drained. Drained is whatever missed, ran over,
+  stuck to the comb or was emptied out.
+- **Counting afresh** makes "Since the start" and "Landed" begin again, and the first then reads
+  "Since the fresh count". It works at once, in any view, during a pause or a challenge, and as often
+  as you like. It changes nothing else, not even "Last pinch".
+- **What had landed drops out for good,** along with its charge. That includes what the glasses held,
+  which isn't counted as drained when they're emptied. New water that runs over a full glass is
+  drained.
+- **What's still falling is carried over,** along with its charge, and is counted as it lands.
 
 ## The coach
 
