@@ -1,4 +1,4 @@
-import test_tabs { BrowserTab, css, wait }
+import test_tabs { BrowserTab, becomes_true, css, wait }
 import ./player { charge_comb, hold_comb_at, open_page }
 
 with test_tabs
@@ -89,6 +89,31 @@ test "what's emptied out of a full glass has drained, and just as much has lande
   wait(100ms)
   expect sums(tab, "landed") == [[landed, 0, 0, landed]]
   expect not player.is_water_at(tab, 313, 790) and not player.is_water_at(tab, 422, 790)
+}
+
+test "a drop that's tipped out during a pause leaves the picture, and has drained" {
+  set_time_limit(240s)
+  tab = player.open_sorting_stream()
+  tab.type("Blue glass", "450")
+  tab.click("Slow motion")
+
+  // The glass is still nearly empty, so this is well above its water.
+  wait(1s)
+  expect becomes_true(2s, () => player.is_water_at(tab, 448, 765))
+  tab.click("Pause")
+  tab.type("Blue glass", "340")
+  wait(100ms)
+  expect player.is_water_at(tab, 338, 765)
+  [landed, blue, _, drained] = sums(tab, "landed")[0][..] else panic("it has four figures")
+  tab.click("Empty it: blue glass")
+  wait(100ms)
+  expect not player.is_water_at(tab, 338, 765)
+  tipped = sums(tab, "landed")[0][0] - landed
+  expect blue > 0 and tipped > 40_000
+  expect sums(tab, "landed") == [[landed + tipped, 0, 0, drained + blue + tipped]]
+  tab.click("Strobe")
+  wait(1s)
+  expect player.reading(tab, "holds-blue").ends_with(" little, 0 large")
 }
 
 test "with water running into both glasses, the landed line adds up in every frame of every view" {

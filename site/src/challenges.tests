@@ -140,6 +140,35 @@ test "a glass that has had a large drop has to be emptied, and the clock runs on
   expect 17 * second < (play(edit scene, 10) else 0) < 19 * second
 }
 
+// The sorting stream, with a large drop inside blue that has just been slid away from the rest.
+fn with_stowaway(delay: Int) -> Kitchen {
+  var scene = sorting_stream(blue: 450)
+  scene.flow(delay)
+  while not scene.stream.drops.any(drop => drop.is_large() and drop.side == :inside(:blue)) {
+    scene.flow(1)
+  }
+
+  scene.slide_glass(:blue, 340)
+  scene
+}
+
+test "a large drop that came along in a glass is drained with its water, and never counted" {
+  var scene = with_stowaway(each(0..6) * 25)
+  inside = scene.stream.drops.filter(drop => drop.side == :inside(:blue))
+  due = scene.glasses.drained + scene.glasses.blue.water + inside.sum(drop => Int(drop.load.water))
+  others = scene.stream.drops.filter(drop => drop.side != :inside(:blue))
+  scene.empty_glass(:blue)
+  expect scene.glasses.drained == due and scene.stream.drops == others
+  scene.flow(5 * second)
+  expect scene.glasses.blue.large == 0 and scene.glasses.blue.little > 10
+}
+
+test "a large drop that came along in a glass doesn't spoil \"Little ones only\"" {
+  var scene = with_stowaway(each(0..30) * 5)
+  scene.start(:little_only)
+  expect 5 * second <= (play(edit scene, 10) else 0) <= 7 * second
+}
+
 test "restarting empties both glasses and starts the clock again" {
   var scene = sorting_stream(blue: 340, amber: 450)
   scene.start(:sort)

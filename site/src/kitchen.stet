@@ -160,7 +160,12 @@ fn collect(edit water: Stream, edit glasses: Glasses) {
   glasses.drain(water.collect((at, _) => at.y > layout.sink_level).water)
 }
 
-pub fn Kitchen.empty_glass(edit self, tint: Tint) { @glasses.empty(tint) }
+// It also tips out the water that's still falling inside, which may only just have passed the rim.
+pub fn Kitchen.empty_glass(edit self, tint: Tint) {
+  tipped = @stream.take_out((at, was) => @glasses.side_of(at, was) == :inside(tint))
+  @glasses.drain(tipped)
+  @glasses.empty(tint)
+}
 
 pub fn Kitchen.slide_glass(edit self, tint: Tint, toward: Place) {
   // It changes nothing that a glass holds, and cuts no thread.
@@ -199,8 +204,8 @@ pub fn Kitchen.start(edit self, challenge: Challenge) {
   claim identical(@faucet, old @faucet) and identical(@comb.at, old @comb.at)
 
   @contest.give_up()
-  @glasses.empty(:blue)
-  @glasses.empty(:amber)
+  @empty_glass(:blue)
+  @empty_glass(:amber)
   if challenge == :both_sides {
     // Amber may be in blue's way at first.
     @slide_glass(:blue, blue_station)

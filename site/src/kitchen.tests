@@ -603,3 +603,47 @@ test "no part of a long, fast thread goes through the bottom of a glass" {
   kitchen.flow(1500)
   expect kitchen.glasses.blue.water == kitchen.stream.water_poured
 }
+
+test "emptying a glass tips out the drop that's inside it, and so does starting a challenge" {
+  (tint, x) = each((Tint.blue, 368.0), (Tint.amber, 650.0))
+  var kitchen = sunken_drop(x)
+  match each(none, some(Challenge.sort), some(Challenge.both_sides)) {
+    none => kitchen.empty_glass(tint)
+    some(challenge) => kitchen.start(challenge)
+  }
+
+  expect kitchen.stream.drops.is_empty() and kitchen.glasses.drained == 21_447
+  kitchen.flow(500)
+  tumbler = kitchen.glasses.get(tint)
+  expect (tumbler.water, tumbler.little, tumbler.large) == (0, 0, 0)
+}
+
+test "to the tick, a drop is tipped out once it has passed the rim" {
+  var kitchen = lone_drop(layout.comb_rest, Vector { x: 368.0, y: 725.0 }, Vector { y: 200.0 })
+  kitchen.flow(each(0..16))
+  was_inside = kitchen.stream.drops[0].at.y > 728.0
+  kitchen.empty_glass(:blue)
+  kitchen.flow(500)
+  expect (kitchen.glasses.blue.large, kitchen.glasses.drained)
+    == if was_inside { (0, 21_447) } else { (1, 0) }
+}
+
+test "emptying a glass leaves a drop that's behind it, or in the other one" {
+  var kitchen = sunken_drop(each(500.0, 650.0))
+  kitchen.slide_glass(:blue, 500)
+  before = copy kitchen
+  kitchen.empty_glass(:blue)
+  expect kitchen.stream == before.stream and kitchen.glasses == before.glasses
+}
+
+test "a piece of thread is tipped out if it's wholly inside, and otherwise falls on" {
+  (ticks, caught) = each((40, 24 * 3393), (130, 0))
+  var kitchen = lone_thread(368.0, 24)
+  kitchen.flow(ticks)
+  expect kitchen.stream.threads.size == 1
+  kitchen.empty_glass(:blue)
+  expect kitchen.glasses.drained == 24 * 3393 - caught
+  kitchen.flow(1000)
+  blue = kitchen.glasses.blue
+  expect (blue.water, blue.little, blue.large) == (caught, 0, 0)
+}

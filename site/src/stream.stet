@@ -274,6 +274,21 @@ pub fn Stream.collect(edit self, has_landed: fn(Vector, Side) -> Bool) -> Catch 
   Catch { ..as_drops, water: @landed.water - before }
 }
 
+// Takes out the drops that are somewhere, and the loose threads that are wholly there. It returns how
+// much water they were.
+pub fn Stream.take_out(edit self, is_there: fn(Vector, Side) -> Bool) -> Int {
+  claim result == @landed.water - old @landed.water
+
+  before = @landed.water
+  _ = @collect_drops(is_there)
+  for index in reverse 0..@threads.size {
+    if @threads[index].is_hanging or not @threads[index].is_wholly(is_there) { continue }
+    @landed = @landed.plus(@threads.remove(index).load())
+  }
+
+  @landed.water - before
+}
+
 // It takes every slice that has arrived, or a fast thread would go through the bottom of a glass.
 fn Stream.land_lower_end(edit self, index: Int, has_landed: fn(Vector, Side) -> Bool) {
   require 0 <= index < @threads.size

@@ -163,6 +163,11 @@ pub fn Thread.locate(edit self, side_of: fn(Vector, Side) -> Side) {
   }
 }
 
+// `is_there` is given each joint's place, and the side that it was on.
+pub fn Thread.is_wholly(self, is_there: fn(Vector, Side) -> Bool) -> Bool {
+  @joints.all(joint => is_there(joint.at, joint.side))
+}
+
 // Moves it sideways if all of it is on that side. Moving just a part would tear it.
 pub fn Thread.carry(edit self, side: Side, distance: F64) {
   claim @slices == old @slices
