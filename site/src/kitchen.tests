@@ -504,6 +504,31 @@ test "a glass that's slid across a drop below the rims never gets it, slowly or 
   expect kitchen.glasses.drained == 21_447
 }
 
+test "the last drop falls behind a half-full glass that's slid across it, and drains" {
+  var kitchen = Kitchen(60)
+  kitchen.slide_glass(:blue, 500)
+  while kitchen.glasses.blue.percent_full() < 50 { kitchen.flow(1) }
+  kitchen.slide_glass(:blue, 368)
+  kitchen.faucet.opening = 0
+  while not kitchen.stream.threads.is_empty() or from_the_top(kitchen)[0].at.y < 780.0 {
+    kitchen.flow(1)
+  }
+
+  last = from_the_top(kitchen)[0]
+  expect last.at.distance_to(Vector { x: 500.0, y: 780.0 }) < 1.0
+  (before, falling) = (copy kitchen.glasses, kitchen.stream.falling().water)
+  slide_by_steps(edit kitchen, :blue, 500, each(1, 500))
+
+  // It goes on past the level of the water.
+  kitchen.flow(75)
+  expect from_the_top(kitchen)[0].at.y > kitchen.glasses.blue.surface() + 20.0
+  kitchen.flow(500)
+  blue = kitchen.glasses.blue
+  expect (blue.water, blue.little, blue.large)
+    == (before.blue.water, before.blue.little, before.blue.large)
+  expect kitchen.stream.drops.is_empty() and kitchen.glasses.drained == before.drained + falling
+}
+
 test "a drop that's inside a glass goes along with it, and lands in it once" {
   var kitchen = sunken_drop(368.0)
   slide_by_steps(edit kitchen, :blue, 268, each(1, 500))
