@@ -165,7 +165,7 @@ fingers and keys, and read back the figures and the canvas's pixels.
 - A thread slips through the comb's teeth unbroken. Water passes in front of the arm and the towel,
   and a thread doesn't collide with drops or with the side of a glass. It can leave through the
   side, but never gets in that way.
-- A glass slides without sloshing, and a full one is painted running over until it's emptied.
+- A glass slides without sloshing, and runs over just as hard for a speck as for a stream.
 - For touching the comb, a drop or a slice counts as the square around it. So one can wet a corner
   of the comb from a few pixels away.
 

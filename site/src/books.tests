@@ -69,6 +69,9 @@ test "what's emptied out of a full glass has drained, and just as much has lande
   hold_comb_at(tab, 372.0, 215.0)
   tab.click("Strobe")
   wait(4s)
+
+  // It's running down the outside.
+  expect player.is_water_at(tab, 313, 790) and player.is_water_at(tab, 422, 790)
   tab.type("Faucet", "0")
   wait(1500ms)
   tab.click("Empty it: amber glass")
@@ -83,8 +86,7 @@ test "what's emptied out of a full glass has drained, and just as much has lande
     expect sums(tab, "landed") == [[landed, 2_500_000, 0, landed - 2_500_000]]
   }
 
-  // It's running down the outside.
-  expect player.is_water_at(tab, 313, 790) and player.is_water_at(tab, 422, 790)
+  expect not player.is_water_at(tab, 313, 790) and not player.is_water_at(tab, 422, 790)
   tab.click("Empty it: blue glass")
   wait(100ms)
   expect sums(tab, "landed") == [[landed, 0, 0, landed]]

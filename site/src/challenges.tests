@@ -6,8 +6,8 @@ import ./layout
 // Each pair is a glass's little drops and its large ones.
 fn holding(blue: (u8, u8), amber: (u8, u8)) -> Glasses {
   var glasses = Glasses()
-  glasses.fill(:blue, Catch { little: blue.0, large: blue.1 })
-  glasses.fill(:amber, Catch { little: amber.0, large: amber.1 })
+  glasses.fill(:blue, Catch { little: blue.0, large: blue.1 }, 0)
+  glasses.fill(:amber, Catch { little: amber.0, large: amber.1 }, 0)
   glasses
 }
 

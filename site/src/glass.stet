@@ -1,6 +1,7 @@
 // Two glasses that stand in the sink, and the water that they hold.
 import ./layout { Area }
 import ./load { Units }
+import ./motion
 import ./vector { Vector }
 
 pub const capacity = 2_500_000
@@ -8,6 +9,11 @@ pub const width = 100
 
 // A full glass has its surface this far below the rim.
 const headroom = 9.0
+
+// It goes on running over for this long after a spill, which is longer than the gap between drops.
+const overflow_ticks = 500
+
+expect F64(overflow_ticks) * motion.tick_seconds == 1.0
 
 // A glass that's nearer than this to the spout's line can be filled without much of a bend.
 const fair_distance = 130.0
@@ -46,15 +52,19 @@ pub type Glass {
   pub readonly large: Units = 0,
   // Whether any of its water was caught close to the spout, wherever it stands now.
   pub readonly was_too_close: Bool = false,
+  // The tick of its last spill since it was emptied.
+  spilled_at: Int? = none,
 }
   claim 0 <= @water <= capacity
+  claim @spilled_at is none or @water == capacity
 
 // Returns what didn't fit, and has run over. Its drops count all the same.
-fn Glass.fill(edit self, caught: Catch) -> Int {
+fn Glass.fill(edit self, caught: Catch, now: Int) -> Int {
   claim @water == min(old @water + caught.water, capacity)
   claim @water + result == old @water + caught.water
   claim @little == old @little + caught.little and @large == old @large + caught.large
   claim @was_too_close == (old @was_too_close or (caught.water > 0 and 370 < @place < 630))
+  claim @spilled_at == if result > 0 { some(now) } else { old @spilled_at }
 
   if caught.water > 0 and (F64(@place) - layout.lip.x).abs() < fair_distance {
     @was_too_close = true
@@ -64,10 +74,18 @@ fn Glass.fill(edit self, caught: Catch) -> Int {
   @water += kept
   @little += caught.little
   @large += caught.large
+  if kept < caught.water { @spilled_at = now }
   caught.water - kept
 }
 
 pub fn Glass.is_full(self) -> Bool { @water == capacity }
+
+pub fn Glass.is_running_over(self, now: Int) -> Bool {
+  claim result == (@spilled_at is some(spill) and now < spill + 500)
+  claim if result { @water == capacity }
+
+  @spilled_at is some(tick) and now - tick < overflow_ticks
+}
 
 // Only a full glass reads as 100, and only an empty one as 0.
 pub fn Glass.percent_full(self) -> Int {
@@ -168,11 +186,11 @@ pub spec fn holds_the_same(one: Glasses, other: Glasses) -> Bool {
 // All the water that they've been told of.
 pub spec fn Glasses.total(self) -> Int { @blue.water + @amber.water + @drained }
 
-pub fn Glasses.fill(edit self, tint: Tint, caught: Catch) {
+pub fn Glasses.fill(edit self, tint: Tint, caught: Catch, now: Int) {
   claim @total() == (old self).total() + caught.water
   claim @get(tint.other()) == (old self).get(tint.other())
 
-  spilled = @own(tint).fill(caught)
+  spilled = @own(tint).fill(caught, now)
   @drained += spilled
 }
 

@@ -96,7 +96,7 @@ fn Kitchen.tick(edit self) {
     push(edit @stream, @comb)
     locate(edit @stream, @glasses)
     @stream.collide()
-    collect(edit @stream, edit @glasses)
+    collect(edit @stream, edit @glasses, @ticks)
     @contest.judge(@glasses, @ticks)
   }
 
@@ -140,7 +140,7 @@ spec fn counted(glasses: Glasses) -> Int {
   glasses.blue.little + glasses.blue.large + glasses.amber.little + glasses.amber.large
 }
 
-fn collect(edit water: Stream, edit glasses: Glasses) {
+fn collect(edit water: Stream, edit glasses: Glasses, now: Int) {
   // No drop is counted twice, in one glass or in both: each that's counted has left the air.
   claim counted(glasses) - counted(old glasses) <= (old water).drops.size - water.drops.size
   claim if water.is_attached() { (old water).is_attached() }
@@ -154,6 +154,7 @@ fn collect(edit water: Stream, edit glasses: Glasses) {
     glasses.fill(
       tint,
       water.collect((at, side) => side == :inside(tint) and at.y > tumbler.surface()),
+      now,
     )
   }
 

@@ -672,3 +672,23 @@ test "a piece of thread is tipped out if it's wholly inside, and otherwise falls
   blue = kitchen.glasses.blue
   expect (blue.water, blue.little, blue.large) == (caught, 0, 0)
 }
+
+test "a full glass runs over with no break between drops, and stops a second after the last" {
+  var kitchen = Kitchen(100)
+  kitchen.slide_glass(:amber, 500)
+  while not kitchen.glasses.amber.is_full() { kitchen.flow(1) }
+  kitchen.faucet.opening = each(5, 60)
+  kitchen.faucet.beat = each(none, some(30))
+  for _ in 0..10_000 {
+    expect kitchen.glasses.amber.is_running_over(kitchen.ticks)
+    kitchen.flow(1)
+  }
+
+  kitchen.faucet.opening = 0
+  while kitchen.stream.falling().water > 0 { kitchen.flow(1) }
+  kitchen.flow(498)
+  expect kitchen.glasses.amber.is_running_over(kitchen.ticks)
+  kitchen.flow(1)
+  expect kitchen.glasses.amber.is_full()
+    and not kitchen.glasses.amber.is_running_over(kitchen.ticks)
+}

@@ -414,7 +414,7 @@ test "either glass counts for filling, if it's at least 130 from the spout's lin
 
   var glasses = glass.Glasses()
   glasses.slide(tint, place)
-  glasses.fill(tint, glass.Catch { water: glass.capacity })
+  glasses.fill(tint, glass.Catch { water: glass.capacity }, 0)
   expect is_well_filled(glasses.get(tint)) == counts
 }
 

@@ -97,7 +97,7 @@ fn paint_scene(pen: Pen, fitted: Lens) {
 
   // To the naked eye the break is only a blur, so there's nothing for the loupe to show.
   if bench.camera.sight != :eye { loupe.paint(pen, bench.loupe, seen.stream) }
-  glass.paint(pen, bench.kitchen.glasses)
+  glass.paint(pen, bench.kitchen.glasses, bench.kitchen.ticks)
   faucet.paint(pen, bench.kitchen.faucet)
   spoon.paint(pen, seen.faucet)
   pen.clear_rect(visible.left, layout.sink_edge - 1.0, visible.right - visible.left, layout.height)

@@ -11,14 +11,14 @@ table color_of(tint: Tint) -> Str {
   :amber => "#ffb03a"
 }
 
-pub fn paint(pen: Pen, glasses: Glasses) {
+pub fn paint(pen: Pen, glasses: Glasses, now: Int) {
   for tint in Tint.all {
     if glasses.get(tint).water > 0 { paint_water(pen, glasses.get(tint)) }
     paint_glass(pen, glasses.get(tint).area(), color_of(tint))
   }
 
   for tint in Tint.all {
-    if glasses.get(tint).is_full() { paint_overflow(pen, glasses.get(tint).area()) }
+    if glasses.get(tint).is_running_over(now) { paint_overflow(pen, glasses.get(tint).area()) }
   }
 }
 
