@@ -95,8 +95,11 @@ fn paint_scene(pen: Pen, fitted: Lens) {
   seen = bench.camera.latest()
   paint_water(pen)
 
-  // To the naked eye the break is only a blur, so there's nothing for the loupe to show.
-  if bench.camera.sight != :eye { loupe.paint(pen, bench.loupe, seen.stream) }
+  // The loupe has nothing to show with no water in the air, or when the break is only a blur.
+  if bench.camera.sight != :eye and not seen.stream.is_empty() {
+    loupe.paint(pen, bench.loupe, seen.stream)
+  }
+
   glass.paint(pen, bench.kitchen.glasses, bench.kitchen.ticks)
   faucet.paint(pen, bench.kitchen.faucet)
   spoon.paint(pen, seen.faucet)

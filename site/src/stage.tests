@@ -1,4 +1,4 @@
-import test_tabs { css, open_blank_tab, wait }
+import test_tabs { BrowserTab, becomes_true, css, open_blank_tab, wait }
 import ./player { charge_comb, hold_comb_at, open_page, reading, scene }
 
 with test_tabs
@@ -111,6 +111,58 @@ test "the loupe shows the water by the break, and the naked eye has no loupe" {
   tab.click("Naked eye")
   wait(100ms)
   expect player.color(tab, 720, 385).a == 0
+}
+
+fn has_loupe(tab: BrowserTab) -> Bool { player.color(tab, 720, 385).a == 255 }
+
+// The ring follows the break up and down, and nothing else is painted along this line.
+fn has_ring(tab: BrowserTab) -> Bool {
+  any y in 300..620 { player.color(tab, 470, y).a > 0 }
+}
+
+// This is for a glass at 500.
+fn is_running_over(tab: BrowserTab) -> Bool {
+  player.is_water_at(tab, 445, 790) and player.is_water_at(tab, 554, 790)
+}
+
+test "the overflow and the loupe go once the faucet is shut, and come back with the water" {
+  set_time_limit(240s)
+  tab = open_page()
+  tab.type("Faucet", "60")
+  tab.type("Blue glass", "250")
+  tab.type("Amber glass", "500")
+  tab.click("Naked eye")
+  expect becomes_true(4s, () => reading(tab, "holds-amber").starts_with("100% full"))
+  tab.click("Slow motion")
+  for _ in 0..30 {
+    wait(50ms)
+    expect is_running_over(tab)
+  }
+
+  tab.type("Faucet", "0")
+  wait(2s)
+  expect has_loupe(tab) and has_ring(tab)
+  expect becomes_true(2s, () => tab.texts(css("#totals dd"))[0].ends_with(" + 0"))
+  expect not has_loupe(tab)
+
+  // A pause doesn't use up the second.
+  tab.click("Pause")
+  wait(1500ms)
+  expect is_running_over(tab)
+  tab.click("Play")
+  wait(2s)
+  expect reading(tab, "holds-amber").starts_with("100% full") and player.is_water_at(tab, 500, 728)
+  expect player.color(tab, 445, 790).a == 0 and player.color(tab, 554, 790).a == 0
+  expect player.color(tab, 720, 385).a == 0 and not has_ring(tab)
+
+  last_pinch = tab.texts(css("#pinch dd"))
+  tab.type("Faucet", "60")
+  wait(100ms)
+  expect has_loupe(tab) and has_ring(tab) and tab.texts(css("#pinch dd")) == last_pinch
+  wait(2s)
+  expect not is_running_over(tab)
+  wait(1500ms)
+  expect is_running_over(tab)
 }
 
 test "the comb's gauge and its glow show its charge" {

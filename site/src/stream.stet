@@ -43,6 +43,8 @@ pub fn Stream.falling(self) -> Load {
   load.total(@threads.map(thread => thread.load())).plus(load.total(@drops.map(drop => drop.load)))
 }
 
+pub fn Stream.is_empty(self) -> Bool { @threads.is_empty() and @drops.is_empty() }
+
 // Whether a thread is hanging from the spout.
 pub fn Stream.is_attached(self) -> Bool {
   claim result == any thread in @threads { thread.is_hanging }
