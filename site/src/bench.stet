@@ -10,6 +10,7 @@ import ./kitchen { Kitchen }
 import ./layout { Area }
 import ./lessons { Progress }
 import ./loupe { Loupe }
+import ./meter { Meter }
 import ./rhythm { Rhythm }
 import ./stopwatch { Stopwatch }
 import ./vector { Vector }
@@ -21,6 +22,7 @@ const steady_flow = 60
 pub var kitchen = left_trickling()
 pub var camera = Camera(@kitchen)
 pub var loupe = Loupe()
+pub var meter = Meter()
 pub var is_paused = Window.matches_media("(prefers-reduced-motion: reduce)")
 pub var hand = Hand()
 pub var progress = Progress()

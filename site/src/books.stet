@@ -1,9 +1,10 @@
 // Shows where the water and the charge have gone, in whole units.
 import ./bench
+import ./meter { Account }
 
 pub view Books() {
   live seen = bench.camera.latest().stream
-  live glasses = bench.camera.latest().glasses
+  live figures = bench.meter.figures(bench.camera.latest())
 
   <section aria-label="The books" class="books">
     <div class="heading"><h2>"Last pinch"</h2><span>"upper + lower piece"</span></div>
@@ -19,26 +20,22 @@ pub view Books() {
     }
     <div class="heading"><h2>"Since the start"</h2><span>"landed + falling"</span></div>
     <dl id="totals">
-      <Sum
-        name="Water"
-        whole={@seen.water_poured}
-        parts={[@seen.landed.water, @seen.falling().water]}
-      />
-      <Sum
-        name="Charge"
-        whole={@seen.charge_drawn}
-        parts={[@seen.landed.charge, @seen.falling().charge]}
-      />
+      <Total name="Water" account={@figures.water}/>
+      <Total name="Charge" account={@figures.charge}/>
     </dl>
     <div class="heading"><h2>"Landed"</h2><span>"blue + amber + drained"</span></div>
     <dl id="landed">
       <Sum
         name="Water"
-        whole={@seen.landed.water}
-        parts={[@glasses.blue.water, @glasses.amber.water, @glasses.drained]}
+        whole={@figures.water.landed}
+        parts={[@figures.blue, @figures.amber, @figures.drained]}
       />
     </dl>
   </section>
+}
+
+view Total(name: Str, account: Account) {
+  <Sum name={name} whole={account.total} parts={[account.landed, account.falling]}/>
 }
 
 // Each sign stays with the figure after it, so a sum that's too long for its line can wrap.

@@ -54,6 +54,8 @@ pub type Glass {
   pub readonly was_too_close: Bool = false,
   // The tick of its last spill since it was emptied.
   spilled_at: Int? = none,
+  // All the water that has ever been emptied out of it.
+  emptied_out: Units = 0,
 }
   claim 0 <= @water <= capacity
   claim @spilled_at is none or @water == capacity
@@ -77,6 +79,9 @@ fn Glass.fill(edit self, caught: Catch, now: Int) -> Int {
   if kept < caught.water { @spilled_at = now }
   caught.water - kept
 }
+
+// All the water that it has ever held. Emptying doesn't wind this back.
+pub fn Glass.taken_in(self) -> Int { @emptied_out + @water }
 
 pub fn Glass.is_full(self) -> Bool { @water == capacity }
 
@@ -202,11 +207,12 @@ pub fn Glasses.drain(edit self, amount: Int) {
 }
 
 pub fn Glasses.empty(edit self, tint: Tint) {
-  claim @get(tint) == Glass { place: (old self).get(tint).place }
-  claim @drained == old @drained + (old self).get(tint).water
+  spec was = (old self).get(tint)
+  claim @get(tint) == Glass { place: was.place, emptied_out: was.taken_in() }
+  claim @drained == old @drained + was.water
   claim every other: Tint { other == tint or @get(other) == (old self).get(other) }
 
   @drained += @get(tint).water
   edit emptied = @own(tint)
-  emptied = Glass { place: emptied.place }
+  emptied = Glass { place: emptied.place, emptied_out: emptied.taken_in() }
 }
