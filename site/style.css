@@ -103,6 +103,8 @@ h1 em { color: var(--water) }
 @keyframes confetti { 0%, 60% { opacity: 1 } to { transform: translateY(var(--flight)) rotate(540deg) } }
 
 .panel section.books { gap: 2px }
+/* It's above the sums that it clears, so that it stays put when they stop wrapping. */
+.books > button { justify-self: end; margin: 2px 0 }
 .books dl { display: grid; grid-template-columns: auto 1fr; gap: 0 8px; margin: 0 0 4px; font-size: 0.85rem; color: var(--faint) }
 .books dd { display: flex; flex-wrap: wrap; justify-content: end; margin: 0; text-align: right; font-variant-numeric: tabular-nums }
 .books .term { display: flex }

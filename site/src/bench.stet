@@ -84,6 +84,9 @@ pub fn start(chosen: Challenge) { @kitchen.start(chosen) }
 
 pub fn give_up() { @kitchen.give_up() }
 
+// It goes by the picture, as the books do, so they change at once even while that's held.
+pub fn count_afresh() { @meter = meter.afresh(@camera.latest()) }
+
 pub fn set_weather(weather: Weather) { @kitchen.weather = weather }
 
 pub fn point_comb_to(target: Vector) { @hand.point_to(target) }

@@ -18,7 +18,15 @@ pub view Books() {
         />
       </dl>
     }
-    <div class="heading"><h2>"Since the start"</h2><span>"landed + falling"</span></div>
+    <button class="small" aria-keyshortcuts="C" on.click={bench.count_afresh()}>
+      "Count afresh"
+    </button>
+    <div class="heading">
+      <h2>
+        if bench.meter.is_fresh { "Since the fresh count" } else { "Since the start" }
+      </h2>
+      <span>"landed + falling"</span>
+    </div>
     <dl id="totals">
       <Total name="Water" account={@figures.water}/>
       <Total name="Charge" account={@figures.charge}/>

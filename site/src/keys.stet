@@ -5,7 +5,19 @@ import ./vector { Vector }
 
 const nudge = 12.0
 
-pub type Order = left | right | up | down | tend | faucet | tap | eye | slow | strobe | pause
+pub type Order =
+  | left
+  | right
+  | up
+  | down
+  | tend
+  | faucet
+  | tap
+  | eye
+  | slow
+  | strobe
+  | pause
+  | count
 
 pub const commands: List<Command<Order>> = [
   Command { id: :left, label: "Comb left", keys: "left" },
@@ -19,6 +31,7 @@ pub const commands: List<Command<Order>> = [
   Command { id: :slow, label: "Slow motion", keys: "2" },
   Command { id: :strobe, label: "Strobe", keys: "3" },
   Command { id: :pause, label: "Pause or play", keys: "p" },
+  Command { id: :count, label: "Count afresh", keys: "c" },
 ]
 
 var listener = shortcuts.Listener()
@@ -40,6 +53,7 @@ pub fn press(event: KeyEvent) {
     :slow => bench.look_with(:slow)
     :strobe => bench.look_with(:strobe)
     :pause => bench.toggle_pause()
+    :count => bench.count_afresh()
   }
 }
 
