@@ -188,6 +188,13 @@ pub spec fn holds_the_same(one: Glasses, other: Glasses) -> Bool {
     and one.drained == other.drained
 }
 
+// Neither glass has taken in less than it had, and nor has less water passed them by.
+pub spec fn Glasses.follows(self, earlier: Glasses) -> Bool {
+  blue = @blue.emptied_out + @blue.water - earlier.blue.emptied_out - earlier.blue.water
+  amber = @amber.emptied_out + @amber.water - earlier.amber.emptied_out - earlier.amber.water
+  blue >= 0 and amber >= 0 and @total() - earlier.total() >= blue + amber
+}
+
 // All the water that they've been told of.
 pub spec fn Glasses.total(self) -> Int { @blue.water + @amber.water + @drained }
 

@@ -62,12 +62,24 @@ spec fn was_in_water(held: Comb, start: Vector, water: Stream) -> Bool {
     }
 }
 
+// The totals that a fresh count goes by only ever run forward.
+pub spec fn follows(
+  water: Stream,
+  glasses: Glasses,
+  old_water: Stream,
+  old_glasses: Glasses,
+) -> Bool {
+  water.landed.charge >= old_water.landed.charge and glasses.follows(old_glasses)
+}
+
 spec fn is_cut_off(scene: Kitchen) -> Bool {
   scene.faucet.opening == 0 and scene.faucet.radius == 0.0 and not scene.stream.is_attached()
 }
 
 // Moves the water on.
 pub fn Kitchen.flow(edit self, ticks: Int) {
+  claim follows(@stream, @glasses, old @stream, old @glasses)
+
   // Once the faucet has run dry and the last thread has let go, the pipes give and take no charge.
   claim if is_cut_off(old self) { @stream.charge_drawn == old @stream.charge_drawn }
 
@@ -76,6 +88,7 @@ pub fn Kitchen.flow(edit self, ticks: Int) {
   claim if (old @comb).is_wet() { @stream.charge_drawn <= old @stream.charge_drawn }
 
   for _ in 0..ticks {
+    invariant follows(@stream, @glasses, old @stream, old @glasses)
     invariant if is_cut_off(old self) {
       is_cut_off(self) and @stream.charge_drawn == old @stream.charge_drawn
     }
@@ -91,6 +104,8 @@ pub fn Kitchen.flow(edit self, ticks: Int) {
 // As a method of its own, it has to restore the kitchen's claims after every tick, and not just
 // once in a frame.
 fn Kitchen.tick(edit self) {
+  claim follows(@stream, @glasses, old @stream, old @glasses)
+
   if @ticks % ticks_per_slice == 0 { pour(edit @stream, edit @faucet) }
   if @ticks % ticks_per_push == 0 {
     push(edit @stream, @comb)
@@ -144,6 +159,7 @@ fn collect(edit water: Stream, edit glasses: Glasses, now: Int) {
   // No drop is counted twice, in one glass or in both: each that's counted has left the air.
   claim counted(glasses) - counted(old glasses) <= (old water).drops.size - water.drops.size
   claim if water.is_attached() { (old water).is_attached() }
+  claim follows(water, glasses, old water, old glasses)
 
   for tint in Tint.all {
     tumbler = copy glasses.get(tint)
@@ -161,14 +177,46 @@ fn collect(edit water: Stream, edit glasses: Glasses, now: Int) {
   glasses.drain(water.collect((at, _) => at.y > layout.sink_level).water)
 }
 
+// No drop is left inside that glass to be counted later, and nor is a loose piece of thread.
+spec fn is_tipped_out(scene: Kitchen, tint: Tint) -> Bool {
+  (every drop in scene.stream.drops { scene.glasses.side_of(drop.at, drop.side) != :inside(tint) })
+    and every piece in scene.stream.threads {
+      piece.is_hanging or any joint in piece.joints {
+        scene.glasses.side_of(joint.at, joint.side) != :inside(tint)
+      }
+    }
+}
+
 // It also tips out the water that's still falling inside, which may only just have passed the rim.
 pub fn Kitchen.empty_glass(edit self, tint: Tint) {
+  claim follows(@stream, @glasses, old @stream, old @glasses)
+
+  claim is_tipped_out(self, tint)
+
+  // All that it held and all that's tipped out has drained, and neither glass counts any of it.
+  spec was = (old @glasses).get(tint)
+  claim @glasses.get(tint).water == 0 and @glasses.get(tint).place == was.place
+  claim @glasses.get(tint).little == 0 and @glasses.get(tint).large == 0
+  claim @glasses.get(tint.other()) == (old @glasses).get(tint.other())
+  claim @glasses.drained - old @glasses.drained
+    == was.water + @stream.landed.water - old @stream.landed.water
+
+  // It takes no drop that's anywhere else, and leaves the comb alone.
+  claim identical(
+    @stream.drops,
+    (old @stream).drops.filter(drop => (old @glasses).side_of(drop.at, drop.side) != :inside(tint)),
+  )
+
+  claim identical(@comb, old @comb)
+
   tipped = @stream.take_out((at, was) => @glasses.side_of(at, was) == :inside(tint))
   @glasses.drain(tipped)
   @glasses.empty(tint)
 }
 
 pub fn Kitchen.slide_glass(edit self, tint: Tint, toward: Place) {
+  claim follows(@stream, @glasses, old @stream, old @glasses)
+
   // It changes nothing that a glass holds, and cuts no thread.
   claim glass.holds_the_same(@glasses, old @glasses)
   claim stream.has_same_loads(@stream, old @stream)
@@ -195,6 +243,8 @@ pub fn Kitchen.slide_glass(edit self, tint: Tint, toward: Place) {
 }
 
 pub fn Kitchen.start(edit self, challenge: Challenge) {
+  claim follows(@stream, @glasses, old @stream, old @glasses)
+
   claim @contest.attempt == challenges.Attempt { challenge, started_at: @ticks }
   claim every tint: Tint {
     @glasses.get(tint).water == 0
@@ -202,6 +252,8 @@ pub fn Kitchen.start(edit self, challenge: Challenge) {
       and @glasses.get(tint).large == 0
   }
 
+  // No drop is left in either, even where they've been stood somewhere else.
+  claim every drop in @stream.drops { not @glasses.side_of(drop.at, drop.side).is_in_glass() }
   claim identical(@faucet, old @faucet) and identical(@comb.at, old @comb.at)
 
   @contest.give_up()
@@ -221,6 +273,8 @@ pub fn Kitchen.give_up(edit self) { @contest.give_up() }
 
 // The comb is worked by hand, so it goes by real time and not by the water's.
 pub fn Kitchen.carry_comb(edit self, toward: Vector, ms: u16) {
+  claim follows(@stream, @glasses, old @stream, old @glasses)
+
   // It's soaked if there was water anywhere on its way. If there wasn't, it gets no wetter, and the
   // water is left alone.
   claim if was_in_water(@comb, old @comb.at, old @stream) {

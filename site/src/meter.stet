@@ -1,6 +1,7 @@
 // A trip meter for the books. It only reads the camera's pictures, so it can't disturb the kitchen.
 import ./camera { Exposure }
 import ./glass { Glass }
+import ./kitchen
 import ./load { Load }
 
 // A figure in the books, and the two that it's made of.
@@ -22,6 +23,11 @@ pub fn Meter.new() -> Meter { Meter {} }
 
 // This one leaves out all that has landed in the picture. What's still falling there is counted.
 pub fn afresh(seen: Exposure) -> Meter {
+  spec shown = result.figures(seen)
+  claim shown.water.landed == 0 and shown.charge.landed == 0
+  claim shown.blue == 0 and shown.amber == 0 and shown.drained == 0
+  claim if seen.stream.is_empty() { shown.water.total == 0 and shown.charge.total == 0 }
+
   Meter {
     is_fresh: true,
     landed: seen.stream.landed,
@@ -31,6 +37,25 @@ pub fn afresh(seen: Exposure) -> Meter {
 }
 
 pub fn Meter.figures(self, seen: Exposure) -> Figures {
+  // Every sum adds up, and what's said to be falling is all that's in the air.
+  claim result.water.total == result.water.landed + result.water.falling
+  claim result.charge.total == result.charge.landed + result.charge.falling
+  claim result.water.landed == result.blue + result.amber + result.drained
+  claim result.water.falling == seen.stream.water_poured - seen.stream.landed.water
+  claim result.charge.falling == seen.stream.charge_drawn - seen.stream.landed.charge
+
+  // No glass is said to have more than it holds.
+  claim result.blue <= seen.glasses.blue.water and result.amber <= seen.glasses.amber.water
+
+  // Until the first fresh count, nothing is left out.
+  claim if self == Meter() {
+    result.water.landed == seen.stream.landed.water
+      and result.charge.landed == seen.stream.landed.charge
+      and result.blue == seen.glasses.blue.water
+      and result.amber == seen.glasses.amber.water
+      and result.drained == seen.glasses.drained
+  }
+
   Exposure { stream, glasses, .. } = seen
   falling = stream.falling()
   water = account(stream.water_poured, stream.landed.water, falling.water, @landed.water)
@@ -47,4 +72,16 @@ fn account(total: Int, landed: Int, falling: Int, left_out: Int) -> Account {
 // that it holds is newer.
 fn newer_water(tumbler: Glass, taken_in_then: Int) -> Int {
   min(tumbler.taken_in() - taken_in_then, tumbler.water)
+}
+
+// However the kitchen is used after a fresh count, no earlier try comes back, and none is taken off
+// a later one.
+pub proof fn counts_only_what_follows(first: Exposure, later: Exposure) {
+  require kitchen.follows(later.stream, later.glasses, first.stream, first.glasses)
+
+  spec shown = afresh(first).figures(later)
+  claim shown.water.landed == later.stream.landed.water - first.stream.landed.water >= 0
+  claim shown.charge.landed == later.stream.landed.charge - first.stream.landed.charge >= 0
+  claim shown.blue >= 0 and shown.amber >= 0 and shown.drained >= 0
+  claim shown.water.falling >= 0 and shown.charge.falling >= 0
 }

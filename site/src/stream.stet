@@ -246,13 +246,20 @@ pub fn Stream.carry(edit self, side: Side, distance: F64) {
 
 // Takes out the drops that have reached somewhere, and counts them.
 pub fn Stream.collect_drops(edit self, has_landed: fn(Vector, Side) -> Bool) -> Catch {
-  claim result.water == @landed.water - old @landed.water
+  claim result.water == @landed.water - old @landed.water and @landed.charge >= old @landed.charge
+  claim identical(@drops, (old @drops).filter(drop => not has_landed(drop.at, drop.side)))
 
   // Each drop that's counted has been taken out of the air, so it can't be counted again.
   claim result.little + result.large <= (old @drops).size - @drops.size
 
   var caught = Catch {}
   for index in reverse 0..@drops.size {
+    invariant identical(
+      @drops,
+      (old @drops)[..index]
+        + (old @drops)[index..].filter(drop => not has_landed(drop.at, drop.side)),
+    )
+
     if not has_landed(@drops[index].at, @drops[index].side) { continue }
     landing = @drops.remove(index)
     @landed = @landed.plus(landing.load)
@@ -267,7 +274,7 @@ pub fn Stream.collect_drops(edit self, has_landed: fn(Vector, Side) -> Bool) -> 
 // Takes out the water that has reached somewhere, and returns what it was. A thread is only ever
 // taken from its lower end, so this can't cut one in two.
 pub fn Stream.collect(edit self, has_landed: fn(Vector, Side) -> Bool) -> Catch {
-  claim result.water == @landed.water - old @landed.water
+  claim result.water == @landed.water - old @landed.water and @landed.charge >= old @landed.charge
   claim if @is_attached() { (old self).is_attached() }
 
   before = @landed.water
@@ -276,14 +283,26 @@ pub fn Stream.collect(edit self, has_landed: fn(Vector, Side) -> Bool) -> Catch 
   Catch { ..as_drops, water: @landed.water - before }
 }
 
-// Takes out the drops that are somewhere, and the loose threads that are wholly there. It returns how
-// much water they were.
+// Takes out the drops that are somewhere, and the loose threads that are wholly there. It returns
+// how much water they were.
 pub fn Stream.take_out(edit self, is_there: fn(Vector, Side) -> Bool) -> Int {
-  claim result == @landed.water - old @landed.water
+  claim result == @landed.water - old @landed.water and @landed.charge >= old @landed.charge
+  claim identical(@drops, (old @drops).filter(drop => not is_there(drop.at, drop.side)))
+  claim identical(
+    @threads,
+    (old @threads).filter(thread => thread.is_hanging or not thread.is_wholly(is_there)),
+  )
 
   before = @landed.water
   _ = @collect_drops(is_there)
   for index in reverse 0..@threads.size {
+    invariant identical(
+      @threads,
+      (old @threads)[..index] + (old @threads)[index..].filter(
+        thread => thread.is_hanging or not thread.is_wholly(is_there)
+      ),
+    )
+
     if @threads[index].is_hanging or not @threads[index].is_wholly(is_there) { continue }
     @landed = @landed.plus(@threads.remove(index).load())
   }
