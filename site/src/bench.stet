@@ -85,7 +85,12 @@ pub fn start(chosen: Challenge) { @kitchen.start(chosen) }
 pub fn give_up() { @kitchen.give_up() }
 
 // It goes by the picture, as the books do, so they change at once even while that's held.
-pub fn count_afresh() { @meter = meter.afresh(@camera.latest()) }
+pub fn count_afresh() {
+  claim identical(@kitchen, old @kitchen) and identical(@camera, old @camera)
+  claim identical(@progress, old @progress)
+
+  @meter = meter.afresh(@camera.latest())
+}
 
 pub fn set_weather(weather: Weather) { @kitchen.weather = weather }
 
