@@ -93,6 +93,7 @@ pub fn Kitchen.flow(edit self, ticks: Int) {
       is_cut_off(self) and @stream.charge_drawn == old @stream.charge_drawn
     }
 
+    // The water never dries the comb, so one that was wet draws no charge at any tick.
     invariant if (old @comb).is_wet() {
       @comb.is_wet() and @stream.charge_drawn <= old @stream.charge_drawn
     }
@@ -214,6 +215,10 @@ pub fn Kitchen.empty_glass(edit self, tint: Tint) {
   @glasses.empty(tint)
 }
 
+spec fn has_no_drop_in_glass(scene: Kitchen) -> Bool {
+  every drop in scene.stream.drops { not scene.glasses.side_of(drop.at, drop.side).is_in_glass() }
+}
+
 pub fn Kitchen.slide_glass(edit self, tint: Tint, toward: Place) {
   claim follows(@stream, @glasses, old @stream, old @glasses)
 
@@ -228,6 +233,8 @@ pub fn Kitchen.slide_glass(edit self, tint: Tint, toward: Place) {
       drop.side == :inside(holder) or (old @glasses).side_of(drop.at, drop.side) == :inside(holder)
     }
   }
+
+  claim if has_no_drop_in_glass(old self) { has_no_drop_in_glass(self) }
 
   if @contest.locks_glasses() { return }
 
@@ -253,12 +260,15 @@ pub fn Kitchen.start(edit self, challenge: Challenge) {
   }
 
   // No drop is left in either, even where they've been stood somewhere else.
-  claim every drop in @stream.drops { not @glasses.side_of(drop.at, drop.side).is_in_glass() }
+  claim has_no_drop_in_glass(self)
   claim identical(@faucet, old @faucet) and identical(@comb.at, old @comb.at)
 
   @contest.give_up()
   @empty_glass(:blue)
   @empty_glass(:amber)
+
+  // Each slide keeps this true.
+  prove has_no_drop_in_glass(self)
   if challenge == :both_sides {
     // Amber may be in blue's way at first.
     @slide_glass(:blue, blue_station)
