@@ -120,7 +120,11 @@ They start from the panel at any time, one at a time, and the coach offers them 
 | The coach sends only a full comb to the stream | Unless the comb reads 100%, it gives no challenge and no lesson to bend, scatter or fill, and no sign points between the sleeve and the stream. It asks for another charge only at those times, of a comb that reads less, and when no other advice comes first. | That the page shows the advice and the sign that were chosen, and that a lesson stays done. |
 | "Rub on sleeve" doesn't leave the comb by the stream | No errand is planned to end further right than x = 350, give or take a hundredth of a pixel. One for a dry comb that isn't already on an errand is planned to end where the comb was, or at (210, 425) if that was further right. | That the comb follows the plan, and stays dry. |
 | Following the coach's signs keeps the comb dry | Nothing. | Going from sign to sign finishes bending and scattering with a dry comb: at three flows, three beats and four paces, and at one pace for four flows at every beat. At 60% untapped, the middle four fifths of the large drops then pass the rims over at least 100 pixels. |
-| Every unit that has landed is in blue, in amber or drained | The three add up to the landed water, at all times and in every picture that the camera keeps. A glass keeps what fits of the water that it's given, and emptying moves just what it held to drained. | That the books show those figures, and that water goes to the glass that it fell into. |
+| Every unit that has landed is in blue, in amber or drained | The three add up to the landed water, at all times and in every picture that the camera keeps. A glass keeps what fits of the water that it's given, and emptying moves just what it held and what's tipped out to drained. | That the books show those figures, and that water goes to the glass that it fell into. |
+| Counting afresh changes only the books | It leaves the water, faucet, glasses, comb, clock, best times, camera and lessons exactly as they were. | That they then go on as if it had never been pressed, and that the button and the key do nothing more. |
+| A fresh count adds up | It starts with nothing landed, and with every figure at 0 if nothing is falling. Its sums add up, and no glass is said to have more than it holds. Its landed water and charge are just what has landed since, and no figure is negative, however the water flows, the comb and the glasses move, or a glass is emptied. Until the first one, nothing is left out. | That the camera's pictures come in order, which that takes as given. How the newer water is split between blue, amber and drained, which is compared with books kept step by step. That the figures change at once. |
+| An emptied glass never counts a drop that was inside it | After "Empty it" or the start of a challenge, that glass has no water, no counts and no drop inside. "Empty it" leaves no loose thread wholly inside, takes no drop from anywhere else, and leaves the other glass and the comb alone. | That starting a challenge tips out such a thread too, that a thread that's partly inside falls on, and that the drop leaves the picture. |
+| A glass runs over for a second after a spill | A spill is noted just when some water doesn't fit, and emptying forgets it. A glass runs over just until 500 ticks after the last, and only if it's full. | That a spill gets the right tick, that there's no break between drops, and how it's painted. |
 | Sliding a glass changes nothing that it holds | Both levels, all the counts and the drained water stay the same, and so does the water of every slice and drop. The glasses stay from 250 to 700, at least 100 apart and in order. | That the mouse, fingers and sliders move them, and that what's inside goes along. |
 | Water gets in only over the rim | Water is marked as in a glass only if it's between that glass's walls, and was above the rims or already in it when last looked at. A slide, however far, scoops up no drop. | That falling water is looked at often enough, that only marked water lands in a glass, and that the mark is handed on when pieces form or merge. For a thread, that's right to within two slices. |
 | No drop is counted twice | As water lands, the counts rise by no more than the number of drops that leave the air. | That each drop is counted, at the right size, and that a thread isn't. |
@@ -141,10 +145,11 @@ allow for rounding, and have limits that are far beyond anything seen in play:
 - A radius is right to a thousandth of a unit of water, for a slice that's 0.01 to 1,000 pixels high
   and holds up to a billion units.
 
-All the motion and the picture are only tested. Ripples grow within 6% of the rate that the theory of
-slender jets gives, at three wavelengths. A tapped stream makes one large drop for each tap, with a
-little one between at a middling beat, and the strobe holds it still. Page tests use the mouse,
-fingers and keys, and read back the figures and the canvas's pixels.
+All the motion and the picture are only tested, including when the loupe is put away. Ripples grow
+within 6% of the rate that the theory of slender jets gives, at three wavelengths. A tapped stream
+makes one large drop for each tap, with a little one between at a middling beat, and the strobe holds
+it still. Page tests use the mouse, fingers and keys, and read back the figures and the canvas's
+pixels.
 
 ## Limits
 
@@ -155,7 +160,9 @@ fingers and keys, and read back the figures and the canvas's pixels.
 - The signs are for a comb on the left of the stream. "Rub on sleeve" brings one safely across.
 - The fan is only about 50 pixels wide at full flow. Some beats make every drop so alike that they
   stay in one curving file, which still counts as scattering.
-- The books go by the picture, so under the strobe they can be one flash behind a glass's reading.
+- The books go by the picture, so under the strobe they can be one flash behind a glass's reading. A
+  fresh count begins at the flash that's showing.
+- A large drop that's carried aside in a glass counts as a bend, even with no charge on the comb.
 
 ## Where it isn't true to life
 
@@ -177,7 +184,7 @@ Everything is in site/src.
 |-|-|
 | The water | `load` counts units, `thread` has the pinch, `motion` has surface tension, `drop` has collisions and repulsion, and `stream` keeps the books |
 | The kitchen | `faucet`, `comb`, `glass`, `challenges` and `layout`, which `kitchen` puts together |
-| Playing and watching | `hand`, `lever`, `rhythm`, `stopwatch`, `camera`, `loupe`, `lessons`, `lens` and `outline` |
+| Playing and watching | `hand`, `lever`, `rhythm`, `stopwatch`, `camera`, `loupe`, `meter`, `lessons`, `lens` and `outline` |
 | The page's state and input | `bench`, `pointers` and `keys` |
 | Views | `app`, `stage`, `panel`, `coach`, `books`, `cheers` and `help`, with the drawing in paint/ |
 

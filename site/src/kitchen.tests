@@ -666,7 +666,7 @@ test "a piece of thread is tipped out if it's wholly inside, and otherwise falls
   var kitchen = lone_thread(368.0, 24)
   kitchen.flow(ticks)
   expect kitchen.stream.threads.size == 1
-  kitchen.empty_glass(:blue)
+  if each(false, true) { kitchen.start(:sort) } else { kitchen.empty_glass(:blue) }
   expect kitchen.glasses.drained == 24 * 3393 - caught
   kitchen.flow(1000)
   blue = kitchen.glasses.blue
