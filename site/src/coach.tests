@@ -237,11 +237,12 @@ test "a challenge takes the place of the lesson and its sign, until it's given u
   wait(200ms)
   tab.click("Sort them")
 
-  // That's 7.5 seconds of the water's time, or 26 beats. The rising surface meets one more drop.
+  // That's 7.5 seconds of the water's time, or 26 beats. The rising surface meets one more drop,
+  // and the two that were inside at the start have been tipped out.
   wait(1500ms)
   expect heading(tab) == "Sort them" and not has_sign_dot(tab, 200, 260)
   expect tab.texts(css(".coach p")) == [Challenge.sort.goal, Challenge.sort.hint]
-  expect counts(tab) == ["Blue: 0 little, 27 large", "Amber: 0 little, 0 large"]
+  expect counts(tab) == ["Blue: 0 little, 25 large", "Amber: 0 little, 0 large"]
   tab.click("Give up")
   wait(100ms)
   expect heading(tab) == "Scatter the drops" and has_sign_dot(tab, 200, 260)
