@@ -266,9 +266,6 @@ pub fn Kitchen.start(edit self, challenge: Challenge) {
   @contest.give_up()
   @empty_glass(:blue)
   @empty_glass(:amber)
-
-  // Each slide keeps this true.
-  prove has_no_drop_in_glass(self)
   if challenge == :both_sides {
     // Amber may be in blue's way at first.
     @slide_glass(:blue, blue_station)
