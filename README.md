@@ -109,47 +109,81 @@ They start from the panel at any time, one at a time, and the coach offers them 
 
 ## The rules
 
+Each rule says which part of it is proved, and which is only tested. A thread is a stack of thin
+slices, and the water moves in ticks, 500 to each second of its own time.
+
+Three things are only tested throughout:
+
+- **The page.** That the controls call these rules, and that the picture, the panel and the coach show
+  what they say.
+- **The motion.** How the water falls, ripples, bends and scatters, and when the loupe is put away.
+- **Which water is in a glass.** The proofs go by a mark on each drop and slice. It's only tested that
+  the mark is kept up to date, is handed on when pieces form or merge, and is read correctly. On a
+  thread, it's right to within two slices.
+
+### The water
+
 | Rule | Proved | Only tested |
 |-|-|-|
-| A pinch loses nothing | The two pieces hold exactly the whole units of water and charge that the thread did. Each gains half of the neck's, and only the two slices beside the neck change. The record of a pinch is of that thread and those pieces. Every unit that has come from the faucet is in a thread, is in a drop or has landed. | That the panel shows those sums, and that the faucet pours at the right rate. |
-| The stream breaks only where it's thinnest | A thread pinches only at a slice that's thin enough to snap, when no slice of that thread is thinner. A slice between its ends that's thin enough, and thinner than all the rest, does break when it's checked. A slice's radius fits its water and its height. There are never more pieces than the faucet's starts and the pinches account for. Moving or wetting the comb leaves every thread as it was, and sliding a glass cuts none. | That every thread is checked as it falls, that only the sink and the glasses take water from its end, that a thin tip can't hide a neck, and that no slice is turned inside out. |
-| A piece that has broken off keeps its charge | Only a thread that hangs from the faucet can take charge from the pipes or give it back. There's at most one, and a piece that has let go never hangs again. Moving, being pulled and being repelled change no piece's charge. Nor do collisions in which nothing merges, and drops that merge add theirs up. | That a hanging thread gets the right amount, and that a merge leaves the other drops alone. |
-| Water that touches the comb wets it | After every tick of the water and every move of the comb, a comb that any drop or slice overlaps is wet, unless that water is in a glass. It can't jump: such water anywhere along a move soaks it, and nothing else on a move does. | That water in a glass leaves it dry as it falls or is carried past, that a near miss does too, that drops stick, that none is taken away before it can touch, and a drop's radius and a slice's middle, which the proof takes as given. |
-| A wet comb loses its pull | A wet comb has no charge, draws none into the water and has no pull, however it's rubbed. Drying doesn't bring the charge back, and the air dries it as much in two short frames as in one long one. | That the water feels just that pull, that a dry, charged comb does pull, and how long drying takes. |
-| The comb keeps real time | The clock reads each frame's time to about half a millisecond, for its first 30 years, and a frame of up to 50 counts all the time between two readings. So no error builds up. | That a soaked comb takes 15 seconds to dry, at five frame rates and on the page. |
-| The coach sends only a full comb to the stream | Unless the comb reads 100%, it gives no challenge and no lesson to bend, scatter or fill, and no sign points between the sleeve and the stream. It asks for another charge only at those times, of a comb that reads less, and when no other advice comes first. | That the page shows the advice and the sign that were chosen, and that a lesson stays done. |
-| "Rub on sleeve" doesn't leave the comb by the stream | No errand is planned to end further right than x = 350, give or take a hundredth of a pixel. One for a dry comb that isn't already on an errand is planned to end where the comb was, or at (210, 425) if that was further right. | That the comb follows the plan, and stays dry. |
-| Following the coach's signs keeps the comb dry | Nothing. | Going from sign to sign finishes bending and scattering with a dry comb: at three flows, three beats and four paces, and at one pace for four flows at every beat. At 60% untapped, the middle four fifths of the large drops then pass the rims over at least 100 pixels. |
-| Every unit that has landed is in blue, in amber or drained | The three add up to the landed water, at all times and in every picture that the camera keeps. A glass keeps what fits of the water that it's given, and emptying moves just what it held and what's tipped out to drained. | That the books show those figures, and that water goes to the glass that it fell into. |
-| Counting afresh changes only the books | It leaves the water, faucet, glasses, comb, clock, best times, camera and lessons exactly as they were. | That they then go on as if it had never been pressed, and that the button and the key do nothing more. |
-| A fresh count adds up | It starts with nothing landed, and with every figure at 0 if nothing is falling. Its sums add up, and no glass is said to have more than it holds. Its landed water and charge are just what has landed since, and no figure is negative, however the water flows, the comb and the glasses move, or a glass is emptied. Until the first one, nothing is left out. | That the camera's pictures come in order, which that takes as given. How the newer water is split between blue, amber and drained, which is compared with books kept step by step. That the figures change at once. |
-| An emptied glass never counts a drop that was inside it | After "Empty it" or the start of a challenge, that glass has no water, no counts and no drop inside. "Empty it" leaves no loose thread wholly inside, takes no drop from anywhere else, and leaves the other glass and the comb alone. | That starting a challenge tips out such a thread too, that a thread that's partly inside falls on, and that the drop leaves the picture. |
-| A glass runs over for a second after a spill | A spill is noted just when some water doesn't fit, and emptying forgets it. A glass runs over just until 500 ticks after the last, and only if it's full. | That a spill gets the right tick, that there's no break between drops, and how it's painted. |
-| Sliding a glass changes nothing that it holds | Both levels, all the counts and the drained water stay the same, and so does the water of every slice and drop. The glasses stay from 250 to 700, at least 100 apart and in order. | That the mouse, fingers and sliders move them, and that what's inside goes along. |
-| Water gets in only over the rim | Water is marked as in a glass only if it's between that glass's walls, and was above the rims or already in it when last looked at. A slide, however far, scoops up no drop. | That falling water is looked at often enough, that only marked water lands in a glass, and that the mark is handed on when pieces form or merge. For a thread, that's right to within two slices. |
+| A pinch loses nothing | The two pieces hold exactly the water and charge that the thread did, and "Last pinch" records them. They share the neck's equally, to within a unit. Every unit from the faucet is in the air or has landed. | That the faucet pours at the right rate. |
+| The stream breaks only where it's thinnest | A thread pinches only at its thinnest slice, and only once that's thin enough to snap. Such a neck does break when it's checked, unless it's an end or ties with another. Neither the comb nor a sliding glass cuts a thread. | That every thread is checked as it falls, and that a thin tip can't hide a neck. That only the sink and the glasses take water from its end, and that no slice turns inside out. |
+| A piece that has broken off keeps its charge | Only the thread that hangs from the faucet trades charge with the pipes, and a piece that has let go never hangs again. Moving, being pulled and bouncing change no piece's charge. Drops that merge add theirs up. | That the hanging thread gets the right amount, and that a merge leaves the other drops alone. |
+
+### The comb
+
+| Rule | Proved | Only tested |
+|-|-|-|
+| Water that touches the comb wets it | A comb that overlaps any water outside the glasses is wet, whichever of them moved. It can't jump over such water, however fast it goes. | That it stays dry after a near miss, or in front of water that's in a glass. That drops stick, and that none is removed before it can touch. A drop's size and a slice's place. |
+| A wet comb loses its pull | A wet comb has no charge and no pull, and draws no charge into the water, however it's rubbed. Drying doesn't bring the charge back. | That a dry, charged comb does pull, and that the water feels just that pull. |
+| The comb keeps real time | Its clock doesn't drift, as long as no frame takes over 50 milliseconds. The air dries it as much in two short frames as in one long one. | That a soaked comb takes 15 seconds to dry, at five frame rates and on the page. |
+| "Rub on sleeve" doesn't leave the comb by the stream | Its route never ends further right than x = 350. For a dry comb that isn't already on its way somewhere, the route ends where the comb was, or at (210, 425) if it was further right than that. | That the comb follows the route. Nothing proves that the route is dry, and it isn't always: see Limits and REVIEWS.md. |
+
+### The coach
+
+| Rule | Proved | Only tested |
+|-|-|-|
+| The coach sends only a full comb to the stream | Until the comb reads 100%, the coach gives no advice on bending, scattering, filling or a challenge, and no sign by the stream. It says "Charge the comb again" only then, and after its other warnings. The comb reads 0% only when it has no charge. | That a comb that reads 100% really is full, and that a lesson stays done. |
+| Following the coach's signs keeps the comb dry | Nothing. | Going from sign to sign finishes bending and scattering with a dry comb. That's tried at three flows, three beats and four paces, and at one pace for four flows at every beat. At 60% untapped, the middle four fifths of the large drops then fan out over at least 100 pixels. |
+| A glass that's too close doesn't count | A glass is too close once it gets water between x = 370 and 630. Emptying clears that, and sliding doesn't. The coach warns of it just when filling is next, with no challenge and no other warning. | That the lesson waits for a full glass that isn't too close. |
+
+### The glasses and the challenges
+
+| Rule | Proved | Only tested |
+|-|-|-|
+| Water gets in only over the rim | Water is marked as in a glass only if it came down between that glass's walls. A slide, however far, scoops up no drop. | That only such water lands in a glass. |
+| Sliding a glass changes nothing that it holds | The levels, the counts, the drained water and the amount in the air all stay the same. The glasses stay from 250 to 700, at least 100 apart and in order. | That what's inside goes along. |
 | No drop is counted twice | As water lands, the counts rise by no more than the number of drops that leave the air. | That each drop is counted, at the right size, and that a thread isn't. |
-| A glass that's too close doesn't count | A glass is marked just when it gets water between x = 370 and 630. Sliding doesn't clear that, and emptying does. Once nothing else is in the way, the coach warns just when filling is next, there's no challenge and a glass is marked. | That the lesson waits for a full glass with no mark. |
-| A challenge is timed fairly | Starting one empties both glasses, and none goes on once it's won. A win's time is the ticks from its start to its end, and a best time is the least so far. Giving up changes no time. During "Both sides" the glasses are at 440 and 560. If a challenge can't be won as the glasses are, one is picked to be emptied. | Which counts win, that the sorting stream gets them, that those ticks are the water's in every view, and all that the page shows of it. |
+| An emptied glass never counts a drop that was inside it | After "Empty it" or the start of a challenge, that glass has no water, no counts and no drop inside. "Empty it" also tips out any loose thread that's wholly inside, and leaves other drops, the other glass and the comb alone. | That starting a challenge tips out such a thread too, and that a thread that's partly inside falls on. |
+| A glass runs over for a second after a spill | A glass keeps all that fits, and spills the rest. It runs over only while it's full, and stops one second after its last spill, or when it's emptied. It reads 100% only when it's full, and 0% only when it's empty. | That a spill is noted at the right time, and that there's no break between drops. |
+| A challenge is timed fairly | Starting one empties both glasses, and it ends as soon as it's won. Its time runs from start to win, and the best is the shortest so far. Giving up changes no time. "Both sides" keeps the glasses at 440 and 560. If wrong drops rule out a win, a glass is picked to be emptied. | Which counts win, and that a real stream can get them. That the clock goes by the water's time in every view. |
 
-It's also proved that a glass never holds more than fits, that it only reads 100% when it's full and
-0% when it's empty, and that the comb only reads 0% when it has no charge. The camera's picture
-during a pause is proved to be of the water as it is.
+### The books
 
-The proofs stop at the page: that it calls these rules and draws what they say is only tested. They
-cover calls that return, so an overflow or a bad index is checked at run time where it isn't ruled
-out. They assume that the page's vars behave as Stet's model of them says. The ones about shapes
-allow for rounding, and have limits that are far beyond anything seen in play:
+| Rule | Proved | Only tested |
+|-|-|-|
+| Every unit that has landed is in blue, in amber or drained | The three add up to the landed water at all times, even while the strobe holds the picture. Emptying drains just what the glass held and what's tipped out. During a pause, the picture is of the water as it is. | That water goes to the glass that it fell into. |
+| Counting afresh changes only the books | It leaves the water, faucet, glasses, comb, clock, best times, view and lessons exactly as they were. | That they then go on as if it had never been pressed. |
+| A fresh count adds up | It starts with nothing landed, and with every figure at 0 if nothing is falling. From then on, it counts as landed just what has landed since. Its sums add up, no figure is negative, and no glass is said to have more than it holds. Until the first one, nothing is left out. | How the newer water is split between blue, amber and drained. That the books never go back to an older picture, which the proof takes as given. |
+
+### What the proofs take for granted
+
+They don't rule out a panic, as from an overflow or a bad index, which is checked at run time. They
+assume that the page's state behaves as Stet's model of it says. They allow for rounding, and have
+limits that are far beyond anything seen in play:
 
 - An overlap has to be a thousandth of a pixel deep, within 10,000 pixels of the scene's corner, and
   with water whose radius is at most 1,000.
-- A radius is right to a thousandth of a unit of water, for a slice that's 0.01 to 1,000 pixels high
-  and holds up to a billion units.
+- A slice's radius fits its water to a thousandth of a unit, if it's 0.01 to 1,000 pixels high and
+  holds up to a billion units.
+- A route's end may be a hundredth of a pixel past 350.
+- The comb's clock is right to about half a millisecond, for its first 30 years.
 
-All the motion and the picture are only tested, including when the loupe is put away. Ripples grow
-within 6% of the rate that the theory of slender jets gives, at three wavelengths. A tapped stream
-makes one large drop for each tap, with a little one between at a middling beat, and the strobe holds
-it still. Page tests use the mouse, fingers and keys, and read back the figures and the canvas's
-pixels.
+### How the motion and the page are tested
+
+Ripples grow within 6% of the rate that the theory of slender jets gives, at three wavelengths. A
+tapped stream makes one large drop for each tap, with a little one between at a middling beat, and the
+strobe holds it still. Page tests use the mouse, fingers and keys, and read back the figures and the
+canvas's pixels.
 
 ## Limits
 
