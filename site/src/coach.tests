@@ -283,3 +283,62 @@ test "during a challenge the snags come first, and lessons that are met still co
   tab.click("Pause")
   expect heading(tab) == "The water is paused"
 }
+
+fn is_giving_hint(tab: BrowserTab, challenge: Challenge) -> Bool {
+  heading(tab) == challenge.title
+    and tab.texts(css(".coach p"))[..2] == [challenge.goal, challenge.hint]
+}
+
+test "at a slow beat the coach asks for a faster one, and that wins \"Little ones only\"" {
+  set_time_limit(240s)
+  tab = open_page()
+  tab.type("Faucet", "60")
+  tab.type("Blue glass", "340")
+  tab.type("Amber glass", "450")
+  charge_comb(tab)
+  for _ in 0..5 {
+    click_at(tab, 540.0, 80.0)
+    wait(500ms)
+  }
+
+  expect reading(tab, "beat-words") == "2.1 taps a second"
+  hold_comb_at(tab, 325.0, 220.0)
+
+  // From here on, each second is six of the water's.
+  tab.click("Naked eye")
+  wait(1350ms)
+  tab.click("Little ones only")
+  wait(500ms)
+  expect heading(tab) == "Tap a little faster" and tab.has_text(css(".coach p"), "Spacing")
+  expect reading(tab, "clock") == "3.0 s"
+  tab.type("Spacing", "20")
+  expect reading(tab, "beat-words") == "3.1 taps a second" and heading(tab) == "Tap a little faster"
+  tab.type("Spacing", "19")
+  expect reading(tab, "beat-words") == "3.3 taps a second" and is_giving_hint(tab, :little_only)
+  wait(1350ms)
+  tab.click("Little ones only")
+  wait(1200ms)
+  clock = reading(tab, "clock")
+  expect any tenths in 50..=70 { clock == "Won in {tenths / 10}.{tenths % 10} s" }
+}
+
+test "a faster beat is asked for after the other warnings, and only where little drops are needed" {
+  set_time_limit(120s)
+  tab = open_page()
+  tab.type("Faucet", "60")
+  tab.type("Spacing", "30")
+  tab.click("Sort them")
+  expect heading(tab) == "Charge the comb again"
+  charge_comb(tab)
+  expect heading(tab) == "Tap a little faster"
+  tab.click("Pause")
+  expect heading(tab) == "The water is paused"
+  tab.click("Play")
+  tab.click("Keep the beat")
+  expect is_giving_hint(tab, :sort)
+  tab.click("Keep the beat")
+  tab.click("Both sides")
+  expect reading(tab, "beat-words") == "2.1 taps a second" and is_giving_hint(tab, :both_sides)
+  tab.click("Give up")
+  expect heading(tab) == "Bend the stream"
+}
