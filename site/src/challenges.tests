@@ -1,7 +1,9 @@
 import ./camera { Camera, Sight }
+import ./faucet { Beat }
 import ./glass { Catch, Place }
 import ./kitchen { Kitchen }
 import ./layout
+import ./lessons { Progress }
 
 // Each pair is a glass's little drops and its large ones.
 fn holding(blue: (u8, u8), amber: (u8, u8)) -> Glasses {
@@ -56,9 +58,9 @@ expect [0, 49, 50, 2899, 30_000].map(seconds) == ["0.0", "0.0", "0.1", "5.7", "6
 
 const second = 500
 
-// Its little drops pass the rims near x = 344, and its large ones near 452.
-fn sorting_stream(blue: Place = 368, amber: Place = 650) -> Kitchen {
-  var scene = kitchen.running(60, beat: 18)
+// At a beat of 18, its little drops pass the rims near x = 344, and its large ones near 452.
+fn sorting_stream(blue: Place = 368, amber: Place = 650, beat: Beat = 18) -> Kitchen {
+  var scene = kitchen.running(60, beat: beat)
   scene.slide_glass(:blue, blue)
   scene.slide_glass(:amber, amber)
   kitchen.rub(edit scene, layout.sleeve)
@@ -120,6 +122,21 @@ test "\"Sort them\" is won with a glass under each file, and not with one under 
   expect blue.large > 20 and blue.little == 0 and amber.water == 0
   unsorted.give_up()
   expect unsorted.contest == Contest()
+}
+
+test "at any beat at which the coach gives a hint for little drops, following it wins" {
+  set_time_limit(120s)
+  beat: Beat = each(faucet.quickest_beat..=faucet.slowest_beat)
+  ready = sorting_stream(blue: 340, amber: 450, beat: beat)
+  for challenge in [Challenge.little_only, Challenge.sort] {
+    var scene = copy ready
+    scene.start(challenge)
+    is_hinting = Progress().snag(scene, false) is none
+    expect not is_hinting or play(edit scene, 7) is not none
+
+    // That's every beat from 3.3 taps a second up.
+    expect is_hinting or beat > 19
+  }
 }
 
 test "a straight stream gives over 20 of each size in ten seconds, which wins nothing" {

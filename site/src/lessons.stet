@@ -200,6 +200,11 @@ pub fn Progress.snag(self, scene: Kitchen, is_paused: Bool) -> Snag? {
         and (scene.glasses.blue.was_too_close or scene.glasses.amber.was_too_close))
   }
 
+  // No hint for catching little drops is given at 3.1 taps a second or slower, as Spacing reads it.
+  claim if result is none and scene.contest.running() is some(:little_only | :sort) {
+    not (scene.faucet.beat is some(beat) and faucet.taps_a_second(beat) < 3.15)
+  }
+
   if is_paused { return :paused }
   if scene.comb.is_wet() { return :wet }
   if scene.faucet.opening == 0 { return :shut }
