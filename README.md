@@ -102,6 +102,10 @@ They start from the panel at any time, one at a time, and the coach offers them 
   and view stay as they are.
 - **The coach** shows the goal, a hint and the counts in place of its lesson, that lesson's sign and
   "Too close to the spout". Its other warnings come first, and lessons met along the way still count.
+- **A slow beat** makes few little drops, or none. During "Little ones only" or "Sort them", while the
+  spoon keeps 3.1 taps a second or slower, the coach says "Tap a little faster" in place of the goal,
+  the hint and "A wrong drop!". That comes after its other warnings, and stops neither the clock nor
+  a win.
 - **The clock** goes by the water's time, and emptying a glass doesn't reset it. It's shown in whole
   tenths of a second.
 - **A win** ends it at the moment that the last drop lands. The panel keeps each one's best time
@@ -145,6 +149,7 @@ Three things are only tested throughout:
 | The coach sends only a full comb to the stream | Until the comb reads 100%, the coach gives no advice on bending, scattering, filling or a challenge, and no sign by the stream. It says "Charge the comb again" only then, and after its other warnings. The comb reads 0% only when it has no charge. | That a comb that reads 100% really is full, and that a lesson stays done. |
 | Following the coach's signs keeps the comb dry | Nothing. | Going from sign to sign finishes bending and scattering with a dry comb. That's tried at three flows, three beats and four paces, and at one pace for four flows at every beat. At 60% untapped, the middle four fifths of the large drops then fan out over at least 100 pixels. |
 | A glass that's too close doesn't count | A glass is too close once it gets water between x = 370 and 630. Emptying clears that, and sliding doesn't. The coach warns of it just when filling is next, with no challenge and no other warning. | That the lesson waits for a full glass that isn't too close. |
+| The coach gives no hint for little drops at a slow beat | During "Little ones only" or "Sort them", it gives a warning and not the hint while the beat is 3.1 taps a second or slower. It says "Tap a little faster" just then, once no other warning applies. | That following the hint wins both within 7 seconds at every quicker beat, with the faucet at 60%. |
 
 ### The glasses and the challenges
 
@@ -181,9 +186,9 @@ limits that are far beyond anything seen in play:
 ### How the motion and the page are tested
 
 Ripples grow within 6% of the rate that the theory of slender jets gives, at three wavelengths. A
-tapped stream makes one large drop for each tap, with a little one between at a middling beat, and the
-strobe holds it still. Page tests use the mouse, fingers and keys, and read back the figures and the
-canvas's pixels.
+tapped stream repeats itself with each tap, and the strobe holds it still. At a middling beat, a tap
+makes one large drop and a little one, but at a slow beat both can be large. Page tests use the mouse,
+fingers and keys, and read back the figures and the canvas's pixels.
 
 ## Limits
 

@@ -139,6 +139,12 @@ test "at any beat at which the coach gives a hint for little drops, following it
   }
 }
 
+test "being asked for a faster beat doesn't stop a win" {
+  var scene = sorting_stream(blue: 340, amber: 450, beat: 20)
+  scene.start(:little_only)
+  expect Progress().snag(scene, false) == :too_slow and play(edit scene, 10) is not none
+}
+
 test "a straight stream gives over 20 of each size in ten seconds, which wins nothing" {
   var scene = kitchen.running(60, beat: 18)
   scene.slide_glass(:blue, 500)

@@ -71,7 +71,7 @@ test "a tapped stream has one little drop between each two large ones" {
   expect every i in 1..sizes.size { sizes[i] != sizes[i - 1] }
 }
 
-test "the large drops come one to a tap" {
+test "the largest drops come one to a tap" {
   beat: Beat = each(14, 18, 22, 30)
   expect spacing(running(70, beat: beat)).is_near(F64(beat), 0.5)
 }

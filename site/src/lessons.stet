@@ -12,7 +12,7 @@ pub table Lesson | title: Str          | advice: Str {
   charge         | "Charge the comb"   | "Drag the comb to the wool sleeve, and rub it to and fro until it's fully charged."
   bend           | "Bend the stream"   | "Hold the comb beside the top of the stream, and edge closer until it leans well over. Don't touch!"
   scatter        | "Scatter the drops" | "Back away, then ease the comb in beside the break. The drops leave charged, and repel each other."
-  tap            | "Tap out a beat"    | "Click the spout in rhythm. Each tap makes one large drop, and a spoon keeps your beat."
+  tap            | "Tap out a beat"    | "Click the spout in rhythm. Your taps set the spacing of the beads, and a spoon keeps your beat."
   strobe         | "Stop time"         | "Choose Strobe. It flashes once for each tap, so every bead is caught where the last one was."
   climb          | "Make water climb"  | "Slide the flash timing to the left. Each flash comes early, and the beads seem to rise."
   fill           | "Fill the glass"    | "Hold the comb high and close, and steer the string of beads into the glass."
@@ -26,6 +26,7 @@ pub table Snag | title: Str               | advice: Str {
   damp         | "It's a damp day"        | "The charge creeps away almost as fast as you can rub. That's why it never worked at home."
   uncharged    | "Charge the comb again"  | "It needs a full charge for what comes next. Rub it on the wool sleeve until it reads 100%."
   too_close    | "Too close to the spout" | "Water that's caught so near doesn't count. Stand the glass further off."
+  too_slow     | "Tap a little faster"    | "A slow beat makes few little drops, or none. Tap more quickly, or slide Spacing to the left."
 }
 
 pub fn Lesson.is_met(self, scene: Kitchen, watcher: Camera) -> Bool {
@@ -49,6 +50,15 @@ fn is_well_filled(tumbler: Glass) -> Bool { tumbler.is_full() and not tumbler.wa
 // The glasses that won't count for filling until they're emptied.
 pub fn too_close(scene: Kitchen) -> List<Tint> {
   Tint.all.filter(tint => scene.glasses.get(tint).was_too_close)
+}
+
+// This is 3.3 taps a second. Any slower, and the strand between two beads can make a large drop.
+const slowest_sorting_beat = 19
+
+fn is_too_slow(scene: Kitchen) -> Bool {
+  scene.contest.running() is some(:little_only | :sort)
+    and scene.faucet.beat is some(beat)
+    and beat > slowest_sorting_beat
 }
 
 // The drop at the tip of a new stream flies far wider than those behind it, so it isn't enough.
@@ -135,7 +145,7 @@ fn Snag.sign(self) -> Sign? {
     :wet => pointing_up("Dry it here", Vector { x: 108.0, y: 315.0 })
     :shut => lever_sign
     :uncharged => sleeve_sign
-    :paused | :damp | :too_close => none
+    :paused | :damp | :too_close | :too_slow => none
   }
 }
 
@@ -201,9 +211,17 @@ pub fn Progress.snag(self, scene: Kitchen, is_paused: Bool) -> Snag? {
   }
 
   // No hint for catching little drops is given at 3.1 taps a second or slower, as Spacing reads it.
-  claim if result is none and scene.contest.running() is some(:little_only | :sort) {
-    not (scene.faucet.beat is some(beat) and faucet.taps_a_second(beat) < 3.15)
-  }
+  spec is_beat_wrong = scene.contest.running() is some(:little_only | :sort)
+    and scene.faucet.beat is some(beat)
+    and faucet.taps_a_second(beat) < 3.15
+  claim if is_beat_wrong { result is not none }
+
+  // It asks for a faster beat just then, once nothing else is in the way.
+  claim (result == :too_slow)
+    == (is_beat_wrong
+      and scene.comb.percent_charged() == 100
+      and not (is_paused or scene.comb.is_wet() or scene.faucet.opening == 0)
+      and scene.weather == :dry)
 
   if is_paused { return :paused }
   if scene.comb.is_wet() { return :wet }
@@ -212,6 +230,7 @@ pub fn Progress.snag(self, scene: Kitchen, is_paused: Bool) -> Snag? {
   lesson = @lesson(scene)
   needs_pull = scene.contest.attempt is not none or lesson is some(:bend | :scatter | :fill)
   if needs_pull and scene.comb.percent_charged() < 100 { return :uncharged }
+  if is_too_slow(scene) { return :too_slow }
   if lesson == :fill and not too_close(scene).is_empty() { :too_close } else { none }
 }
 
