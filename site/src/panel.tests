@@ -1,4 +1,4 @@
-import test_tabs { BrowserTab, becomes_true, css, wait }
+import test_tabs { BoundingBox, BrowserTab, becomes_true, css, wait }
 import ./player { drag, glass_places, hold_comb_at, open_page, open_sorting_stream, reading }
 
 with test_tabs
@@ -79,4 +79,45 @@ test "\"Both sides\" locks the glasses against a drag and their sliders, until i
   drag(tab, 790.0, 440.0, 300.0)
   tab.type("Amber glass", "600")
   expect glass_places(tab) == ("300", "600")
+}
+
+// Where some things are, from the top of the coach, in a window of this size.
+fn places(tab: BrowserTab, size: (Int, Int), targets: [Text]) -> List<BoundingBox> {
+  tab.resize(size.0, size.1)
+  top = tab.bounding_box(css(".coach")).y
+  boxes = targets.flat_map(target => tab.bounding_boxes(target))
+  tab.resize(1140, 900)
+  boxes.map(box => BoundingBox { ..box, y: box.y - top })
+}
+
+// A test's scroll bars take no room. One that takes 15 pixels from the first four of these leaves
+// the panel as wide as it is in the last four.
+const windows: List<(Int, Int)> = [
+  (320, 700), (330, 700), (390, 800), (1366, 650), (305, 700), (315, 700), (375, 800), (333, 700),
+]
+
+test "the controls stay put as the comb gets wet, dries by itself and is charged" {
+  set_time_limit(240s)
+  tab = open_page()
+  tab.type("Faucet", "60")
+  named: List<Text> = [
+    "Damp day",
+    "Spacing",
+    "Tap the faucet",
+    "Pause",
+    "Empty it: blue glass",
+    "Empty it: amber glass",
+  ]
+
+  first = windows.map(size => places(tab, size, named))
+  hold_comb_at(tab, 450.0, 300.0)
+  hold_comb_at(tab, 210.0, 425.0)
+  expect reading(tab, "comb-words") == "Wet, with no pull"
+  for i, size in windows { expect places(tab, size, named) == first[i] }
+  wait(15s)
+  expect reading(tab, "comb-words") == "No charge"
+  for i, size in windows { expect places(tab, size, named) == first[i] }
+  player.charge_comb(tab)
+  expect reading(tab, "comb-words") == "100% charged"
+  for i, size in windows { expect places(tab, size, named) == first[i] }
 }
