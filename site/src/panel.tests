@@ -1,4 +1,6 @@
 import test_tabs { BoundingBox, BrowserTab, becomes_true, css, wait }
+import ./challenges { Challenge }
+import ./lessons { Lesson, Snag }
 import ./player { drag, glass_places, hold_comb_at, open_page, open_sorting_stream, reading }
 
 with test_tabs
@@ -81,13 +83,21 @@ test "\"Both sides\" locks the glasses against a drag and their sliders, until i
   expect glass_places(tab) == ("300", "600")
 }
 
-// Where some things are, from the top of the coach, in a window of this size.
-fn places(tab: BrowserTab, size: (Int, Int), targets: [Text]) -> List<BoundingBox> {
-  tab.resize(size.0, size.1)
+// Where some things are, from the top of the coach.
+fn places(tab: BrowserTab, targets: [Text]) -> List<BoundingBox> {
   top = tab.bounding_box(css(".coach")).y
-  boxes = targets.flat_map(target => tab.bounding_boxes(target))
+  targets
+    .flat_map(target => tab.bounding_boxes(target))
+    .map(box => BoundingBox { ..box, y: box.y - top })
+}
+
+fn in_each_window(tab: BrowserTab, sizes: [(Int, Int)], look: fn(Int)) {
+  for i, size in sizes {
+    tab.resize(size.0, size.1)
+    look(i)
+  }
+
   tab.resize(1140, 900)
-  boxes.map(box => BoundingBox { ..box, y: box.y - top })
 }
 
 // A test's scroll bars take no room. One that takes 15 pixels from the first four of these leaves
@@ -109,15 +119,129 @@ test "the controls stay put as the comb gets wet, dries by itself and is charged
     "Empty it: amber glass",
   ]
 
-  first = windows.map(size => places(tab, size, named))
+  var first = List<List<BoundingBox>>()
+  in_each_window(tab, windows, _ => first.push(places(tab, named)))
   hold_comb_at(tab, 450.0, 300.0)
   hold_comb_at(tab, 210.0, 425.0)
   expect reading(tab, "comb-words") == "Wet, with no pull"
-  for i, size in windows { expect places(tab, size, named) == first[i] }
+  in_each_window(tab, windows, i => { expect places(tab, named) == first[i] })
   wait(15s)
   expect reading(tab, "comb-words") == "No charge"
-  for i, size in windows { expect places(tab, size, named) == first[i] }
+  in_each_window(tab, windows, i => { expect places(tab, named) == first[i] })
   player.charge_comb(tab)
   expect reading(tab, "comb-words") == "100% charged"
-  for i, size in windows { expect places(tab, size, named) == first[i] }
+  in_each_window(tab, windows, i => { expect places(tab, named) == first[i] })
+}
+
+const all_widths: List<(Int, Int)> =
+  [305, 320, 327, 333, 340, 348, 360, 375, 390, 430, 820, 1366].map(width => (width, 900))
+
+// Someone who checks, at every width, that all the controls are where they were at first.
+data Surveyor { tab: BrowserTab, first: List<List<BoundingBox>>, titles: Set<Text> = Set() }
+
+// The books count too, since a panel that's scrolled to its end would move if they got shorter.
+fn controls(tab: BrowserTab) -> List<BoundingBox> {
+  places(tab, [css(".panel button, .panel input, .books")])
+}
+
+fn Surveyor.new(tab: BrowserTab) -> Surveyor {
+  var first = List<List<BoundingBox>>()
+  in_each_window(tab, all_widths, _ => first.push(controls(tab)))
+  Surveyor { tab, first }
+}
+
+fn has_room_for_its_words(tab: BrowserTab) -> Bool {
+  box = tab.bounding_box(css(".coach"))
+  lines = tab.bounding_boxes(css(".coach p, .coach li"))
+  lines.all(line => line.y + line.height <= box.y + box.height - 8.0)
+}
+
+fn Surveyor.check(edit self, title: Str) {
+  expect becomes_true(3s, () => @tab.texts(css(".coach h2")) == [title])
+  _ = @titles.add(title)
+  in_each_window(@tab, all_widths, i => {
+    expect controls(@tab) == @first[i]
+    expect has_room_for_its_words(@tab)
+  })
+}
+
+test "at any width, no lesson, warning or reading moves a control" {
+  set_time_limit(400s)
+  tab = open_page()
+  tab.click("Naked eye")
+  var surveyor = Surveyor(tab)
+  surveyor.check("Open the faucet")
+  tab.click("Pause")
+  surveyor.check("The water is paused")
+  tab.click("Play")
+  tab.type("Faucet", "0")
+  surveyor.check("The faucet is shut")
+  tab.type("Faucet", "60")
+  hold_comb_at(tab, 450.0, 300.0)
+  surveyor.check("The comb got wet")
+  tab.click("Dry on towel")
+  surveyor.check("Charge the comb")
+  player.charge_comb(tab)
+  surveyor.check("Bend the stream")
+  tab.click("Damp day")
+  wait(500ms)
+  surveyor.check("It's a damp day")
+  tab.click("Dry day")
+  surveyor.check("Charge the comb again")
+  player.charge_comb(tab)
+  hold_comb_at(tab, 325.0, 220.0)
+  surveyor.check("Scatter the drops")
+  hold_comb_at(tab, 200.0, 260.0)
+  hold_comb_at(tab, 357.0, 466.0)
+  surveyor.check("Tap out a beat")
+  hold_comb_at(tab, 210.0, 425.0)
+  tab.type("Spacing", "18")
+  surveyor.check("Stop time")
+  for (drift, title) in [("0", "Make water climb"), ("-1", "Fill the glass")] {
+    tab.click("Strobe")
+    tab.type("Flash timing", drift)
+    wait(100ms)
+    tab.click("Naked eye")
+    surveyor.check(title)
+  }
+
+  // Two minutes of the water's time make long readings, and sums that need two lines.
+  tab.type("Blue glass", "250")
+  tab.type("Amber glass", "500")
+  wait(20s)
+  expect reading(tab, "holds-amber").size >= "100% full, 100 little, 100 large".size
+  surveyor.check("Too close to the spout")
+  tab.click("Count afresh")
+  tab.type("Amber glass", "650")
+  tab.click("Empty it: amber glass")
+  tab.type("Blue glass", "368")
+  hold_comb_at(tab, 372.0, 215.0)
+  wait(3s)
+  surveyor.check("The kitchen is yours")
+  expect Lesson.all.all(lesson => surveyor.titles.has(lesson.title))
+  expect Snag.all.all(snag => snag == :too_slow or surveyor.titles.has(snag.title))
+}
+
+test "at any width, nothing that the coach says during a challenge moves a control" {
+  set_time_limit(400s)
+  challenge = each(Challenge.little_only, Challenge.sort, Challenge.both_sides)
+  tab = open_page()
+  tab.type("Faucet", "60")
+  tab.click("Naked eye")
+  tab.click(challenge.title)
+  var surveyor = Surveyor(tab)
+  surveyor.check("Charge the comb again")
+  player.charge_comb(tab)
+  surveyor.check(challenge.title)
+  tab.click("Damp day")
+  surveyor.check("It's a damp day")
+  tab.click("Dry day")
+  if challenge == :both_sides { return }
+  tab.type("Blue glass", "250")
+  tab.type("Amber glass", "500")
+  wait(1s)
+  expect tab.texts(css(".coach p b")) == ["A wrong drop! Empty the amber glass."]
+  surveyor.check(challenge.title)
+  tab.type("Spacing", "30")
+  surveyor.check("Tap a little faster")
 }
