@@ -40,6 +40,9 @@ Places here are in the scene's pixels, with the spout at (500, 150).
 - **Count afresh,** or the key C, makes the books begin again.
 - **The loupe** follows the break. It and its ring are put away while the picture has no water in
   the air, and under "Naked eye".
+- **The controls stay put.** In a window that's at least 320 pixels wide, none moves because the comb,
+  the coach's words or a reading has changed. Choosing a view, and starting or ending a challenge, can
+  move them.
 
 ## The glasses
 
@@ -188,7 +191,9 @@ limits that are far beyond anything seen in play:
 Ripples grow within 6% of the rate that the theory of slender jets gives, at three wavelengths. A
 tapped stream repeats itself with each tap, and the strobe holds it still. At a middling beat, a tap
 makes one large drop and a little one, but at a slow beat both can be large. Page tests use the mouse,
-fingers and keys, and read back the figures and the canvas's pixels.
+fingers and keys, and read back the figures and the canvas's pixels. They check that no control moves,
+and that the coach's words fit, through every lesson and warning at twelve widths. That's in one font,
+and a narrower window stands in for a scroll bar.
 
 ## Limits
 

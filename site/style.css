@@ -40,6 +40,7 @@ h1 em { color: var(--water) }
 #scene.over-spout { cursor: pointer }
 #scene.holding { cursor: grabbing }
 
+/* Nothing in the panel takes its size from words or figures that change, or the controls would move. */
 .panel { grid-area: panel; overflow-y: auto; padding: 0 22px 16px }
 .panel section { display: grid; gap: 7px; padding: 11px 0; border-top: 1px solid var(--line) }
 .panel input[type="range"] { width: 100%; accent-color: var(--brass) }
@@ -54,18 +55,23 @@ h1 em { color: var(--water) }
 .heading > span.wet { color: var(--water) }
 
 .controls { display: flex; flex-wrap: wrap; justify-content: space-between; align-items: center; gap: 8px }
+.controls .tend { width: 7.3rem; padding-inline: 0 }
 
 .tint-blue { --tint: #8dbcff }
 .tint-amber { --tint: #ffb03a }
-.glass .heading > :first-child { color: var(--tint) }
+.glass .heading > :first-child { flex: none; color: var(--tint) }
+/* A long reading takes two tight lines, which spill into the room above and below. */
+.glass .heading { align-items: center; height: 1.3rem }
+.glass .heading > span { line-height: 1; text-align: right }
+.glass .heading > span > span { display: inline-block }
 .panel .glass input[type="range"] { flex: 1; width: 0 }
 
 .gauge { height: 5px; margin-bottom: 3px; border-radius: 3px; background: var(--line); overflow: hidden }
 .gauge > div { height: 100%; background: var(--water) }
 .gauge.charge > div { background: #c49bff }
 
-/* The coach keeps one height, so that the controls under it don't move when its words change. */
-.panel section.coach { position: relative; display: block; min-height: 7.1rem; padding: 11px 14px; border: 1px solid #e9b55a55; border-radius: 10px; background: #e9b55a14 }
+/* The coach keeps one height, which fits its longest words. In an unusually wide font, they scroll. */
+.panel section.coach { position: relative; display: block; height: 7.1rem; overflow-y: auto; padding: 11px 14px; border: 1px solid #e9b55a55; border-radius: 10px; background: #e9b55a14 }
 .panel section.coach.snag { border-color: #9bdcf466; background: #9bdcf414 }
 .panel .coach + section { border-top: 0 }
 .coach h2 { margin-bottom: 3px; font-size: 1.2rem; font-weight: 500; color: #ffe2a3 }
@@ -74,7 +80,7 @@ h1 em { color: var(--water) }
 .coach b { font-weight: 600; color: var(--tint, #ffab99) }
 
 /* It's taller for as long as a challenge lasts, with the counts along the bottom. */
-.panel section.coach.challenged { display: flex; flex-direction: column; justify-content: space-between; gap: 0; min-height: 12.6rem }
+.panel section.coach.challenged { display: flex; flex-direction: column; justify-content: space-between; gap: 0; height: 15.1rem }
 .coach p + p { margin-top: 3px }
 .coach .hint { color: var(--faint) }
 .counts { margin: 0; padding: 0; list-style: none; font-size: 0.92rem; line-height: 1.38; font-variant-numeric: tabular-nums }
@@ -102,11 +108,13 @@ h1 em { color: var(--water) }
 @media (prefers-reduced-motion: no-preference) { .trophy i { animation: confetti 1.4s ease-out 2 } }
 @keyframes confetti { 0%, 60% { opacity: 1 } to { transform: translateY(var(--flight)) rotate(540deg) } }
 
-.panel section.books { gap: 2px }
+/* It has room for the sums to wrap, since a panel that's scrolled to its end would move as they did. */
+.panel section.books { gap: 2px; align-content: start; min-height: 20.5rem }
 /* It's above the sums that it clears, so that it stays put when they stop wrapping. */
 .books > button { justify-self: end; margin: 2px 0 }
 .books dl { display: grid; grid-template-columns: auto 1fr; gap: 0 8px; margin: 0 0 4px; font-size: 0.85rem; color: var(--faint) }
 .books dd { display: flex; flex-wrap: wrap; justify-content: end; margin: 0; text-align: right; font-variant-numeric: tabular-nums }
+#pinch dd { flex-wrap: nowrap }
 .books .term { display: flex }
 .books i { width: 2.4ch; font-style: normal; text-align: center }
 .books b, .books .term > span { min-width: 7.5ch; font-weight: 400; color: var(--ink) }

@@ -91,7 +91,7 @@ pub view CombControls() {
     </div>
     <div class="gauge charge" aria-hidden="true"><div style.width="{@percent}%"></div></div>
     <div class="controls">
-      <button on.click={bench.tend_comb()}>
+      <button class="tend" on.click={bench.tend_comb()}>
         if @is_wet { "Dry on towel" } else { "Rub on sleeve" }
       </button>
       <div class="segmented" role="group" aria-label="Weather">
@@ -198,7 +198,9 @@ pub view GlassControls(tint: Tint) {
   <section aria-label="The {tint.name} glass" class="glass tint-{tint.name}">
     <div class="heading">
       <label for="place-{tint.name}">"{tint.label} glass"</label>
-      <span id="holds-{tint.name}">"{@tumbler.percent_full()}% full, {counts(@tumbler)}"</span>
+      <span id="holds-{tint.name}">
+        "{@tumbler.percent_full()}% full, " <span>{counts(@tumbler)}</span>
+      </span>
     </div>
     <div class="controls">
       <input

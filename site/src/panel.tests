@@ -195,7 +195,7 @@ test "at any width, no lesson, warning or reading moves a control" {
   hold_comb_at(tab, 357.0, 466.0)
   surveyor.check("Tap out a beat")
   hold_comb_at(tab, 210.0, 425.0)
-  tab.type("Spacing", "18")
+  tab.click("Keep the beat")
   surveyor.check("Stop time")
   for (drift, title) in [("0", "Make water climb"), ("-1", "Fill the glass")] {
     tab.click("Strobe")
