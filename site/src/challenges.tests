@@ -232,3 +232,49 @@ test "\"Both sides\" stands the glasses from anywhere, and locks them until it e
   scene.slide_glass(:blue, 250)
   expect (scene.glasses.blue.place, scene.glasses.amber.place) == (250, 560)
 }
+
+// A stream with no comb near it, which has been falling on the glasses for six seconds.
+fn straight_stream(blue: Place, amber: Place, beat: Beat?) -> Kitchen {
+  var scene = kitchen.running(10)
+  scene.faucet.opening = 60
+  scene.faucet.beat = beat
+  for (tint, place) in [(Tint.blue, blue), (Tint.amber, amber), (Tint.blue, blue)] {
+    scene.slide_glass(tint, place)
+  }
+
+  scene.flow(6 * second)
+  scene
+}
+
+test "a straight stream on the walls of two glasses all goes into blue, and isn't sorted" {
+  beat: Beat? = each(some(19), some(24), none)
+  var scene = straight_stream(450, 550, beat)
+  scene.start(:sort)
+  drained = copy scene.glasses.drained
+  expect play(edit scene, 10) is none
+  Glasses { blue, amber, .. } = scene.glasses
+  expect (amber.water, amber.little, amber.large) == (0, 0, 0)
+  expect not blue.is_full() and scene.glasses.drained == drained
+  if beat == 19 { expect 31 <= blue.little <= 34 and 31 <= blue.large <= 34 }
+}
+
+test "a straight stream on one glass's wall all goes into it, and one that's a pixel out drains" {
+  (blue, amber, catcher) = each(
+    (450, 650, some(Tint.blue)),
+    (550, 650, some(Tint.blue)),
+    (250, 450, some(Tint.amber)),
+    (250, 550, some(Tint.amber)),
+    (449, 650, none),
+  )
+
+  var scene = straight_stream(blue, amber, 15)
+  scene.start(:little_only)
+  before = copy scene.stream.landed.water
+  expect play(edit scene, 10) is none
+  for tint in Tint.all {
+    expect scene.glasses.get(tint).water
+      == if tint == catcher { scene.stream.landed.water - before } else { 0 }
+  }
+
+  expect play(edit scene, 10) is none
+}
