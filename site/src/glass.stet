@@ -155,6 +155,17 @@ pub fn Glasses.side_of(self, at: Vector, was: Side) -> Side {
     }
   }
 
+  // None that comes down on a wall is lost, and blue gets it if both glasses have a wall there.
+  claim if was == :above and at.y > layout.rim_level {
+    if F64(@blue.place - 50) <= at.x <= F64(@blue.place + 50) {
+      result == :inside(:blue)
+    } else if F64(@amber.place - 50) <= at.x <= F64(@amber.place + 50) {
+      result == :inside(:amber)
+    } else {
+      result == :outside
+    }
+  }
+
   // Water that's below the rims is never left free to get in later.
   claim (result == :above) == not (at.y > layout.rim_level)
 

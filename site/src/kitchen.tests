@@ -692,3 +692,52 @@ test "a full glass runs over with no break between drops, and stops a second aft
   expect kitchen.glasses.amber.is_full()
     and not kitchen.glasses.amber.is_running_over(kitchen.ticks)
 }
+
+// Whether the faucet has been left alone, or a comb has bent the stream and then got wet.
+fn straightened(opening: Percent, beat: Beat?, was_bent: Bool) -> Kitchen {
+  var kitchen = Kitchen(opening)
+  kitchen.faucet.beat = beat
+  if was_bent {
+    rub(edit kitchen, layout.sleeve)
+    hold(edit kitchen, 340.0, 220.0)
+    kitchen.flow(1000)
+    kitchen.comb.soak()
+  }
+
+  kitchen.flow(settling_ticks)
+  kitchen
+}
+
+test "at any flow and beat, a straight stream all goes to one place, however close a wall is" (
+  opening: Percent,
+  beat: Beat?,
+  was_bent: Bool,
+) {
+  set_time_limit(120s)
+  ready = straightened(opening, beat, was_bent)
+  stands: List<(Place, Place, Tint?)> = [
+    (449, 551, none),
+    (449, 550, :amber),
+    (450, 550, :blue),
+    (550, 650, :blue),
+    (551, 651, none),
+    (350, 450, :amber),
+  ]
+
+  for (blue, amber, catcher) in stands {
+    var kitchen = copy ready
+    for (tint, place) in [(Tint.blue, blue), (Tint.amber, amber), (Tint.blue, blue)] {
+      kitchen.slide_glass(tint, place)
+    }
+
+    // What was already below the rims has landed by then.
+    kitchen.flow(500)
+    kitchen.start(:sort)
+    before = copy kitchen.stream.landed.water
+    kitchen.flow(1500)
+    landed = kitchen.stream.landed.water - before
+    for tint in Tint.all {
+      expect kitchen.glasses.get(tint).water == if tint == catcher { landed } else { 0 }
+    }
+  }
+}
