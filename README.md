@@ -51,6 +51,8 @@ Places here are in the scene's pixels, with the spout at (500, 150).
 - **Water gets in only over the rim.** What's already below the rims when a glass is slid across it
   falls behind that glass. A drop that's inside goes along, and so does a piece of thread that's
   wholly inside. A thread that's only partly in stays where it is.
+- **A wall belongs to its glass.** A stream that falls straight down onto one all goes into that glass,
+  and into blue if both walls are there.
 - **The comb passes in front of both and stays dry.** Water inside a glass leaves it dry, even while
   that water is still falling.
 - **A drop counts as it lands,** even in a full glass. Water that lands as a thread raises the level
@@ -158,7 +160,8 @@ Three things are only tested throughout:
 
 | Rule | Proved | Only tested |
 |-|-|-|
-| Water gets in only over the rim | Water is marked as in a glass only if it came down between that glass's walls. A slide, however far, scoops up no drop. | That only such water lands in a glass. |
+| Water gets in only over the rim | Water is marked as in a glass only if it came down on or between that glass's walls. A slide, however far, scoops up no drop. | That only such water lands in a glass. |
+| With the glasses standing still, a straight stream all goes to one place | Where water is marked as going depends only on where it passes the rims. On or between a glass's walls it's that glass, and on both glasses' walls it's blue. | That all of a straight stream passes at the same place, whatever the size of its drops. |
 | Sliding a glass changes nothing that it holds | The levels, the counts, the drained water and the amount in the air all stay the same. The glasses stay from 250 to 700, at least 100 apart and in order. | That what's inside goes along. |
 | No drop is counted twice | As water lands, the counts rise by no more than the number of drops that leave the air. | That each drop is counted, at the right size, and that a thread isn't. |
 | An emptied glass never counts a drop that was inside it | After "Empty it" or the start of a challenge, that glass has no water, no counts and no drop inside. "Empty it" also tips out any loose thread that's wholly inside, and leaves other drops, the other glass and the comb alone. | That starting a challenge tips out such a thread too, and that a thread that's partly inside falls on. |

@@ -114,7 +114,7 @@ pub fn Glass.surface(self) -> F64 {
   layout.glass_bottom - depth * F64(@water) / F64(capacity)
 }
 
-fn Glass.spans(self, x: F64) -> Bool { @area().left < x < @area().right }
+fn Glass.spans(self, x: F64) -> Bool { @area().left <= x <= @area().right }
 
 pub type Glasses {
   pub readonly blue: Glass = Glass { place: 368 },
@@ -142,20 +142,16 @@ pub fn Glasses.side_of(self, at: Vector, was: Side) -> Side {
   // It can only have got into a glass from above that glass's rim.
   claim if result is :inside(tint) {
     (was == :above or was == result)
-      and F64(@get(tint).place - 50) < at.x < F64(@get(tint).place + 50)
+      and F64(@get(tint).place - 50) <= at.x <= F64(@get(tint).place + 50)
   }
 
-  // Water that comes down between a glass's walls does get in, and stays in while it's between
-  // them.
-  claim every tint: Tint {
-    if (was == :above or was == :inside(tint))
-        and at.y > layout.rim_level
-        and @get(tint).spans(at.x) {
-      result == :inside(tint)
-    }
+  // Water that's in a glass stays in while it's on or between the walls.
+  claim if was is :inside(tint) and at.y > layout.rim_level and @get(tint).spans(at.x) {
+    result == was
   }
 
-  // None that comes down on a wall is lost, and blue gets it if both glasses have a wall there.
+  // Water that comes down on or between a glass's walls gets in, and blue gets it if both glasses
+  // have a wall there.
   claim if was == :above and at.y > layout.rim_level {
     if F64(@blue.place - 50) <= at.x <= F64(@blue.place + 50) {
       result == :inside(:blue)

@@ -106,7 +106,11 @@ pub fn center_of_mass(joints: [Joint], slices: [Load]) -> Joint {
     total += mass
   }
 
-  Joint { at: moment / total, velocity: momentum / total }
+  // A glass's wall can stand right under the spout, so rounding mustn't put the drops of a straight
+  // stream to either side of it. A margin wouldn't do, since each bounce makes the error larger.
+  var at = moment / total
+  if joints.all(joint => joint.at.x == joints[0].at.x) { at.x = joints[0].at.x }
+  Joint { at, velocity: momentum / total }
 }
 
 // Before the slices on either side of a joint are made into one, this hands its momentum to the
