@@ -342,3 +342,28 @@ test "a faster beat is asked for after the other warnings, and only where little
   tab.click("Give up")
   expect heading(tab) == "Bend the stream"
 }
+
+test "sliding a glass doesn't finish the bend lesson, and the comb at its sign then does" {
+  set_time_limit(240s)
+  (glass, to, is_paused, is_charged_first) = each(
+    ("Blue glass", "380", false, true),
+    ("Blue glass", "380", true, true),
+    ("Blue glass", "250", false, true),
+    ("Amber glass", "700", false, true),
+    ("Blue glass", "380", false, false),
+  )
+
+  tab = open_page()
+  tab.type("Faucet", "60")
+  if is_charged_first { charge_comb(tab) }
+  tab.type(glass, "500")
+  wait(5s)
+  if is_paused { tab.click("Pause") }
+  tab.type(glass, to)
+  wait(100ms)
+  if is_paused { tab.click("Play") }
+  if is_charged_first { wait(1s) } else { charge_comb(tab) }
+  expect heading(tab) == "Bend the stream"
+  hold_comb_at(tab, 325.0, 220.0)
+  expect becomes_true(5s, () => heading(tab) == "Scatter the drops")
+}
