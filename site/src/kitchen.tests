@@ -233,6 +233,13 @@ pub fn lone_drop(comb_at: Vector, drop_at: Vector, velocity: Vector = Vector {})
   Kitchen { faucet: Faucet(0), comb: held, stream: stream.holding([falling]) }
 }
 
+// The faucet is shut, and the blue glass was there before the drops.
+pub fn with_drops(drops: List<Drop>, blue: Place) -> Kitchen {
+  var glasses = Glasses()
+  glasses.slide(:blue, blue)
+  Kitchen { faucet: Faucet(0), glasses, stream: stream.holding(drops) }
+}
+
 test "a drop that falls on the comb wets it as soon as it touches, and sticks" {
   var kitchen =
     lone_drop(Vector { x: 500.0, y: 489.0 }, Vector { x: 500.0, y: 439.0 }, Vector { y: 200.0 })

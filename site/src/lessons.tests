@@ -1,6 +1,7 @@
 import ./faucet { Beat, Percent }
-import ./glass
+import ./glass { Place }
 import ./hand { Hand }
+import ./load { Load }
 import ./loupe { Loupe }
 
 const frame_ms = 20
@@ -449,4 +450,91 @@ test "a challenge needs a full comb whichever lesson is next, and has no lesson'
   expect progress.snag(scene, false) is none and progress.sign(scene, false, 450.0) is none
   kitchen.hold(edit scene, 480.0, 230.0)
   expect progress.snag(scene, false) == :wet
+}
+
+// Lets the water run, and checks at every tick that it looks neither bent nor scattered.
+fn expect_no_lesson(edit scene: Kitchen, ticks: Int) {
+  for _ in 0..ticks {
+    expect not is_bent(scene) and not is_scattered(scene)
+    scene.flow(1)
+  }
+}
+
+test "however the glasses are slid, a stream with no comb is never bent or scattered" (
+  opening: Percent,
+  beat: Beat?,
+  slides: List<(Tint, Place, u8)>,
+) {
+  set_time_limit(120s)
+  var scene = kitchen.running(opening, beat: beat)
+  for (tint, place, ticks) in slides[..min(slides.size, 6)] {
+    scene.slide_glass(tint.other(), if tint == :blue { 700 } else { 250 })
+    scene.slide_glass(tint, 500)
+    expect_no_lesson(edit scene, 100 + Int(ticks))
+    scene.slide_glass(tint, place)
+    expect_no_lesson(edit scene, Int(ticks))
+  }
+}
+
+test "a piece of thread that's carried aside doesn't count once it has become a drop" {
+  var scene = kitchen.lone_thread(500.0, each(10..=24))
+  scene.slide_glass(:blue, 500)
+  while scene.stream.threads is [piece] and piece.top().at.y <= layout.rim_level { scene.flow(1) }
+  scene.slide_glass(:blue, 300)
+  expect_no_lesson(edit scene, 500)
+}
+
+type Column = Int where 280 <= it <= 360
+
+test "wherever the comb is, no slide finishes bending or scattering" (
+  comb_column: Column,
+  comb_level: Level,
+  beat: Beat?,
+  from: Offset,
+) {
+  set_time_limit(120s)
+  var scene = Kitchen(60)
+  scene.faucet.beat = beat
+  kitchen.rub(edit scene, layout.sleeve)
+  kitchen.hold(edit scene, F64(comb_column), F64(comb_level))
+  scene.slide_glass(:blue, 470 + from / 4)
+  scene.flow(1500)
+  for _ in 0..20 {
+    scene.flow(50)
+    for to in [250, 550] {
+      var slid = copy scene
+      slid.slide_glass(:blue, to)
+      expect (is_bent(scene) or not is_bent(slid))
+        and (is_scattered(scene) or not is_scattered(slid))
+    }
+  }
+}
+
+// Highly charged large drops in a slanting file. The lowest is inside blue, 60 from the spout's
+// line.
+fn charged_file(drops: Int, beat: Beat?) -> Kitchen {
+  falling = List.filled_by(drops, i => Drop {
+    load: Load { water: 20_000, charge: 400 },
+    at: Vector { x: 440.0 + 3.0 * F64(i), y: 760.0 - 50.0 * F64(i) },
+    velocity: Vector { y: 200.0 },
+  })
+
+  var scene = kitchen.with_drops(falling, blue: 450)
+  scene.faucet.beat = beat
+  scene
+}
+
+test "a drop in a glass counts as any other does, until that glass is moved" {
+  var scene = charged_file(5, 18)
+  scene.slide_glass(:amber, 700)
+  scene.slide_glass(:blue, 450)
+  expect scene.stream.drops[0].side == :inside(:blue) and is_bent(scene) and is_scattered(scene)
+  scene.slide_glass(:blue, 449)
+  expect not is_bent(scene) and not is_scattered(scene)
+}
+
+test "a drop that's carried aside doesn't widen the fan" {
+  var scene = charged_file(6, none)
+  scene.slide_glass(:blue, 250)
+  expect not is_scattered(scene)
 }
