@@ -89,6 +89,8 @@ Places here are in the scene's pixels, with the spout at (500, 150).
   for two seconds of the water's time, and "Now down here" then points beside the break. It counts
   once five large drops that broke off close to the comb are in the air. With no beat, they also have
   to span 100 pixels from left to right.
+- **Water that a glass has carried aside** counts toward neither bending nor scattering, however short
+  the slide. Water in a glass that hasn't moved counts as any other does.
 - **Filling** takes either glass, and its sign follows the blue one. If water lands in a glass that's
   less than 130 from the spout's line, that glass doesn't count until it's emptied. While this lesson
   is next, the coach then says "Too close to the spout", after all its other warnings.
@@ -153,6 +155,7 @@ Three things are only tested throughout:
 |-|-|-|
 | The coach sends only a full comb to the stream | Until the comb reads 100%, the coach gives no advice on bending, scattering, filling or a challenge, and no sign by the stream. It says "Charge the comb again" only then, and after its other warnings. The comb reads 0% only when it has no charge. | That a comb that reads 100% really is full, and that a lesson stays done. |
 | Following the coach's signs keeps the comb dry | Nothing. | Going from sign to sign finishes bending and scattering with a dry comb. That's tried at three flows, three beats and four paces, and at one pace for four flows at every beat. At 60% untapped, the middle four fifths of the large drops then fan out over at least 100 pixels. |
+| Water that a glass has carried aside never finishes bending or scattering | A slide marks every drop that it moves. A thread's mark is handed on as it pinches or becomes a drop, and a drop's as it merges. Bending needs an unmarked drop that's 60 pixels out, and scattering needs five unmarked drops. | That a slide marks a thread that it moves, and that nothing clears a mark. That a marked drop adds nothing to the count or the width of the others. |
 | A glass that's too close doesn't count | A glass is too close once it gets water between x = 370 and 630. Emptying clears that, and sliding doesn't. The coach warns of it just when filling is next, with no challenge and no other warning. | That the lesson waits for a full glass that isn't too close. |
 | The coach gives no hint for little drops at a slow beat | During "Little ones only" or "Sort them", it gives a warning and not the hint while the beat is 3.1 taps a second or slower. It says "Tap a little faster" just then, once no other warning applies. | That following the hint wins both within 7 seconds at every quicker beat, with the faucet at 60%. |
 
@@ -209,7 +212,6 @@ and a narrower window stands in for a scroll bar.
   stay in one curving file, which still counts as scattering.
 - The books go by the picture, so under the strobe they can be one flash behind a glass's reading. A
   fresh count begins at the flash that's showing.
-- A large drop that's carried aside in a glass counts as a bend, even with no charge on the comb.
 
 ## Where it isn't true to life
 

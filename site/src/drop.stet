@@ -36,6 +36,8 @@ pub data Drop {
   // The last of a thread that's landing gets short enough to be a ball, but isn't counted as a
   // drop.
   is_remnant: Bool = false,
+  // Whether a glass has moved any of its water, so that its place isn't the comb's doing.
+  was_carried: Bool = false,
 }
 
 pub fn water_in_drop(drop: Drop) -> Int { drop.load.water }
@@ -53,6 +55,8 @@ pub fn from_thread(piece: Thread) -> Drop? {
     drop.load.water == water_in(piece) and drop.load.charge == charge_in(piece)
   }
 
+  claim if result is some(drop) { drop.was_carried == piece.was_carried }
+
   load = piece.load()
   tallness = (piece.bottom().at.y - piece.top().at.y) / (2.0 * ball_radius(load))
   if piece.slices.size > 2 and tallness > roundness { return none }
@@ -65,6 +69,7 @@ pub fn from_thread(piece: Thread) -> Drop? {
     stretch,
     side: piece.bottom().side,
     is_remnant: piece.bottom().is_landing,
+    was_carried: piece.was_carried,
   }
 }
 
@@ -124,6 +129,7 @@ pub fn Drop.rebound(self, other: Drop) -> Vector {
 pub fn Drop.merged_with(self, other: Drop) -> Drop {
   claim result.load.water == @load.water + other.load.water
   claim result.load.charge == @load.charge + other.load.charge
+  claim result.was_carried == (@was_carried or other.was_carried)
 
   load = @load.plus(other.load)
   share = other.load.volume() / load.volume()
@@ -136,5 +142,6 @@ pub fn Drop.merged_with(self, other: Drop) -> Drop {
     stretching: @stretching + (other.stretching - @stretching) * share,
     side: if @side == :above { other.side } else { @side },
     is_remnant: @is_remnant and other.is_remnant,
+    was_carried: @was_carried or other.was_carried,
   }
 }

@@ -61,24 +61,34 @@ fn is_too_slow(scene: Kitchen) -> Bool {
     and beat > slowest_sorting_beat
 }
 
+// The large drops that are where the comb has sent them, and not where a glass has.
+fn shows_pull(drop: Drop) -> Bool { drop.is_large() and not drop.was_carried }
+
 // The drop at the tip of a new stream flies far wider than those behind it, so it isn't enough.
 fn is_bent(scene: Kitchen) -> Bool {
+  claim if result {
+    any drop in scene.stream.drops { not drop.was_carried and (drop.at.x - 500.0).abs() >= 60.0 }
+  }
+
   needed = if scene.faucet.has_just_started() { 2 } else { 1 }
-  scene.stream.drops.count(drop => drop.is_large() and (drop.at.x - lip.x).abs() >= 60.0) >= needed
+  scene.stream.drops.count(drop => shows_pull(drop) and (drop.at.x - lip.x).abs() >= 60.0) >= needed
 }
 
 // Newly charged drops take a moment to spread out enough to be seen. A beat can make them so alike
 // that they never do.
 fn is_scattered(scene: Kitchen) -> Bool {
-  places = scene.stream.drops.filter(is_highly_charged).map(drop => drop.at.x).sorted()
+  claim if result { scene.stream.drops.count(drop => not drop.was_carried) >= 5 }
+
+  places = scene.stream.drops
+    .filter(drop => shows_pull(drop) and is_highly_charged(drop))
+    .map(drop => drop.at.x)
+    .sorted()
   places.size >= 5
     and (scene.faucet.beat is not none or places[places.size - 1] - places[0] >= 100.0)
 }
 
 // A drop only gets this much charge if the comb is close beside it when it breaks off.
-fn is_highly_charged(drop: Drop) -> Bool {
-  drop.is_large() and drop.load.charge * 1000 >= drop.load.water * 20
-}
+fn is_highly_charged(drop: Drop) -> Bool { drop.load.charge * 1000 >= drop.load.water * 20 }
 
 // A small sign in the scene, which points at what the coach is talking about.
 pub data Sign { words: Literal, at: Vector, target: Vector }

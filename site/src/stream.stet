@@ -238,9 +238,14 @@ pub fn Stream.carry(edit self, side: Side, distance: F64) {
     @drops[i].side == drop.side and identical(@drops[i].at.y, drop.at.y)
   }
 
+  claim every i, drop in old @drops { @drops[i].was_carried or identical(@drops[i], drop) }
+
+  if distance == 0.0 { return }
   for index in 0..@threads.size { @threads[index].carry(side, distance) }
   for index in 0..@drops.size {
-    if @drops[index].side == side { @drops[index].at.x += distance }
+    if @drops[index].side != side { continue }
+    @drops[index].at.x += distance
+    @drops[index].was_carried = true
   }
 }
 

@@ -29,6 +29,8 @@ pub type Thread {
   pub readonly joints: List<Joint>,
   // Whether it's still joined to the faucet. One that has let go never joins it again.
   pub readonly is_hanging: Bool,
+  // Whether a glass has moved it, or the thread that it broke from.
+  pub readonly was_carried: Bool = false,
 }
   claim @slices.size >= 1 and @joints.size == @slices.size + 1
   claim every slice in @slices { slice.water >= 1 }
@@ -171,8 +173,10 @@ pub fn Thread.is_wholly(self, is_there: fn(Vector, Side) -> Bool) -> Bool {
 // Moves it sideways if all of it is on that side. Moving just a part would tear it.
 pub fn Thread.carry(edit self, side: Side, distance: F64) {
   claim @slices == old @slices
+  claim @was_carried or identical(self, old self)
 
   if not @joints.all(joint => joint.side == side) { return }
+  @was_carried = true
   for joint in 0..@joints.size { @joints[joint].at.x += distance }
 }
 
@@ -312,6 +316,10 @@ pub fn Thread.pinch(edit self) -> Thread? {
   claim @is_hanging == old @is_hanging
   claim if result is some(lower) { not lower.is_hanging }
 
+  // If a glass has carried the thread, it has carried both pieces.
+  claim @was_carried == old @was_carried
+  claim if result is some(lower) { lower.was_carried == @was_carried }
+
   claim if result is none { identical(self, old self) }
 
   // A neck that's thin enough, and thinner than all the rest, does break.
@@ -324,7 +332,13 @@ pub fn Thread.pinch(edit self) -> Thread? {
   if not (is_between_others and @radius(neck) < snapping_radius) { return none }
 
   (upper_half, lower_half) = @slices[neck].halves()
-  var lower = Thread { slices: @slices[neck + 1..], joints: @joints[neck + 1..], is_hanging: false }
+  var lower = Thread {
+    slices: @slices[neck + 1..],
+    joints: @joints[neck + 1..],
+    is_hanging: false,
+    was_carried: @was_carried,
+  }
+
   lower.slices[0] = lower.slices[0].plus(lower_half)
   @slices.truncate(neck)
   @joints.truncate(neck + 1)
