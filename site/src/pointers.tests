@@ -262,3 +262,33 @@ test "on a phone, a finger slides the glasses while the water is paused" {
   wait(500ms)
   expect tab.is_visible("Play") and player.color(tab, 142, 207).r > 200
 }
+
+test "\"Rub on sleeve\" brings the comb out dry from in front of a glass that's under the spout" {
+  set_time_limit(240s)
+  (glass, x, is_glass_full, is_comb_full, is_by_key) = each(
+    ("Blue glass", 500.0, false, false, false),
+    ("Blue glass", 450.0, true, false, false),
+    ("Blue glass", 550.0, false, true, false),
+    ("Amber glass", 500.0, false, false, true),
+  )
+
+  tab = open_page()
+  tab.type("Faucet", "60")
+  if is_comb_full { charge_comb(tab) }
+  tab.type(glass, "500")
+  if is_glass_full { tab.click("Naked eye") }
+  wait(4s)
+  tab.click("Slow motion")
+  press_at(tab, 210.0, 425.0)
+  for column in [210.0, x] {
+    tab.point_at(scene(), column, 790.0)
+    wait(500ms)
+  }
+
+  tab.pointer_up()
+  expect is_comb_at(tab, x.to_int_clamped(), 790) and tab.is_visible("Rub on sleeve")
+  expect reading(tab, "holds-blue").starts_with("100% full") == is_glass_full
+  if is_by_key { tab.press("r") } else { tab.click("Rub on sleeve") }
+  expect not becomes_true(5s, () => reading(tab, "comb-words") == "Wet, with no pull")
+  expect reading(tab, "comb-words") == "100% charged" and is_comb_at(tab, 210, 425)
+}
