@@ -236,7 +236,8 @@ pub fn Kitchen.slide_glass(edit self, tint: Tint, toward: Place) {
 
   // Each drop is either marked as carried, or is just where it was and has never been carried.
   claim every i, drop in (old @stream).drops {
-    @stream.drops[i].was_carried or (identical(@stream.drops[i].at, drop.at) and not drop.was_carried)
+    @stream.drops[i].was_carried
+      or (identical(@stream.drops[i].at, drop.at) and not drop.was_carried)
   }
 
   claim if has_no_drop_in_glass(old self) { has_no_drop_in_glass(self) }

@@ -748,3 +748,32 @@ test "at any flow and beat, a straight stream all goes to one place, however clo
     }
   }
 }
+
+type Inset = Int where 0 <= it <= 50
+
+test "a drop that has got into a glass can't be pulled out through its wall" (
+  inset: Inset,
+  charge: u8,
+) {
+  (tint, toward) = (each(Tint.blue, Tint.amber), each(-1, 1))
+  for gap in [0, inset] {
+    falling = Drop {
+      load: Load { water: 2000, charge },
+      at: Vector { x: 500.0, y: 729.0 },
+      velocity: Vector { y: 200.0 },
+    }
+
+    var glasses = Glasses(), held = Comb(Vector { x: F64(500 + 150 * toward), y: 790.0 })
+    glasses.slide(tint, 500 - toward * (50 - gap))
+    held.rub_on_wool(1000, :dry)
+    var kitchen = Kitchen {
+      faucet: Faucet(0),
+      comb: held,
+      glasses,
+      stream: stream.holding([falling]),
+    }
+
+    kitchen.flow(500)
+    expect kitchen.glasses.get(tint).water == 2000
+  }
+}
