@@ -1,6 +1,7 @@
 // A piece of the stream that has pulled itself into a ball.
 import math { pi }
-import ./glass { Side }
+import ./glass { Side, Tint }
+import ./layout { Area }
 import ./load { Load }
 import ./motion { surface_tension, tick_seconds }
 import ./thread { Thread, charge_in, water_in }
@@ -84,14 +85,19 @@ pub fn Drop.advance(edit self) {
   @stretch += @stretching * tick_seconds
 }
 
-// Bounces the drop off either side of an upright wall, if it's about to hit it.
-pub fn Drop.bounce_off(edit self, wall_top: Vector) {
+// Bounces the drop off either side of a glass's walls, if it's about to hit one.
+pub fn Drop.bounce_off(edit self, tint: Tint, walls: Area) {
   claim @load == old @load
 
-  gap = wall_top.x - @at.x
-  is_closing = gap * @velocity.x > 0.0
-  if @at.y > wall_top.y and is_closing and gap.abs() < max(@radius(), 5.0) {
-    @velocity.x *= -bounciness
+  for (wall, outward) in [(walls.left, -1.0), (walls.right, 1.0)] {
+    gap = wall - @at.x
+
+    // A drop that has come down on the wall itself is on the inner side of it.
+    way_to_wall = if gap == 0.0 and @side == :inside(tint) { outward } else { gap }
+    is_closing = way_to_wall * @velocity.x > 0.0
+    if @at.y > walls.top and is_closing and gap.abs() < max(@radius(), 5.0) {
+      @velocity.x *= -bounciness
+    }
   }
 }
 

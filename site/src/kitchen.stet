@@ -164,10 +164,7 @@ fn collect(edit water: Stream, edit glasses: Glasses, now: Int) {
 
   for tint in Tint.all {
     tumbler = copy glasses.get(tint)
-    for x in [tumbler.area().left, tumbler.area().right] {
-      water.bounce_off(Vector { x, y: layout.rim_level })
-    }
-
+    water.bounce_off(tint, tumbler.area())
     glasses.fill(
       tint,
       water.collect((at, side) => side == :inside(tint) and at.y > tumbler.surface()),

@@ -1,6 +1,7 @@
 // All the water that's in the air, and the books that account for it.
 import ./drop { Drop, charge_in_drop, water_in_drop }
-import ./glass { Catch, Side }
+import ./glass { Catch, Side, Tint }
+import ./layout { Area }
 import ./load { Load, Units }
 import ./thread { Joint, Thread, charge_in, water_in }
 import ./vector { Vector }
@@ -211,10 +212,10 @@ pub fn Stream.collide(edit self) {
   }
 }
 
-pub fn Stream.bounce_off(edit self, wall_top: Vector) {
+pub fn Stream.bounce_off(edit self, tint: Tint, walls: Area) {
   claim has_same_loads(self, old self)
 
-  for index in 0..@drops.size { @drops[index].bounce_off(wall_top) }
+  for index in 0..@drops.size { @drops[index].bounce_off(tint, walls) }
 }
 
 // Notes which side of the glasses' walls everything is on. `side_of` is given a place, and the side
