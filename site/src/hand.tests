@@ -1,3 +1,6 @@
+import ./camera { Camera, Sight }
+import ./faucet { Beat, Percent }
+import ./glass { Tint }
 import ./kitchen { Kitchen }
 
 // Has the hand tend the comb, at 60 frames a second, until the comb has come to rest again.
@@ -90,4 +93,45 @@ test "an errand ends where it began, unless that was further right than 350" (x:
     end = if start > 350.0 { Vector { x: 210.0, y: 425.0 } } else { Vector { x: start, y: F64(y) } }
     expect scene.comb.at.distance_to(end) < 0.1 and scene.comb.percent_charged() == 100
   }
+}
+
+type Catching = Int where 450 <= it <= 550
+type Along = Int where 351 <= it <= 700
+type Low = Int where 770 <= it <= 840
+type Frame = u16 where 4 <= it <= 50
+
+test "from anywhere in front of a glass that's catching a straight stream, an errand stays dry" (
+  tint: Tint,
+  place: Catching,
+  x: Along,
+  y: Low,
+  opening: Percent,
+  beat: Beat?,
+  sight: Sight,
+  frame_ms: Frame,
+) {
+  set_time_limit(120s)
+  var scene = Kitchen(0), hand = Hand()
+
+  // A charged comb leaves the stream straight only while it's right under it.
+  if each(false, true) {
+    if not (430 <= x <= 570) { return }
+    kitchen.rub(edit scene, layout.sleeve)
+  }
+
+  kitchen.hold(edit scene, F64(x), F64(y))
+  scene.slide_glass(tint, place)
+  scene.faucet.opening = opening
+  scene.faucet.beat = beat
+  scene.flow(2000)
+  var watcher = Camera(scene)
+  watcher.switch_to(sight)
+  hand.tend(scene.comb)
+  while not hand.route.is_empty() {
+    scene.carry_comb(hand.guide(scene.comb.at, F64(frame_ms), layout.scene), frame_ms)
+    watcher.watch(edit scene, F64(frame_ms), 18)
+    expect not scene.comb.is_wet()
+  }
+
+  expect scene.comb.percent_charged() == 100 and hand.target == Vector { x: 210.0, y: 425.0 }
 }
