@@ -28,7 +28,8 @@ Places here are in the scene's pixels, with the spout at (500, 150).
   enough to fill a glass. Beside the break it scatters the drops. If it gets wet, use the towel.
   A click on the wall brings the comb there, but a dry one has to be dragged to cross the stream.
 - **Rub on sleeve** charges it for you, and puts it back. If its middle was further right than
-  x = 350, it's left where it starts out, at (210, 425).
+  x = 350, it's left where it starts out, at (210, 425). It crosses the stream over the faucet, or
+  along the sink if it's in front of a glass that's under the spout.
 - **Drag a glass** along the sink, or use its slider. A press on a glass takes it, unless the comb
   covers that spot.
 - **Click the spout** in rhythm to set the beads' spacing. A spoon then keeps your beat.
@@ -147,7 +148,7 @@ Three things are only tested throughout:
 | Water that touches the comb wets it | A comb that overlaps any water outside the glasses is wet, whichever of them moved. It can't jump over such water, however fast it goes. | That it stays dry after a near miss, or in front of water that's in a glass. That drops stick, and that none is removed before it can touch. A drop's size and a slice's place. |
 | A wet comb loses its pull | A wet comb has no charge and no pull, and draws no charge into the water, however it's rubbed. Drying doesn't bring the charge back. | That a dry, charged comb does pull, and that the water feels just that pull. |
 | The comb keeps real time | Its clock doesn't drift, as long as no frame takes over 50 milliseconds. The air dries it as much in two short frames as in one long one. | That a soaked comb takes 15 seconds to dry, at five frame rates and on the page. |
-| "Rub on sleeve" doesn't leave the comb by the stream | Its route never ends further right than x = 350. For a dry comb that isn't already on its way somewhere, the route ends where the comb was, or at (210, 425) if it was further right than that. | That the comb follows the route. Nothing proves that the route is dry, and it isn't always: see Limits and REVIEWS.md. |
+| "Rub on sleeve" doesn't leave the comb by the stream | Its route never ends further right than x = 350. For a dry comb that isn't already on its way somewhere, the route ends where the comb was, or at (210, 425) if it was further right than that. | That the comb follows the route, and that it stays dry from beside a straight stream or from in front of a glass that's catching one. It doesn't always from elsewhere: see Limits. |
 
 ### The coach
 

@@ -15,6 +15,15 @@ const stroke_length = 100.0
 // At this height the comb clears the spout, and can cross to the other side without getting wet.
 const over_the_faucet = 70.0
 
+// At this depth the comb is well below the rims, and crosses the stream in front of a glass.
+const along_the_sink = 840.0
+
+// Further right than this, a charged comb may be drawing drops past the glass that it would cross.
+const under_the_stream = 570.0
+
+// From here on, the comb's end clears even the largest drops.
+const clear_of_the_stream = 620.0
+
 // Any further right than x = 350, a full comb may draw the water onto itself. The extra hundredth
 // is for a comb that was put just there, and is still easing in from the right.
 const furthest_home = 350.01
@@ -51,16 +60,29 @@ pub fn Hand.tend(edit self, held: Comb) {
   home = copy (@route.last() else held.at)
   is_beyond_stream = held.at.x + comb.half_length > lip.x
   @point_to(held.at)
-  if is_beyond_stream and not held.is_wet() {
-    @route.push(Vector { x: held.at.x, y: over_the_faucet })
-    @route.push(Vector { x: layout.comb_rest.x, y: over_the_faucet })
-  }
-
+  if is_beyond_stream and not held.is_wet() { @route = way_across(held.at) }
   for stroke in 0..strokes {
     @route.push(Vector { x: cloth.right - stroke_length * F64(stroke % 2), y: cloth.center().y })
   }
 
   @route.push(if held.is_wet() or home.x > furthest_home { layout.comb_rest } else { home })
+}
+
+// The stops that take the comb to the left of the stream. Below the rims, a glass may be all that's
+// keeping it dry, so it can't just be lifted.
+fn way_across(from: Vector) -> List<Vector> {
+  is_low = from.y > layout.rim_level
+  if is_low and from.x <= under_the_stream { return crossing(from.x, along_the_sink) }
+  if is_low and from.x < clear_of_the_stream {
+    return [Vector { ..from, x: clear_of_the_stream }]
+      + crossing(clear_of_the_stream, over_the_faucet)
+  }
+
+  crossing(from.x, over_the_faucet)
+}
+
+fn crossing(x: F64, level: F64) -> List<Vector> {
+  [Vector { x, y: level }, Vector { x: layout.comb_rest.x, y: level }]
 }
 
 // Where the comb should be after this much time. It's kept within `reach`.
