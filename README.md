@@ -10,14 +10,6 @@ stack of thin slices of water, and the ripples, necks and little drops come from
 
 It's written in Stet, whose pages are experimental. It has only been tried in Chromium.
 
-## Open questions
-
-- **Should water that's still falling belong to a fresh count?** It does here, since it has yet to
-  land. So with the faucet open, "Count afresh" gives N = 0 + N and not 0 = 0 + 0. The other choice
-  is to leave it out, but "Landed" would then stay at 0 for some three seconds while a glass filled.
-- **Should water that's already in a glass belong to it?** It doesn't here, since it's from an
-  earlier try. So the books can show less for a glass than it holds, until it's next emptied.
-
 ## How to use it
 
 A coach suggests eight things to try. The ⓘ button lists them and the keys, and explains the physics.
@@ -55,7 +47,7 @@ Places here are in the scene's pixels, with the spout at (500, 150).
 - **A wall belongs to its glass.** A stream that falls straight down onto one all goes into that glass,
   and into blue if both walls are there.
 - **The comb passes in front of both and stays dry.** Water inside a glass leaves it dry, even while
-  that water is still falling.
+  that water is still falling. It also stays dry while that glass runs over.
 - **A drop counts as it lands,** even in a full glass. Water that lands as a thread raises the level
   but neither count, down to the last of that thread.
 - **Emptying** a glass, by "Empty it" or by starting a challenge, clears all three. It also tips out
@@ -72,10 +64,11 @@ Places here are in the scene's pixels, with the spout at (500, 150).
 - **Counting afresh** makes "Since the start" and "Landed" begin again, and the first then reads
   "Since the fresh count". It works at once, in any view, during a pause or a challenge, and as often
   as you like. It changes nothing else, not even "Last pinch".
-- **What had landed drops out for good,** along with its charge. That includes what the glasses held,
-  which isn't counted as drained when they're emptied. New water that runs over a full glass is
-  drained.
-- **What's still falling is carried over,** along with its charge, and is counted as it lands.
+- **What had landed drops out for good,** along with its charge. So water that's already in a glass
+  doesn't belong to a fresh count, and isn't counted as drained when it's emptied out. Until then, the
+  books can show less for that glass than it holds. New water that runs over a full glass is drained.
+- **Falling water belongs to a fresh count,** along with its charge, and is counted as it lands. So
+  with the faucet open, the count starts at N = 0 + N and not at 0 = 0 + 0.
 
 ## The coach
 
@@ -86,10 +79,10 @@ Places here are in the scene's pixels, with the spout at (500, 150).
   without. The sign stands closer while there's a beat. A large drop has a radius of over 6 pixels.
   In a stream's first four seconds it takes two such drops, since the one at its tip flies far wider
   than the rest.
-- **Scattering** has two signs. "Back away first" stays until the comb has been clear of the stream
-  for two seconds of the water's time, and "Now down here" then points beside the break. It counts
-  once five large drops that broke off close to the comb are in the air. With no beat, they also have
-  to span 100 pixels from left to right.
+- **Scattering** has two signs. "Back away first" stays until the comb has been well to the left of
+  the stream for two seconds of the water's time, and "Now down here" then points beside the break. It
+  counts once five large drops that broke off close to the comb are in the air. With no beat, they
+  also have to span 100 pixels from left to right.
 - **Water that a glass has carried aside** counts toward neither bending nor scattering, however short
   the slide. Water in a glass that hasn't moved counts as any other does.
 - **Filling** takes either glass, and its sign follows the blue one. If water lands in a glass that's
@@ -145,7 +138,7 @@ Three things are only tested throughout:
 
 | Rule | Proved | Only tested |
 |-|-|-|
-| Water that touches the comb wets it | A comb that overlaps any water outside the glasses is wet, whichever of them moved. It can't jump over such water, however fast it goes. | That it stays dry after a near miss, or in front of water that's in a glass. That drops stick, and that none is removed before it can touch. A drop's size and a slice's place. |
+| Water that touches the comb wets it | A comb that overlaps any water outside the glasses is wet, whichever of them moved. It can't jump over such water, however fast it goes. | That it stays dry after a near miss, or in front of a glass, even one that's running over. That drops stick, and that none is removed before it can touch. A drop's size and a slice's place. |
 | A wet comb loses its pull | A wet comb has no charge and no pull, and draws no charge into the water, however it's rubbed. Drying doesn't bring the charge back. | That a dry, charged comb does pull, and that the water feels just that pull. |
 | The comb keeps real time | Its clock doesn't drift, as long as no frame takes over 50 milliseconds. The air dries it as much in two short frames as in one long one. | That a soaked comb takes 15 seconds to dry, at five frame rates and on the page. |
 | "Rub on sleeve" doesn't leave the comb by the stream | Its route never ends further right than x = 350. For a dry comb that isn't already on its way somewhere, the route ends where the comb was, or at (210, 425) if it was further right than that. | That the comb follows the route, and that it stays dry from beside a straight stream or from in front of a glass that's catching one. It doesn't always from elsewhere: see Limits. |
@@ -164,7 +157,7 @@ Three things are only tested throughout:
 
 | Rule | Proved | Only tested |
 |-|-|-|
-| Water gets in only over the rim | Water is marked as in a glass only if it came down on or between that glass's walls. A slide, however far, scoops up no drop. | That only such water lands in a glass. |
+| Water gets in only over the rim | Water is marked as in a glass only if it came down on or between that glass's walls. A slide, however far, scoops up no drop. | That only such water lands in a glass, and that a comb can't pull a drop back out through a wall. |
 | With the glasses standing still, a straight stream all goes to one place | Where water is marked as going depends only on where it passes the rims. On or between a glass's walls it's that glass, and on both glasses' walls it's blue. | That all of a straight stream passes at the same place, whatever the size of its drops. |
 | Sliding a glass changes nothing that it holds | The levels, the counts, the drained water and the amount in the air all stay the same. The glasses stay from 250 to 700, at least 100 apart and in order. | That what's inside goes along. |
 | No drop is counted twice | As water lands, the counts rise by no more than the number of drops that leave the air. | That each drop is counted, at the right size, and that a thread isn't. |
@@ -208,7 +201,8 @@ and a narrower window stands in for a scroll bar.
   closer than the signs, or that doesn't back away when it's told to, can get wet.
 - Drops that are already flying toward a charged comb can catch it on its way to the sleeve. From the
   signs, that often happens with a quick beat or a thin stream, unless the charge has mostly gone.
-- The signs are for a comb on the left of the stream. "Rub on sleeve" brings one safely across.
+- The signs are for a comb on the left of the stream, and "Back away first" stays up for one on the
+  right. "Rub on sleeve" brings it across.
 - The fan is only about 50 pixels wide at full flow. Some beats make every drop so alike that they
   stay in one curving file, which still counts as scattering.
 - The books go by the picture, so under the strobe they can be one flash behind a glass's reading. A

@@ -610,6 +610,17 @@ test "the comb stays dry in front of a glass, as water falls in it or is carried
   expect not kitchen.comb.is_wet() and kitchen.glasses.blue.large == 1
 }
 
+test "a full comb stays dry in front of a glass that's running over" {
+  var kitchen = Kitchen(0)
+  rub(edit kitchen, layout.sleeve)
+  hold(edit kitchen, 500.0, 790.0)
+  kitchen.slide_glass(:blue, 500)
+  kitchen.faucet.opening = 60
+  kitchen.flow(4 * settling_ticks)
+  expect kitchen.glasses.blue.is_running_over(kitchen.ticks)
+    and kitchen.comb.percent_charged() == 100
+}
+
 test "a thread wets the comb as soon as the glass that was between them is slid away" {
   var kitchen = Kitchen { ..lone_thread(368.0, 40), comb: Comb(Vector { x: 368.0, y: 790.0 }) }
   kitchen.flow(110)
