@@ -83,6 +83,25 @@ test "\"Both sides\" locks the glasses against a drag and their sliders, until i
   expect glass_places(tab) == ("300", "600")
 }
 
+test "on the page, a stream on the walls of both glasses all goes into blue, and wins nothing" {
+  set_time_limit(120s)
+  tab = open_page()
+  tab.type("Faucet", "60")
+  tab.type("Blue glass", "450")
+  tab.type("Amber glass", "550")
+  tab.type("Spacing", "19")
+  tab.click("Naked eye")
+  wait(1s)
+  tab.click("Sort them")
+  wait(1700ms)
+  expect reading(tab, "clock") == "10.2 s"
+  expect reading(tab, "holds-amber") == "0% full, 0 little, 0 large"
+  blue = reading(tab, "holds-blue")
+  expect any little in 31..=34 {
+    any large in 31..=34 { blue.ends_with("% full, {little} little, {large} large") }
+  }
+}
+
 // Where some things are, from the top of the coach.
 fn places(tab: BrowserTab, targets: [Text]) -> List<BoundingBox> {
   top = tab.bounding_box(css(".coach")).y
