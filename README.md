@@ -201,12 +201,18 @@ and a narrower window stands in for a scroll bar.
   closer than the signs, or that doesn't back away when it's told to, can get wet.
 - Drops that are already flying toward a charged comb can catch it on its way to the sleeve. From the
   signs, that often happens with a quick beat or a thin stream, unless the charge has mostly gone.
-- The signs are for a comb on the left of the stream, and "Back away first" stays up for one on the
-  right. "Rub on sleeve" brings it across.
+  It has also happened from the right of the stream.
+- A full comb isn't always safe at x = 350. Below the rims, a thin stream can wet it there.
+- The signs are for a comb on the left of the stream. Dragging one straight to a sign from the right
+  soaks it, and "Back away first" stays up while it's there. "Rub on sleeve" brings it across.
+- For some seconds after the comb loses its charge, the stream is still slightly bent, and can miss a
+  wall that's right under the spout.
+- At a few mixes of flow, beat and comb, the strobe's beads waver by up to about 5 pixels.
 - The fan is only about 50 pixels wide at full flow. Some beats make every drop so alike that they
   stay in one curving file, which still counts as scattering.
 - The books go by the picture, so under the strobe they can be one flash behind a glass's reading. A
   fresh count begins at the flash that's showing.
+- In a narrow panel, the coach's longest titles run under its progress beads.
 
 ## Where it isn't true to life
 
