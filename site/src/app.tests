@@ -1,5 +1,5 @@
 import test_tabs { css, wait }
-import ./player { click_at, open_page, reading, stream_width }
+import ./player { click_at, open_flowing_page, open_page, reading, stream_width }
 
 with test_tabs
 
@@ -56,8 +56,7 @@ test "the spoon follows its slider and its switch, and remembers its beat" {
 }
 
 test "the strobe starts the spoon and holds the beads still, until the beat is stopped" {
-  tab = open_page()
-  tab.type("Faucet", "60")
+  tab = open_flowing_page()
   tab.click("Strobe")
   wait(3s)
   expect tab.is_checked("Keep the beat") and reading(tab, "drift-words") == "On the beat"
@@ -119,8 +118,7 @@ test "while it's paused in any view, the picture shows just the water that the c
 }
 
 test "to the naked eye, the beads blur into a streak with no gaps" {
-  tab = open_page()
-  tab.type("Faucet", "60")
+  tab = open_flowing_page()
   tab.type("Spacing", "18")
   tab.click("Naked eye")
   wait(2s)
@@ -129,8 +127,7 @@ test "to the naked eye, the beads blur into a streak with no gaps" {
 
 test "bending the stream fills the glass, which is painted as full as it says" {
   set_time_limit(120s)
-  tab = open_page()
-  tab.type("Faucet", "60")
+  tab = open_flowing_page()
   player.charge_comb(tab)
   expect reading(tab, "holds-blue") == "0% full, 0 little, 0 large"
     and not player.is_water_at(tab, 368, 836)
@@ -141,7 +138,7 @@ test "bending the stream fills the glass, which is painted as full as it says" {
   wait(100ms)
 
   // The glass is 105 pixels deep, and its bottom is at 842. The surface is 10 pixels across.
-  percent = reading(tab, "holds-blue").cut('%').0.to_int() else 0
+  percent = player.percent_in(tab, "holds-blue")
   surface = 842 - percent * 105 / 100
   expect 20 < percent < 80
   expect player.is_water_at(tab, 410, surface + 7) and not player.is_water_at(tab, 410, surface - 8)

@@ -1,5 +1,5 @@
 import test_tabs { BrowserTab, becomes_true, css, wait }
-import ./player { charge_comb, hold_comb_at, open_page, reading }
+import ./player { charge_comb, hold_comb_at, open_flowing_page, open_page, reading }
 
 with test_tabs
 
@@ -43,8 +43,7 @@ test "the books count what the faucet pours, and it has all landed after it's sh
 }
 
 test "the upper piece of a pinch is listed first" {
-  tab = open_page()
-  tab.type("Faucet", "60")
+  tab = open_flowing_page()
   tab.type("Spacing", "18")
   wait(3s)
 
@@ -63,8 +62,7 @@ test "the upper piece of a pinch is listed first" {
 
 test "what's emptied out of a full glass has drained, and just as much has landed" {
   set_time_limit(120s)
-  tab = open_page()
-  tab.type("Faucet", "60")
+  tab = open_flowing_page()
   charge_comb(tab)
   hold_comb_at(tab, 372.0, 215.0)
   tab.click("Strobe")

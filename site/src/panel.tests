@@ -1,7 +1,9 @@
 import test_tabs { BoundingBox, BrowserTab, becomes_true, css, wait }
 import ./challenges { Challenge }
 import ./lessons { Lesson, Snag }
-import ./player { drag, glass_places, hold_comb_at, open_page, open_sorting_stream, reading }
+import ./player {
+  drag, glass_places, hold_comb_at, open_flowing_page, open_page, open_sorting_stream, reading,
+}
 
 with test_tabs
 
@@ -66,8 +68,7 @@ test "\"Sort them\" is won on the page, and giving up leaves no time" {
 
 test "\"Both sides\" locks the glasses against a drag and their sliders, until it's won" {
   set_time_limit(240s)
-  tab = open_page()
-  tab.type("Faucet", "60")
+  tab = open_flowing_page()
   player.charge_comb(tab)
   hold_comb_at(tab, 357.0, 466.0)
   tab.click("Both sides")
@@ -85,8 +86,7 @@ test "\"Both sides\" locks the glasses against a drag and their sliders, until i
 
 test "on the page, a stream on the walls of both glasses all goes into blue, and wins nothing" {
   set_time_limit(120s)
-  tab = open_page()
-  tab.type("Faucet", "60")
+  tab = open_flowing_page()
   tab.type("Blue glass", "450")
   tab.type("Amber glass", "550")
   tab.type("Spacing", "19")
@@ -127,8 +127,7 @@ const windows: List<(Int, Int)> = [
 
 test "the controls stay put as the comb gets wet, dries by itself and is charged" {
   set_time_limit(240s)
-  tab = open_page()
-  tab.type("Faucet", "60")
+  tab = open_flowing_page()
   named: List<Text> = [
     "Damp day",
     "Spacing",
@@ -176,7 +175,7 @@ fn has_room_for_its_words(tab: BrowserTab) -> Bool {
 }
 
 fn Surveyor.check(edit self, title: Str) {
-  expect becomes_true(3s, () => @tab.texts(css(".coach h2")) == [title])
+  expect becomes_true(3s, () => player.coach_title(@tab) == title)
   _ = @titles.add(title)
   in_each_window(@tab, all_widths, i => {
     expect controls(@tab) == @first[i]
@@ -244,8 +243,7 @@ test "at any width, no lesson, warning or reading moves a control" {
 test "at any width, nothing that the coach says during a challenge moves a control" {
   set_time_limit(400s)
   challenge = each(Challenge.little_only, Challenge.sort, Challenge.both_sides)
-  tab = open_page()
-  tab.type("Faucet", "60")
+  tab = open_flowing_page()
   tab.click("Naked eye")
   tab.click(challenge.title)
   var surveyor = Surveyor(tab)

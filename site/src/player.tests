@@ -1,4 +1,4 @@
-// What the page tests share: a tab, and ways to read its picture.
+// What the page tests share: a tab, and ways to work it and to read it.
 import test_tabs { BrowserTab, TestColor, css, open_blank_tab, wait }
 
 pub fn scene() -> Text { css("#scene") }
@@ -12,7 +12,21 @@ pub fn open_page() -> BrowserTab {
   tab
 }
 
+// A new page whose faucet has just been opened to 60%.
+pub fn open_flowing_page() -> BrowserTab {
+  tab = open_page()
+  tab.type("Faucet", "60")
+  tab
+}
+
 pub fn reading(tab: BrowserTab, id: Str) -> Text { tab.texts(css("#{id}")).join("|") }
+
+// The figure that begins a reading such as "45% charged".
+pub fn percent_in(tab: BrowserTab, id: Str) -> Int {
+  reading(tab, id).cut('%').0.to_int() else panic("it isn't a percentage")
+}
+
+pub fn coach_title(tab: BrowserTab) -> Text { tab.texts(css(".coach h2")).join("|") }
 
 // This reads the middle of the pixel, since its corner can round to the one before.
 pub fn color(tab: BrowserTab, x: Int, y: Int) -> TestColor {
@@ -88,8 +102,7 @@ pub fn glass_places(tab: BrowserTab) -> (Text, Text) {
 
 // Under the strobe, its little drops pass the rims near x = 344, and its large ones near 452.
 pub fn open_sorting_stream() -> BrowserTab {
-  tab = open_page()
-  tab.type("Faucet", "60")
+  tab = open_flowing_page()
   tab.type("Spacing", "18")
   charge_comb(tab)
   hold_comb_at(tab, 325.0, 220.0)

@@ -1,7 +1,7 @@
 import test_tabs { BrowserTab, becomes_true, wait }
 import ./player {
-  charge_comb, click_at, drag, glass_places, hold_comb_at, is_comb_at, open_page, press_at, reading,
-  scene, water_across,
+  charge_comb, click_at, drag, glass_places, hold_comb_at, is_comb_at, open_flowing_page, open_page,
+  press_at, reading, scene, water_across,
 }
 
 with test_tabs
@@ -68,8 +68,7 @@ test "\"Rub on sleeve\" works as soon as it's offered, while the comb is still a
 
 test "\"Rub on sleeve\" doesn't bring a full comb back to where it would be soaked" {
   set_time_limit(120s)
-  tab = open_page()
-  tab.type("Faucet", "60")
+  tab = open_flowing_page()
   hold_comb_at(tab, each(395.0, 380.0), 425.0)
   expect reading(tab, "comb-words") == "No charge"
   charge_comb(tab)
@@ -82,8 +81,7 @@ test "\"Rub on sleeve\" doesn't bring a full comb back to where it would be soak
 
 test "\"Rub on sleeve\" brings the comb back to x = 350, whichever side it was put there from" {
   set_time_limit(120s)
-  tab = open_page()
-  tab.type("Faucet", "60")
+  tab = open_flowing_page()
   hold_comb_at(tab, each(300.0, 395.0), 425.0)
   hold_comb_at(tab, 350.0, 220.0)
   charge_comb(tab)
@@ -272,8 +270,7 @@ test "\"Rub on sleeve\" brings the comb out dry from in front of a glass that's 
     ("Amber glass", 500.0, false, false, true),
   )
 
-  tab = open_page()
-  tab.type("Faucet", "60")
+  tab = open_flowing_page()
   if is_comb_full { charge_comb(tab) }
   tab.type(glass, "500")
   if is_glass_full { tab.click("Naked eye") }

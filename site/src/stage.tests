@@ -1,5 +1,5 @@
 import test_tabs { BrowserTab, becomes_true, css, open_blank_tab, wait }
-import ./player { charge_comb, hold_comb_at, open_page, reading, scene }
+import ./player { charge_comb, hold_comb_at, open_flowing_page, open_page, reading, scene }
 
 with test_tabs
 
@@ -99,8 +99,7 @@ test "random use doesn't break it" {
 }
 
 test "the loupe shows the water by the break, and the naked eye has no loupe" {
-  tab = open_page()
-  tab.type("Faucet", "60")
+  tab = open_flowing_page()
   tab.click("Strobe")
   wait(3s)
 
@@ -127,8 +126,7 @@ fn is_running_over(tab: BrowserTab) -> Bool {
 
 test "the overflow and the loupe go once the faucet is shut, and come back with the water" {
   set_time_limit(240s)
-  tab = open_page()
-  tab.type("Faucet", "60")
+  tab = open_flowing_page()
   tab.type("Blue glass", "250")
   tab.type("Amber glass", "500")
   tab.click("Naked eye")
@@ -172,7 +170,7 @@ test "the comb's gauge and its glow show its charge" {
   tab.click("Rub on sleeve")
   wait(600ms)
   hold_comb_at(tab, 250.0, 400.0)
-  percent = reading(tab, "comb-words").cut('%').0.to_int() else 0
+  percent = player.percent_in(tab, "comb-words")
   expect 10 < percent < 90 and player.color(tab, 250, 360).a > 0
   share = tab.bounding_box(css(".gauge > div")).width / tab.bounding_box(css(".gauge")).width
   expect (100.0 * share).is_near(F64(percent), 0.5)
