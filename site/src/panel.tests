@@ -102,70 +102,12 @@ test "on the page, a stream on the walls of both glasses all goes into blue, and
   }
 }
 
-// Where some things are, from the top of the coach.
-fn places(tab: BrowserTab, targets: [Text]) -> List<BoundingBox> {
-  top = tab.bounding_box(css(".coach")).y
-  targets
-    .flat_map(target => tab.bounding_boxes(target))
-    .map(box => BoundingBox { ..box, y: box.y - top })
-}
-
-fn in_each_window(tab: BrowserTab, sizes: [(Int, Int)], look: fn(Int)) {
-  for i, size in sizes {
-    tab.resize(size.0, size.1)
-    look(i)
-  }
-
-  tab.resize(1140, 900)
-}
-
-// A test's scroll bars take no room. One that takes 15 pixels from the first four of these leaves
-// the panel as wide as it is in the last four.
-const windows: List<(Int, Int)> = [
-  (320, 700), (330, 700), (390, 800), (1366, 650), (305, 700), (315, 700), (375, 800), (333, 700),
-]
-
-test "the controls stay put as the comb gets wet, dries by itself and is charged" {
-  set_time_limit(240s)
-  tab = open_flowing_page()
-  named: List<Text> = [
-    "Damp day",
-    "Spacing",
-    "Tap the faucet",
-    "Pause",
-    "Empty it: blue glass",
-    "Empty it: amber glass",
-  ]
-
-  var first = List<List<BoundingBox>>()
-  in_each_window(tab, windows, _ => first.push(places(tab, named)))
-  hold_comb_at(tab, 450.0, 300.0)
-  hold_comb_at(tab, 210.0, 425.0)
-  expect reading(tab, "comb-words") == "Wet, with no pull"
-  in_each_window(tab, windows, i => { expect places(tab, named) == first[i] })
-  wait(15s)
-  expect reading(tab, "comb-words") == "No charge"
-  in_each_window(tab, windows, i => { expect places(tab, named) == first[i] })
-  player.charge_comb(tab)
-  expect reading(tab, "comb-words") == "100% charged"
-  in_each_window(tab, windows, i => { expect places(tab, named) == first[i] })
-}
-
-const all_widths: List<(Int, Int)> =
-  [305, 320, 327, 333, 340, 348, 360, 375, 390, 430, 820, 1366].map(width => (width, 900))
-
-// Someone who checks, at every width, that all the controls are where they were at first.
-data Surveyor { tab: BrowserTab, first: List<List<BoundingBox>>, titles: Set<Text> = Set() }
-
-// The books count too, since a panel that's scrolled to its end would move if they got shorter.
+// Where the controls are, from the top of the coach. The books count too, since a panel that's
+// scrolled to its end would move if they got shorter.
 fn controls(tab: BrowserTab) -> List<BoundingBox> {
-  places(tab, [css(".panel button, .panel input, .books")])
-}
-
-fn Surveyor.new(tab: BrowserTab) -> Surveyor {
-  var first = List<List<BoundingBox>>()
-  in_each_window(tab, all_widths, _ => first.push(controls(tab)))
-  Surveyor { tab, first }
+  top = tab.bounding_box(css(".coach")).y
+  tab.bounding_boxes(css(".panel button, .panel input, .books"))
+    .map(box => BoundingBox { ..box, y: box.y - top })
 }
 
 fn has_room_for_its_words(tab: BrowserTab) -> Bool {
@@ -174,20 +116,70 @@ fn has_room_for_its_words(tab: BrowserTab) -> Bool {
   lines.all(line => line.y + line.height <= box.y + box.height - 8.0)
 }
 
+fn in_each_window(tab: BrowserTab, windows: [(Int, Int)], look: fn(Int)) {
+  for i, size in windows {
+    tab.resize(size.0, size.1)
+    look(i)
+  }
+
+  tab.resize(1140, 900)
+}
+
+// Someone who checks, in windows of several sizes, that all the controls are where they were at
+// first.
+data Surveyor {
+  tab: BrowserTab,
+  windows: List<(Int, Int)>,
+  first: List<List<BoundingBox>>,
+  titles: Set<Text> = Set(),
+}
+
+fn Surveyor.new(tab: BrowserTab, windows: [(Int, Int)]) -> Surveyor {
+  var first = List<List<BoundingBox>>()
+  in_each_window(tab, windows, _ => first.push(controls(tab)))
+  Surveyor { tab, windows, first }
+}
+
+// Waits for the coach to show this title, and then looks in each window.
 fn Surveyor.check(edit self, title: Str) {
   expect becomes_true(3s, () => player.coach_title(@tab) == title)
   _ = @titles.add(title)
-  in_each_window(@tab, all_widths, i => {
+  in_each_window(@tab, @windows, i => {
     expect controls(@tab) == @first[i]
     expect has_room_for_its_words(@tab)
   })
+}
+
+// A test's scroll bars take no room. One that takes 15 pixels from the first four of these leaves
+// the panel as wide as it is in the last four.
+const scrolling_windows: List<(Int, Int)> = [
+  (320, 700), (330, 700), (390, 800), (1366, 650), (305, 700), (315, 700), (375, 800), (333, 700),
+]
+
+const all_widths: List<(Int, Int)> =
+  [305, 320, 327, 333, 340, 348, 360, 375, 390, 430, 820, 1366].map(width => (width, 900))
+
+test "the controls stay put as the comb gets wet, dries by itself and is charged" {
+  set_time_limit(240s)
+  tab = open_flowing_page()
+  var surveyor = Surveyor(tab, scrolling_windows)
+  hold_comb_at(tab, 450.0, 300.0)
+  hold_comb_at(tab, 210.0, 425.0)
+  expect reading(tab, "comb-words") == "Wet, with no pull"
+  surveyor.check("The comb got wet")
+  wait(15s)
+  expect reading(tab, "comb-words") == "No charge"
+  surveyor.check("Charge the comb")
+  player.charge_comb(tab)
+  expect reading(tab, "comb-words") == "100% charged"
+  surveyor.check("Bend the stream")
 }
 
 test "at any width, no lesson, warning or reading moves a control" {
   set_time_limit(400s)
   tab = open_page()
   tab.click("Naked eye")
-  var surveyor = Surveyor(tab)
+  var surveyor = Surveyor(tab, all_widths)
   surveyor.check("Open the faucet")
   tab.click("Pause")
   surveyor.check("The water is paused")
@@ -246,7 +238,7 @@ test "at any width, nothing that the coach says during a challenge moves a contr
   tab = open_flowing_page()
   tab.click("Naked eye")
   tab.click(challenge.title)
-  var surveyor = Surveyor(tab)
+  var surveyor = Surveyor(tab, all_widths)
   surveyor.check("Charge the comb again")
   player.charge_comb(tab)
   surveyor.check(challenge.title)
