@@ -1,4 +1,5 @@
 import ./layout
+import ./setups
 import ./vector { Vector }
 
 const beat = 18
@@ -24,10 +25,10 @@ fn film(edit camera: Camera, edit scene: Kitchen, frames: Int) {
   }
 }
 
-// The large drop in the picture that's nearest to this level.
+// The bead in the picture that's nearest to this level.
 fn bead_near(camera: Camera, y: F64) -> Vector {
-  large = camera.latest().stream.drops.filter(drop => drop.radius() > 8.0)
-  (large.min_by(drop => (drop.at.y - y).abs()) else panic("there are no beads")).at
+  beads = camera.latest().stream.drops.filter(setups.is_bead)
+  (beads.min_by(drop => (drop.at.y - y).abs()) else panic("there are no beads")).at
 }
 
 // How far down a bead seems to move in 12 frames.

@@ -4,6 +4,7 @@ import ./glass { Catch, Place }
 import ./kitchen { Kitchen }
 import ./layout
 import ./lessons { Progress }
+import ./setups
 
 // Each pair is a glass's little drops and its large ones.
 fn holding(blue: (u8, u8), amber: (u8, u8)) -> Glasses {
@@ -60,11 +61,11 @@ const second = 500
 
 // At a beat of 18, its little drops pass the rims near x = 344, and its large ones near 452.
 fn sorting_stream(blue: Place = 368, amber: Place = 650, beat: Beat = 18) -> Kitchen {
-  var scene = kitchen.running(60, beat: beat)
+  var scene = setups.running(60, beat: beat)
   scene.slide_glass(:blue, blue)
   scene.slide_glass(:amber, amber)
-  kitchen.rub(edit scene, layout.sleeve)
-  kitchen.hold(edit scene, 325.0, 220.0)
+  setups.rub(edit scene, layout.sleeve)
+  setups.hold(edit scene, 325.0, 220.0)
   scene.flow(8 * second)
   scene
 }
@@ -146,7 +147,7 @@ test "being asked for a faster beat doesn't stop a win" {
 }
 
 test "a straight stream gives over 20 of each size in ten seconds, which wins nothing" {
-  var scene = kitchen.running(60, beat: 18)
+  var scene = setups.running(60, beat: 18)
   scene.slide_glass(:blue, 500)
   scene.start(:little_only)
   expect play(edit scene, 10) is none
@@ -202,11 +203,11 @@ test "restarting empties both glasses and starts the clock again" {
 }
 
 test "a scattered stream wins \"Both sides\" within 30 seconds" {
-  var scene = kitchen.running(60)
-  kitchen.rub(edit scene, layout.sleeve)
-  kitchen.hold(edit scene, 210.0, 466.0)
+  var scene = setups.running(60)
+  setups.rub(edit scene, layout.sleeve)
+  setups.hold(edit scene, 210.0, 466.0)
   for step in 1..=49 {
-    kitchen.hold(edit scene, 210.0 + 3.0 * F64(step), 466.0)
+    setups.hold(edit scene, 210.0 + 3.0 * F64(step), 466.0)
     scene.flow(10)
   }
 
@@ -235,7 +236,7 @@ test "\"Both sides\" stands the glasses from anywhere, and locks them until it e
 
 // A stream with no comb near it, which has been falling on the glasses for six seconds.
 fn straight_stream(blue: Place, amber: Place, beat: Beat?) -> Kitchen {
-  var scene = kitchen.running(10)
+  var scene = setups.running(10)
   scene.faucet.opening = 60
   scene.faucet.beat = beat
   for (tint, place) in [(Tint.blue, blue), (Tint.amber, amber), (Tint.blue, blue)] {

@@ -2,6 +2,7 @@ import ./camera { Camera, Sight }
 import ./faucet { Beat, Percent }
 import ./glass { Tint }
 import ./kitchen { Kitchen }
+import ./setups
 
 // Has the hand tend the comb, at 60 frames a second, until the comb has come to rest again.
 fn run_errand(edit scene: Kitchen, edit hand: Hand, reach: Area = layout.scene) {
@@ -84,7 +85,7 @@ type Row = Int where 60 <= it <= 840
 test "an errand ends where it began, unless that was further right than 350" (x: Column, y: Row) {
   for start in [F64(x), 350.0, 350.1] {
     var scene = Kitchen(0), hand = Hand()
-    kitchen.hold(edit scene, start, F64(y))
+    setups.hold(edit scene, start, F64(y))
     hand.tend(scene.comb)
     for _ in 0..300 {
       scene.carry_comb(hand.guide(scene.comb.at, 16.0, layout.scene), 16)
@@ -116,10 +117,10 @@ test "from anywhere in front of a glass that's catching a straight stream, an er
   // A charged comb leaves the stream straight only while it's right under it.
   if each(false, true) {
     if not (430 <= x <= 570) { return }
-    kitchen.rub(edit scene, layout.sleeve)
+    setups.rub(edit scene, layout.sleeve)
   }
 
-  kitchen.hold(edit scene, F64(x), F64(y))
+  setups.hold(edit scene, F64(x), F64(y))
   scene.slide_glass(tint, place)
   scene.faucet.opening = opening
   scene.faucet.beat = beat

@@ -1,23 +1,21 @@
 import ./drop { Drop }
 import ./faucet { Beat }
 import ./load { Load }
+import ./setups {
+  drop_water, from_the_top, hold, is_bead, lone_drop, lone_thread, rub, running, settling_ticks,
+  teased,
+}
 import ./thread { Thread }
 
-// It takes a little under 1,500 ticks for water to fall from the spout to the sink.
-pub const settling_ticks = 2500
-
-pub fn running(opening: Percent, beat: Beat? = none) -> Kitchen {
-  var kitchen = Kitchen(opening)
-  kitchen.faucet.beat = beat
-  kitchen.flow(settling_ticks)
-  kitchen
+// A kitchen whose faucet is shut, with these things in it. It's here, and not in setups.tests,
+// since only this file may set a kitchen's parts directly.
+pub fn arranged(
+  water: Stream = Stream(),
+  held: Comb = Comb(layout.comb_rest),
+  glasses: Glasses = Glasses(),
+) -> Kitchen {
+  Kitchen { faucet: Faucet(0), stream: water, comb: held, glasses }
 }
-
-pub fn from_the_top(kitchen: Kitchen) -> List<Drop> {
-  kitchen.stream.drops.sorted_by(drop => drop.at.y)
-}
-
-fn is_large(drop: Drop) -> Bool { drop.radius() > 8.0 }
 
 // The time between the two lowest large drops, in slices. A slow beat leaves room for middling
 // drops too, so this goes by the largest that there is.
@@ -55,18 +53,18 @@ test "no neck of any thread is left to get much thinner than where it should sna
 }
 
 test "an untapped stream makes little drops as well as large ones" {
-  var kitchen = running(55), little = 0, large = 0
+  var kitchen = running(55), little = 0, beads = 0
   for _ in 0..10 {
     kitchen.flow(1000)
     little += kitchen.stream.drops.count(drop => drop.radius() < 6.0)
-    large += kitchen.stream.drops.count(is_large)
+    beads += kitchen.stream.drops.count(is_bead)
   }
 
-  expect large >= 40 and little >= large / 3
+  expect beads >= 40 and little >= beads / 3
 }
 
 test "a tapped stream has one little drop between each two large ones" {
-  sizes = from_the_top(running(55, beat: 18)).map(is_large)
+  sizes = from_the_top(running(55, beat: 18)).map(is_bead)
   expect sizes.size >= 10
   expect every i in 1..sizes.size { sizes[i] != sizes[i - 1] }
 }
@@ -106,31 +104,11 @@ test "a tapped stream looks the same after each beat" {
   expect every i in 0..after.size { after[i].at.distance_to(before[i].at) < 0.5 }
 }
 
-// Carries the comb somewhere in no time.
-pub fn hold(edit kitchen: Kitchen, x: F64, y: F64) {
-  for _ in 0..10 { kitchen.carry_comb(Vector { x, y }, 0) }
-}
-
-pub fn rub(edit kitchen: Kitchen, cloth: Area) {
-  for stroke in 0..14 {
-    hold(edit kitchen, 90.0 + 100.0 * F64(stroke % 2), cloth.center().y)
-  }
-}
-
-// A tapped stream, with a full comb that has been held at this place for a while.
-pub fn teased(x: F64, y: F64) -> Kitchen {
-  var kitchen = running(55, beat: 18)
-  rub(edit kitchen, layout.sleeve)
-  hold(edit kitchen, x, y)
-  kitchen.flow(settling_ticks)
-  kitchen
-}
-
 // How far to the left of the spout the large drops are headed, at the level of the sink. It goes by
 // the lowest one that's still clear of the glass.
 fn deflection(kitchen: Kitchen) -> F64 {
   clear = from_the_top(kitchen).filter(drop => drop.at.y < layout.rim_level)
-  lowest = clear.last_where(is_large) else panic("there are no drops")
+  lowest = clear.last_where(is_bead) else panic("there are no drops")
   lip.x - lowest.at.x - lowest.velocity.x / lowest.velocity.y * (layout.sink_level - lowest.at.y)
 }
 
@@ -152,7 +130,7 @@ fn fan_width(edit kitchen: Kitchen) -> F64 {
   var places = List<F64>()
   for _ in 0..50 {
     kitchen.flow(100)
-    low = kitchen.stream.drops.filter(drop => is_large(drop) and 720.0 < drop.at.y < 780.0)
+    low = kitchen.stream.drops.filter(drop => is_bead(drop) and 720.0 < drop.at.y < 780.0)
     places.extend(low.map(drop => drop.at.x))
   }
 
@@ -225,21 +203,6 @@ test "a stream that starts above the comb slips through its teeth, and beads bel
   expect kitchen.stream.threads[0].bottom().at.y > 300.0 and kitchen.stream.drops.size >= 2
 }
 
-// A full comb and one drop, with the faucet shut. The drop's radius is 8.
-pub fn lone_drop(comb_at: Vector, drop_at: Vector, velocity: Vector = Vector {}) -> Kitchen {
-  var held = Comb(comb_at)
-  held.rub_on_wool(1000, :dry)
-  falling = Drop { load: Load { water: 21_447 }, at: drop_at, velocity }
-  Kitchen { faucet: Faucet(0), comb: held, stream: stream.holding([falling]) }
-}
-
-// The faucet is shut, and the blue glass was there before the drops.
-pub fn with_drops(drops: List<Drop>, blue: Place) -> Kitchen {
-  var glasses = Glasses()
-  glasses.slide(:blue, blue)
-  Kitchen { faucet: Faucet(0), glasses, stream: stream.holding(drops) }
-}
-
 test "a drop that falls on the comb wets it as soon as it touches, and sticks" {
   var kitchen =
     lone_drop(Vector { x: 500.0, y: 489.0 }, Vector { x: 500.0, y: 439.0 }, Vector { y: 200.0 })
@@ -250,8 +213,8 @@ test "a drop that falls on the comb wets it as soon as it touches, and sticks" {
   kitchen.flow(1)
   expect kitchen.comb.is_wet() and kitchen.comb.charge == 0
   kitchen.flow(25)
-  expect kitchen.stream.drops.is_empty() and kitchen.stream.landed.water == 21_447
-  expect kitchen.glasses.drained == 21_447
+  expect kitchen.stream.drops.is_empty() and kitchen.stream.landed.water == drop_water
+  expect kitchen.glasses.drained == drop_water
 }
 
 test "a drop that grazes either end of the comb wets it, and one that just misses doesn't" {
@@ -387,7 +350,7 @@ test "no drop gets into the glass through its side" {
 }
 
 test "a drop bounces off either side of the glass, and one from above falls to its bottom" {
-  (x, speed, caught) = each((290.0, 100.0, 0), (446.0, -100.0, 0), (368.0, 0.0, 21_447))
+  (x, speed, caught) = each((290.0, 100.0, 0), (446.0, -100.0, 0), (368.0, 0.0, drop_water))
   var kitchen = lone_drop(layout.comb_rest, Vector { x, y: 720.0 }, Vector { x: speed, y: 100.0 })
   kitchen.flow(450)
   expect kitchen.stream.drops.size == 1
@@ -460,18 +423,11 @@ test "wherever an uncharged comb is put in the stream, the threads fall as they 
 }
 
 test "a drop lands in the glass that it's over, and otherwise drains away" {
-  (x, split) = each((368.0, (21_447, 0, 0)), (650.0, (0, 21_447, 0)), (500.0, (0, 0, 21_447)))
+  (x, split) =
+    each((368.0, (drop_water, 0, 0)), (650.0, (0, drop_water, 0)), (500.0, (0, 0, drop_water)))
   var kitchen = lone_drop(layout.comb_rest, Vector { x, y: 720.0 }, Vector { y: 200.0 })
   kitchen.flow(500)
   expect (kitchen.glasses.blue.water, kitchen.glasses.amber.water, kitchen.glasses.drained) == split
-}
-
-// One piece of thread that's just above the rims, with the faucet shut.
-pub fn lone_thread(x: F64, slices: Int) -> Kitchen {
-  Kitchen {
-    faucet: Faucet(0),
-    stream: stream.of_thread(thread.falling(Vector { x, y: 726.0 }, slices)),
-  }
 }
 
 test "water that lands as a thread raises the level but neither count, down to the last of it" {
@@ -508,7 +464,7 @@ test "a glass that's slid across a drop below the rims never gets it, slowly or 
   slide_by_steps(edit kitchen, each(:blue, :amber), 500, each(1, 500))
   kitchen.flow(500)
   expect kitchen.glasses.blue.water == 0 and kitchen.glasses.amber.water == 0
-  expect kitchen.glasses.drained == 21_447
+  expect kitchen.glasses.drained == drop_water
 }
 
 test "the last drop falls behind a half-full glass that's slid across it, and drains" {
@@ -542,7 +498,7 @@ test "a drop that's inside a glass goes along with it, and lands in it once" {
   expect kitchen.stream.drops.map(drop => drop.at.x) == [268.0]
   kitchen.flow(500)
   blue = kitchen.glasses.blue
-  expect (blue.water, blue.little, blue.large, kitchen.glasses.drained) == (21_447, 0, 1, 0)
+  expect (blue.water, blue.little, blue.large, kitchen.glasses.drained) == (drop_water, 0, 1, 0)
 }
 
 test "to the tick, a drop goes by where the glass stood as it passed the rim" {
@@ -558,7 +514,7 @@ test "to the tick, a drop goes by where the glass stood as it passed the rim" {
 
 test "a drop that's behind a glass can't get in by merging with one that's inside" {
   drops = [368.0, 500.0].map(x => Drop {
-    load: Load { water: 21_447 },
+    load: Load { water: drop_water },
     at: Vector { x, y: 727.0 },
     velocity: Vector { y: 200.0 },
   })
@@ -568,7 +524,7 @@ test "a drop that's behind a glass can't get in by merging with one that's insid
   kitchen.slide_glass(:blue, 500)
   expect kitchen.stream.drops[0].at == kitchen.stream.drops[1].at
   kitchen.flow(500)
-  expect kitchen.glasses.blue.water == 21_447 and kitchen.glasses.drained == 21_447
+  expect kitchen.glasses.blue.water == drop_water and kitchen.glasses.drained == drop_water
 }
 
 test "a glass that's slid across a thread gets just the part that was still above its rim" {
@@ -655,7 +611,7 @@ test "emptying a glass tips out the drop that's inside it, and so does starting 
     some(challenge) => kitchen.start(challenge)
   }
 
-  expect kitchen.stream.drops.is_empty() and kitchen.glasses.drained == 21_447
+  expect kitchen.stream.drops.is_empty() and kitchen.glasses.drained == drop_water
   kitchen.flow(500)
   tumbler = kitchen.glasses.get(tint)
   expect (tumbler.water, tumbler.little, tumbler.large) == (0, 0, 0)
@@ -668,7 +624,7 @@ test "to the tick, a drop is tipped out once it has passed the rim" {
   kitchen.empty_glass(:blue)
   kitchen.flow(500)
   expect (kitchen.glasses.blue.large, kitchen.glasses.drained)
-    == if was_inside { (0, 21_447) } else { (1, 0) }
+    == if was_inside { (0, drop_water) } else { (1, 0) }
 }
 
 test "emptying a glass leaves a drop that's behind it, or in the other one" {

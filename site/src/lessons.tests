@@ -3,6 +3,7 @@ import ./glass { Place }
 import ./hand { Hand }
 import ./load { Load }
 import ./loupe { Loupe }
+import ./setups
 
 const frame_ms = 20
 
@@ -99,7 +100,7 @@ fn Pupil.measure_fan(edit self) -> F64 {
   for _ in 0..10_000 / frame_ms {
     for drop in @scene.stream.drops {
       fall = drop.velocity.y * F64(frame_ms) / 1000.0
-      if is_big(drop) and drop.at.y <= layout.rim_level < drop.at.y + fall {
+      if is_large(drop) and drop.at.y <= layout.rim_level < drop.at.y + fall {
         places.push(drop.at.x)
       }
     }
@@ -111,11 +112,12 @@ fn Pupil.measure_fan(edit self) -> F64 {
   places[places.size - 1 - places.size / 10] - places[places.size / 10]
 }
 
-fn is_big(drop: Drop) -> Bool { drop.radius() > 6.0 }
+// This has its own figure, so that a slip in `Drop.is_large` would show.
+fn is_large(drop: Drop) -> Bool { drop.radius() > 6.0 }
 
 // How far to either side of the spout the large drops have got.
 fn lean(scene: Kitchen) -> F64 {
-  scene.stream.drops.filter(is_big).map(drop => (drop.at.x - 500.0).abs()).max() else 0.0
+  scene.stream.drops.filter(is_large).map(drop => (drop.at.x - 500.0).abs()).max() else 0.0
 }
 
 test "following each lesson's advice finishes that lesson, and no other" {
@@ -248,7 +250,7 @@ test "a drop counts as bent from 60 pixels, whatever the beat and wherever the c
 ) {
   comb_at = Vector { x: 500.0 + F64(comb_aside), y: F64(comb_level) }
   for offset in [F64(aside), -60.0, -59.9, 59.9, 60.0] {
-    var scene = kitchen.lone_drop(comb_at, Vector { x: 500.0 + offset, y: 800.0 })
+    var scene = setups.lone_drop(comb_at, Vector { x: 500.0 + offset, y: 800.0 })
     scene.faucet.beat = beat
     expect Lesson.bend.is_met(scene, Camera(scene)) == (offset.abs() >= 60.0)
   }
@@ -276,8 +278,8 @@ test "the bend lesson can be finished at its sign by someone who has already tri
 test "a lean of 40 pixels doesn't count as bending, and the coach leads on from there" {
   var scene = Kitchen(0)
   scene.faucet.beat = 18
-  kitchen.rub(edit scene, layout.sleeve)
-  kitchen.hold(edit scene, 305.0, 220.0)
+  setups.rub(edit scene, layout.sleeve)
+  setups.hold(edit scene, 305.0, 220.0)
 
   // The water can come at any point of the beat.
   scene.flow(each(0..18) * faucet.ticks_per_slice)
@@ -292,8 +294,8 @@ test "a lean of 40 pixels doesn't count as bending, and the coach leads on from 
 
 test "a new stream that's well bent counts within its first four seconds" {
   var scene = Kitchen(60)
-  kitchen.rub(edit scene, layout.sleeve)
-  kitchen.hold(edit scene, 365.0, 170.0)
+  setups.rub(edit scene, layout.sleeve)
+  setups.hold(edit scene, 365.0, 170.0)
   while not is_bent(scene) and scene.ticks < 2000 { scene.flow(10) }
   expect is_bent(scene) and scene.faucet.has_just_started()
 }
@@ -305,7 +307,7 @@ test "the coach doesn't say that the drops are scattered until they've spread ou
     if not pupil.progress.has_done(:scatter) { pupil.wait(frame_ms) }
   }
 
-  large = pupil.scene.stream.drops.filter(is_big)
+  large = pupil.scene.stream.drops.filter(is_large)
   expect pupil.progress.has_done(:scatter)
   expect large.any(one => large.any(other => other.at.x - one.at.x >= 100.0))
 }
@@ -332,8 +334,8 @@ fn bend_sign(beat: Beat?) -> Vector {
 fn bends_from(at: Vector, opening: Percent, beat: Beat?) -> Bool {
   var scene = Kitchen(opening)
   scene.faucet.beat = beat
-  kitchen.rub(edit scene, layout.sleeve)
-  kitchen.hold(edit scene, at.x, at.y)
+  setups.rub(edit scene, layout.sleeve)
+  setups.hold(edit scene, at.x, at.y)
   scene.flow(2000)
   for _ in 0..8 {
     if Lesson.bend.is_met(scene, Camera(scene)) { return true }
@@ -391,15 +393,15 @@ test "a comb that has lost its charge is sent to the sleeve, but only by a lesso
   done = each(0..=8)
   progress = Progress { done: Lesson.all[..done] }
   var scene = Kitchen(60)
-  kitchen.hold(edit scene, 0.0, 425.0)
-  kitchen.hold(edit scene, 0.0, 575.0)
+  setups.hold(edit scene, 0.0, 425.0)
+  setups.hold(edit scene, 0.0, 575.0)
 
   // A stroke adds about 1%. Bending, scattering and filling come after 2, 3 and 7 lessons.
   for stroke in 0..110 {
     is_asking = done is 2 | 3 | 7 and scene.comb.percent_charged() < 100
     expect progress.snag(scene, false) == if is_asking { some(Snag.uncharged) } else { none }
     if is_asking { expect progress.sign(scene, false, 450.0) == sleeve_sign }
-    kitchen.hold(edit scene, 9.0 * F64(stroke % 2), 575.0)
+    setups.hold(edit scene, 9.0 * F64(stroke % 2), 575.0)
   }
 
   expect scene.comb.percent_charged() == 100
@@ -432,7 +434,7 @@ test "a glass that's too close is pointed out only before filling, and after eve
   scene.flow(2000)
   progress = Progress { done: Lesson.all[..7] }
   expect progress.snag(scene, false) == :uncharged
-  kitchen.rub(edit scene, layout.sleeve)
+  setups.rub(edit scene, layout.sleeve)
   expect progress.snag(scene, true) == :paused
   done = each(0..=8)
   expect Progress { done: Lesson.all[..done] }.snag(scene, false)
@@ -446,9 +448,9 @@ test "a challenge needs a full comb whichever lesson is next, and has no lesson'
   scene.start(:little_only)
   scene.flow(2000)
   expect progress.snag(scene, false) == :uncharged and too_close(scene) == [:blue]
-  kitchen.rub(edit scene, layout.sleeve)
+  setups.rub(edit scene, layout.sleeve)
   expect progress.snag(scene, false) is none and progress.sign(scene, false, 450.0) is none
-  kitchen.hold(edit scene, 480.0, 230.0)
+  setups.hold(edit scene, 480.0, 230.0)
   expect progress.snag(scene, false) == :wet
 }
 
@@ -466,7 +468,7 @@ test "however the glasses are slid, a stream with no comb is never bent or scatt
   slides: List<(Tint, Place, u8)>,
 ) {
   set_time_limit(120s)
-  var scene = kitchen.running(opening, beat: beat)
+  var scene = setups.running(opening, beat: beat)
   for (tint, place, ticks) in slides[..min(slides.size, 6)] {
     scene.slide_glass(tint.other(), if tint == :blue { 700 } else { 250 })
     scene.slide_glass(tint, 500)
@@ -477,7 +479,7 @@ test "however the glasses are slid, a stream with no comb is never bent or scatt
 }
 
 test "a piece of thread that's carried aside doesn't count once it has become a drop" {
-  var scene = kitchen.lone_thread(500.0, each(10..=24))
+  var scene = setups.lone_thread(500.0, each(10..=24))
   scene.slide_glass(:blue, 500)
   while scene.stream.threads is [piece] and piece.top().at.y <= layout.rim_level { scene.flow(1) }
   scene.slide_glass(:blue, 300)
@@ -495,8 +497,8 @@ test "wherever the comb is, no slide finishes bending or scattering" (
   set_time_limit(120s)
   var scene = Kitchen(60)
   scene.faucet.beat = beat
-  kitchen.rub(edit scene, layout.sleeve)
-  kitchen.hold(edit scene, F64(comb_column), F64(comb_level))
+  setups.rub(edit scene, layout.sleeve)
+  setups.hold(edit scene, F64(comb_column), F64(comb_level))
   scene.slide_glass(:blue, 470 + from / 4)
   scene.flow(1500)
   for _ in 0..20 {
@@ -519,7 +521,7 @@ fn charged_file(drops: Int, beat: Beat?) -> Kitchen {
     velocity: Vector { y: 200.0 },
   })
 
-  var scene = kitchen.with_drops(falling, blue: 450)
+  var scene = setups.with_drops(falling, blue: 450)
   scene.faucet.beat = beat
   scene
 }

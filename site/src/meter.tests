@@ -4,6 +4,7 @@ import ./faucet { Percent }
 import ./glass { Tint }
 import ./kitchen { Kitchen }
 import ./layout
+import ./setups
 
 fn picture(scene: Kitchen) -> Exposure { Camera(scene).latest() }
 
@@ -18,7 +19,7 @@ fn burst(edit scene: Kitchen, ticks: Int) -> Int {
   scene.faucet.opening = 60
   scene.flow(ticks)
   scene.faucet.opening = 0
-  scene.flow(kitchen.settling_ticks)
+  scene.flow(setups.settling_ticks)
   scene.stream.water_poured - before
 }
 
@@ -46,12 +47,12 @@ test "new water that runs over a glass of old water has drained" {
 }
 
 test "what's falling is carried over, so no figure is negative when the thread gives back charge" {
-  var scene = kitchen.teased(340.0, 220.0)
+  var scene = setups.teased(340.0, 220.0)
   (meter, falling) = (afresh(picture(scene)), scene.stream.falling())
   shown = meter.figures(picture(scene))
   expect shown.water == Account { total: falling.water, landed: 0, falling: falling.water }
   expect shown.charge == Account { total: falling.charge, landed: 0, falling: falling.charge }
-  kitchen.hold(edit scene, 0.0, 400.0)
+  setups.hold(edit scene, 0.0, 400.0)
   scene.flow(4)
   expect 0 < meter.figures(picture(scene)).charge.total < falling.charge
 }
@@ -70,7 +71,7 @@ type Step =
 // The model writes each change down as it happens, and tears the page out at a fresh count.
 test "the meter agrees with books that are kept by hand" (steps: List<Step>) {
   var scene = Kitchen(100), meter = Meter(), blue = 0, amber = 0, drained = 0, charge = 0
-  kitchen.rub(edit scene, layout.sleeve)
+  setups.rub(edit scene, layout.sleeve)
   scene.slide_glass(:blue, 500)
   for step in [Step.wait(255)] + steps[..min(steps.size, 16)] {
     before = copy scene
@@ -78,8 +79,8 @@ test "the meter agrees with books that are kept by hand" (steps: List<Step>) {
       :count => meter = afresh(picture(scene))
       :open(opening) => scene.faucet.opening = opening
       :wait(ticks) => scene.flow(6 * Int(ticks))
-      :bend(is_near) => kitchen.hold(edit scene, if is_near { 325.0 } else { 100.0 }, 220.0)
-      :sweep => kitchen.hold(edit scene, 500.0, 650.0)
+      :bend(is_near) => setups.hold(edit scene, if is_near { 325.0 } else { 100.0 }, 220.0)
+      :sweep => setups.hold(edit scene, 500.0, 650.0)
       :slide(tint, is_left) => scene.slide_glass(tint, if is_left { 380 } else { 500 })
       :empty(tint) => scene.empty_glass(tint)
       :start(challenge) => scene.start(challenge)

@@ -1,11 +1,12 @@
 import ./kitchen { Kitchen }
 import ./layout
+import ./setups
 
 test "a soaked comb takes 15 seconds to dry, at any frame rate" {
   rate = each(60, 30, 75, 144, 240)
-  var scene = kitchen.running(60), watch = Stopwatch()
-  kitchen.hold(edit scene, 480.0, 250.0)
-  kitchen.hold(edit scene, layout.comb_rest.x, layout.comb_rest.y)
+  var scene = setups.running(60), watch = Stopwatch()
+  setups.hold(edit scene, 480.0, 250.0)
+  setups.hold(edit scene, layout.comb_rest.x, layout.comb_rest.y)
   for frame in 0..=16 * rate {
     seconds = F64(frame) / F64(rate)
     scene.carry_comb(layout.comb_rest, watch.lap(1234.5 + 1000.0 * seconds))
