@@ -6,13 +6,8 @@ const beat = 18
 
 // A tapped stream that curves past a full comb.
 fn curving() -> Kitchen {
-  var scene = Kitchen(60)
-  scene.faucet.beat = beat
-  for stroke in 0..20 {
-    scene.carry_comb(Vector { x: 90.0 + 100.0 * F64(stroke % 2), y: 570.0 }, 0)
-  }
-
-  for _ in 0..10 { scene.carry_comb(Vector { x: 350.0, y: 220.0 }, 0) }
+  var scene = setups.opened(60, beat)
+  setups.tease(edit scene, 350.0, 220.0)
   scene.flow(6000)
   scene
 }

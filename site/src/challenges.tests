@@ -2,7 +2,6 @@ import ./camera { Camera, Sight }
 import ./faucet { Beat }
 import ./glass { Catch, Place }
 import ./kitchen { Kitchen }
-import ./layout
 import ./lessons { Progress }
 import ./setups
 
@@ -61,13 +60,7 @@ const second = 500
 
 // At a beat of 18, its little drops pass the rims near x = 344, and its large ones near 452.
 fn sorting_stream(blue: Place = 368, amber: Place = 650, beat: Beat = 18) -> Kitchen {
-  var scene = setups.running(60, beat: beat)
-  scene.slide_glass(:blue, blue)
-  scene.slide_glass(:amber, amber)
-  setups.rub(edit scene, layout.sleeve)
-  setups.hold(edit scene, 325.0, 220.0)
-  scene.flow(8 * second)
-  scene
+  setups.teased(325.0, 220.0, opening: 60, beat: beat, blue: blue, amber: amber, ticks: 8 * second)
 }
 
 // The time of the win, if there is one within this many seconds.
@@ -204,8 +197,7 @@ test "restarting empties both glasses and starts the clock again" {
 
 test "a scattered stream wins \"Both sides\" within 30 seconds" {
   var scene = setups.running(60)
-  setups.rub(edit scene, layout.sleeve)
-  setups.hold(edit scene, 210.0, 466.0)
+  setups.tease(edit scene, 210.0, 466.0)
   for step in 1..=49 {
     setups.hold(edit scene, 210.0 + 3.0 * F64(step), 466.0)
     scene.flow(10)
@@ -221,10 +213,7 @@ test "\"Both sides\" stands the glasses from anywhere, and locks them until it e
   amber: Place,
 ) {
   var scene = Kitchen(0)
-  for (tint, place) in [(Tint.blue, blue), (Tint.amber, amber), (Tint.blue, blue)] {
-    scene.slide_glass(tint, place)
-  }
-
+  setups.stand_glasses(edit scene, blue, amber)
   scene.start(:both_sides)
   scene.slide_glass(:blue, 250)
   scene.slide_glass(:amber, 700)
@@ -234,15 +223,12 @@ test "\"Both sides\" stands the glasses from anywhere, and locks them until it e
   expect (scene.glasses.blue.place, scene.glasses.amber.place) == (250, 560)
 }
 
-// A stream with no comb near it, which has been falling on the glasses for six seconds.
+// A new page's trickle that has been opened up, and has fallen on the glasses for six seconds.
 fn straight_stream(blue: Place, amber: Place, beat: Beat?) -> Kitchen {
   var scene = setups.running(10)
   scene.faucet.opening = 60
   scene.faucet.beat = beat
-  for (tint, place) in [(Tint.blue, blue), (Tint.amber, amber), (Tint.blue, blue)] {
-    scene.slide_glass(tint, place)
-  }
-
+  setups.stand_glasses(edit scene, blue, amber)
   scene.flow(6 * second)
   scene
 }

@@ -2,20 +2,21 @@ import ./camera { Camera, Sight }
 import ./faucet { Beat, Percent }
 import ./glass { Tint }
 import ./kitchen { Kitchen }
-import ./setups
+import ./setups { guide_comb }
 
 // Has the hand tend the comb, at 60 frames a second, until the comb has come to rest again.
-fn run_errand(edit scene: Kitchen, edit hand: Hand, reach: Area = layout.scene) {
+fn run_errand(edit scene: Kitchen, edit hand: Hand) {
   hand.tend(scene.comb)
   for _ in 0..240 {
-    scene.carry_comb(hand.guide(scene.comb.at, 16.0, reach), 16)
+    guide_comb(edit scene, edit hand)
     scene.flow(8)
   }
 }
 
+// The comb is there before the water is, so that it needn't cross the stream.
 fn holding_at(x: F64, y: F64) -> Kitchen {
   var scene = Kitchen(0)
-  for _ in 0..10 { scene.carry_comb(Vector { x, y }, 0) }
+  setups.hold(edit scene, x, y)
   scene.faucet.opening = 55
   scene.flow(2000)
   scene
@@ -59,10 +60,7 @@ test "asking again during an errand changes nothing" {
 test "at any moment of an errand, asking for what the comb then needs gets it done" (frames: u8) {
   var scene = holding_at(each(300.0, 480.0), 250.0), hand = Hand()
   hand.tend(scene.comb)
-  for _ in 0..frames {
-    scene.carry_comb(hand.guide(scene.comb.at, 16.0, layout.scene), 16)
-  }
-
+  for _ in 0..frames { guide_comb(edit scene, edit hand) }
   was_wet = scene.comb.is_wet()
   run_errand(edit scene, edit hand)
   expect not scene.comb.is_wet() and (was_wet or scene.comb.percent_charged() == 100)
@@ -71,10 +69,7 @@ test "at any moment of an errand, asking for what the comb then needs gets it do
 test "asking again on the way back still brings the comb to where it first was" {
   var scene = holding_at(300.0, 250.0), hand = Hand()
   hand.tend(scene.comb)
-  while hand.route.size > 1 {
-    scene.carry_comb(hand.guide(scene.comb.at, 16.0, layout.scene), 16)
-  }
-
+  while hand.route.size > 1 { guide_comb(edit scene, edit hand) }
   run_errand(edit scene, edit hand)
   expect scene.comb.at.distance_to(Vector { x: 300.0, y: 250.0 }) < 0.1
 }
@@ -87,10 +82,7 @@ test "an errand ends where it began, unless that was further right than 350" (x:
     var scene = Kitchen(0), hand = Hand()
     setups.hold(edit scene, start, F64(y))
     hand.tend(scene.comb)
-    for _ in 0..300 {
-      scene.carry_comb(hand.guide(scene.comb.at, 16.0, layout.scene), 16)
-    }
-
+    for _ in 0..300 { guide_comb(edit scene, edit hand) }
     end = if start > 350.0 { Vector { x: 210.0, y: 425.0 } } else { Vector { x: start, y: F64(y) } }
     expect scene.comb.at.distance_to(end) < 0.1 and scene.comb.percent_charged() == 100
   }
@@ -129,7 +121,7 @@ test "from anywhere in front of a glass that's catching a straight stream, an er
   watcher.switch_to(sight)
   hand.tend(scene.comb)
   while not hand.route.is_empty() {
-    scene.carry_comb(hand.guide(scene.comb.at, F64(frame_ms), layout.scene), frame_ms)
+    guide_comb(edit scene, edit hand, ms: frame_ms)
     watcher.watch(edit scene, F64(frame_ms), 18)
     expect not scene.comb.is_wet()
   }

@@ -2,8 +2,8 @@ import ./drop { Drop }
 import ./faucet { Beat }
 import ./load { Load }
 import ./setups {
-  drop_water, from_the_top, hold, is_bead, lone_drop, lone_thread, rub, running, settling_ticks,
-  teased,
+  drop_water, from_the_top, hold, is_bead, lone_drop, lone_thread, opened, stand_glasses, tease,
+  rub, running, settling_ticks, teased,
 }
 import ./thread { Thread }
 
@@ -148,8 +148,7 @@ test "beside the break the comb fans the drops out, and near the spout it keeps 
 
 test "held on the other side, the comb bends the stream the other way" {
   var kitchen = running(0, beat: 18)
-  rub(edit kitchen, layout.sleeve)
-  hold(edit kitchen, 640.0, 230.0)
+  tease(edit kitchen, 640.0, 230.0)
   kitchen.faucet.opening = 55
   kitchen.flow(settling_ticks)
   expect deflection(kitchen) < -100.0
@@ -172,8 +171,7 @@ test "a thread that has let go of the faucet keeps its charge, wherever the comb
 
 test "when the faucet is opened again, the new thread takes charge and the old one doesn't" {
   var kitchen = running(55)
-  rub(edit kitchen, layout.sleeve)
-  hold(edit kitchen, 100.0, 400.0)
+  tease(edit kitchen, 100.0, 400.0)
   kitchen.faucet.opening = 0
   while kitchen.stream.threads[0].top().at.y < lip.y { kitchen.flow(1) }
   kitchen.faucet.opening = 55
@@ -230,8 +228,7 @@ test "a drop that grazes either end of the comb wets it, and one that just misse
 
 test "a comb that's held among the drops below the break gets wet" {
   var kitchen = running(0)
-  rub(edit kitchen, layout.sleeve)
-  hold(edit kitchen, 500.0, 780.0)
+  tease(edit kitchen, 500.0, 780.0)
   kitchen.faucet.opening = 25
   while not kitchen.comb.is_wet() and kitchen.ticks < 2 * settling_ticks { kitchen.flow(1) }
   expect kitchen.comb.is_wet()
@@ -568,8 +565,7 @@ test "the comb stays dry in front of a glass, as water falls in it or is carried
 
 test "a full comb stays dry in front of a glass that's running over" {
   var kitchen = Kitchen(0)
-  rub(edit kitchen, layout.sleeve)
-  hold(edit kitchen, 500.0, 790.0)
+  tease(edit kitchen, 500.0, 790.0)
   kitchen.slide_glass(:blue, 500)
   kitchen.faucet.opening = 60
   kitchen.flow(4 * settling_ticks)
@@ -667,28 +663,20 @@ test "a full glass runs over with no break between drops, and stops a second aft
     and not kitchen.glasses.amber.is_running_over(kitchen.ticks)
 }
 
-// Whether the faucet has been left alone, or a comb has bent the stream and then got wet.
-fn straightened(opening: Percent, beat: Beat?, was_bent: Bool) -> Kitchen {
-  var kitchen = Kitchen(opening)
-  kitchen.faucet.beat = beat
-  if was_bent {
-    rub(edit kitchen, layout.sleeve)
-    hold(edit kitchen, 340.0, 220.0)
-    kitchen.flow(1000)
-    kitchen.comb.soak()
-  }
-
-  kitchen.flow(settling_ticks)
-  kitchen
-}
-
 test "at any flow and beat, a straight stream all goes to one place, however close a wall is" (
   opening: Percent,
   beat: Beat?,
   was_bent: Bool,
 ) {
   set_time_limit(120s)
-  ready = straightened(opening, beat, was_bent)
+  var ready = opened(opening, beat)
+  if was_bent {
+    tease(edit ready, 340.0, 220.0)
+    ready.flow(1000)
+    ready.comb.soak()
+  }
+
+  ready.flow(settling_ticks)
   stands: List<(Place, Place, Tint?)> = [
     (449, 551, none),
     (449, 550, :amber),
@@ -700,9 +688,7 @@ test "at any flow and beat, a straight stream all goes to one place, however clo
 
   for (blue, amber, catcher) in stands {
     var kitchen = copy ready
-    for (tint, place) in [(Tint.blue, blue), (Tint.amber, amber), (Tint.blue, blue)] {
-      kitchen.slide_glass(tint, place)
-    }
+    stand_glasses(edit kitchen, blue, amber)
 
     // What was already below the rims has landed by then.
     kitchen.flow(500)

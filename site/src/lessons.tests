@@ -28,7 +28,7 @@ fn Pupil.new() -> Pupil {
 // Each frame is as in `bench.advance`.
 fn Pupil.wait(edit self, ms: Int) {
   for _ in 0..ms / frame_ms {
-    @scene.carry_comb(@hand.guide(@scene.comb.at, F64(frame_ms), layout.scene), frame_ms)
+    setups.guide_comb(edit @scene, edit @hand, ms: frame_ms)
     @watcher.watch(edit @scene, F64(frame_ms), 18)
     @follower.follow(@watcher.latest().stream, F64(frame_ms))
     @progress.note(@scene, @watcher)
@@ -276,10 +276,8 @@ test "the bend lesson can be finished at its sign by someone who has already tri
 }
 
 test "a lean of 40 pixels doesn't count as bending, and the coach leads on from there" {
-  var scene = Kitchen(0)
-  scene.faucet.beat = 18
-  setups.rub(edit scene, layout.sleeve)
-  setups.hold(edit scene, 305.0, 220.0)
+  var scene = setups.opened(0, 18)
+  setups.tease(edit scene, 305.0, 220.0)
 
   // The water can come at any point of the beat.
   scene.flow(each(0..18) * faucet.ticks_per_slice)
@@ -294,8 +292,7 @@ test "a lean of 40 pixels doesn't count as bending, and the coach leads on from 
 
 test "a new stream that's well bent counts within its first four seconds" {
   var scene = Kitchen(60)
-  setups.rub(edit scene, layout.sleeve)
-  setups.hold(edit scene, 365.0, 170.0)
+  setups.tease(edit scene, 365.0, 170.0)
   while not is_bent(scene) and scene.ticks < 2000 { scene.flow(10) }
   expect is_bent(scene) and scene.faucet.has_just_started()
 }
@@ -332,10 +329,8 @@ fn bend_sign(beat: Beat?) -> Vector {
 
 // Whether a full comb that's kept still finishes the bend lesson. It's there before the water is.
 fn bends_from(at: Vector, opening: Percent, beat: Beat?) -> Bool {
-  var scene = Kitchen(opening)
-  scene.faucet.beat = beat
-  setups.rub(edit scene, layout.sleeve)
-  setups.hold(edit scene, at.x, at.y)
+  var scene = setups.opened(opening, beat)
+  setups.tease(edit scene, at.x, at.y)
   scene.flow(2000)
   for _ in 0..8 {
     if Lesson.bend.is_met(scene, Camera(scene)) { return true }
@@ -495,10 +490,8 @@ test "wherever the comb is, no slide finishes bending or scattering" (
   from: Offset,
 ) {
   set_time_limit(120s)
-  var scene = Kitchen(60)
-  scene.faucet.beat = beat
-  setups.rub(edit scene, layout.sleeve)
-  setups.hold(edit scene, F64(comb_column), F64(comb_level))
+  var scene = setups.opened(60, beat)
+  setups.tease(edit scene, F64(comb_column), F64(comb_level))
   scene.slide_glass(:blue, 470 + from / 4)
   scene.flow(1500)
   for _ in 0..20 {

@@ -3,6 +3,7 @@ import ./comb { Comb }
 import ./drop { Drop }
 import ./faucet { Beat, Percent }
 import ./glass { Glasses, Place }
+import ./hand { Hand }
 import ./kitchen { Kitchen }
 import ./layout { Area }
 import ./load { Load }
@@ -27,19 +28,53 @@ pub fn rub(edit scene: Kitchen, cloth: Area) {
   }
 }
 
-pub fn running(opening: Percent, beat: Beat? = none) -> Kitchen {
+// Charges the comb and holds it at a place, in no time.
+pub fn tease(edit scene: Kitchen, x: F64, y: F64) {
+  rub(edit scene, layout.sleeve)
+  hold(edit scene, x, y)
+}
+
+// Lets the hand move the comb for one frame, as `bench.advance` does. The water stands still.
+pub fn guide_comb(edit scene: Kitchen, edit hand: Hand, ms: u16 = 16) {
+  scene.carry_comb(hand.guide(scene.comb.at, F64(ms), layout.scene), ms)
+}
+
+// The glasses can't pass each other, so amber may stop blue short until it has moved itself.
+pub fn stand_glasses(edit scene: Kitchen, blue: Place, amber: Place) {
+  scene.slide_glass(:blue, blue)
+  scene.slide_glass(:amber, amber)
+  scene.slide_glass(:blue, blue)
+}
+
+// A kitchen whose faucet has been set, but hasn't poured anything yet.
+pub fn opened(opening: Percent, beat: Beat?) -> Kitchen {
   var scene = Kitchen(opening)
   scene.faucet.beat = beat
+  scene
+}
+
+// A straight stream that has settled.
+pub fn running(opening: Percent, beat: Beat? = none) -> Kitchen {
+  var scene = opened(opening, beat)
   scene.flow(settling_ticks)
   scene
 }
 
-// A tapped stream, with a full comb that has been held at this place for a while.
-pub fn teased(x: F64, y: F64) -> Kitchen {
-  var scene = running(55, beat: 18)
-  rub(edit scene, layout.sleeve)
-  hold(edit scene, x, y)
-  scene.flow(settling_ticks)
+// A stream that had settled before the glasses were stood and a full comb was held at this place.
+// It has run for `ticks` since.
+pub fn teased(
+  x: F64,
+  y: F64,
+  opening: Percent = 55,
+  beat: Beat = 18,
+  blue: Place = 368,
+  amber: Place = 650,
+  ticks: Int = settling_ticks,
+) -> Kitchen {
+  var scene = running(opening, beat: beat)
+  stand_glasses(edit scene, blue, amber)
+  tease(edit scene, x, y)
+  scene.flow(ticks)
   scene
 }
 
@@ -63,7 +98,10 @@ pub fn lone_thread(x: F64, slices: Int) -> Kitchen {
   kitchen.arranged(water: stream.of_thread(thread.falling(Vector { x, y: 726.0 }, slices)))
 }
 
-pub fn from_the_top(scene: Kitchen) -> List<Drop> { scene.stream.drops.sorted_by(drop => drop.at.y) }
+pub fn from_the_top(scene: Kitchen) -> List<Drop> {
+  scene.stream.drops.sorted_by(drop => drop.at.y)
+}
 
-// A bead is what a whole ripple makes. This leaves out middling drops, which the program calls large.
+// A bead is what a whole ripple makes. This leaves out middling drops, which the program calls
+// large.
 pub fn is_bead(drop: Drop) -> Bool { drop.radius() > 8.0 }

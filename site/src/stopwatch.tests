@@ -1,4 +1,3 @@
-import ./kitchen { Kitchen }
 import ./layout
 import ./setups
 
