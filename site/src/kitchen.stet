@@ -12,7 +12,7 @@ import ./vector { Vector }
 const gravity = 35.0
 
 // Gravity and charge change the water's speed slowly, so they needn't be applied at every tick.
-const ticks_per_push = 4
+pub const ticks_per_push = 4
 
 // The comb moves no more than this many pixels in a frame, however far the pointer has jumped.
 const longest_comb_step = 120.0

@@ -102,6 +102,5 @@ pub fn from_the_top(scene: Kitchen) -> List<Drop> {
   scene.stream.drops.sorted_by(drop => drop.at.y)
 }
 
-// A bead is what a whole ripple makes. This leaves out middling drops, which the program calls
-// large.
+// A bead is what a whole ripple makes. The program calls middling drops large too.
 pub fn is_bead(drop: Drop) -> Bool { drop.radius() > 8.0 }
