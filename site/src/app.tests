@@ -72,6 +72,24 @@ test "the strobe starts the spoon and holds the beads still, until the beat is s
   expect reading(tab, "drift-words") == "No beat to follow"
 }
 
+test "late flashes are said to make the beads sink, and don't finish the lesson on climbing" {
+  tab = open_flowing_page()
+  tab.click("Strobe")
+  tab.type("Flash timing", "3")
+  expect reading(tab, "drift-words") == "Late: beads sink"
+  wait(1s)
+  expect tab.name_of(css(".beads")) == "3 of 8 done"
+}
+
+test "the slider for the flash timing goes 8 ticks either way" {
+  tab = open_page()
+  tab.click("Strobe")
+  for (key, drift) in [("home", "-8"), ("end", "8")] {
+    tab.press_in("Flash timing", key)
+    expect tab.value("Flash timing") == drift
+  }
+}
+
 test "the water stands still while it's paused, and choosing a view starts it again" {
   tab = open_page()
   tab.click("Pause")

@@ -265,6 +265,24 @@ test "the coach says which glass a wrong drop has spoiled, and keeps its height"
   expect coach_title(tab) == "Scatter the drops"
 }
 
+test "the coach names one spoiled glass, then both, and then the one that's left" {
+  set_time_limit(240s)
+  tab = open_flowing_page()
+  tab.click("Keep the beat")
+  charge_comb(tab)
+  tab.type("Blue glass", "500")
+  wait(6s)
+  tab.click("Sort them")
+  wait(2s)
+  expect tab.texts(css(".coach p b")) == ["A wrong drop! Empty the blue glass."]
+  tab.type("Blue glass", "250")
+  tab.type("Amber glass", "500")
+  wait(2s)
+  expect tab.texts(css(".coach p b")) == ["A wrong drop! Empty both glasses."]
+  tab.click("Empty it: blue glass")
+  expect tab.texts(css(".coach p b")) == ["A wrong drop! Empty the amber glass."]
+}
+
 test "during a challenge the snags come first, and lessons that are met still count" {
   set_time_limit(240s)
   tab = open_page()

@@ -35,6 +35,17 @@ test "a key that's held down doesn't flap the faucet" {
   expect reading(tab, "opening-words") == "60% open"
 }
 
+test "an arrow that's held down moves the comb at each repeat" {
+  tab = open_page()
+  tab.key_down("right")
+  for _ in 0..4 { tab.key_repeat("right") }
+  tab.key_up("right")
+  wait(500ms)
+
+  // This looks at the comb's right end, so the second place shows that it went no further.
+  expect is_comb_at(tab, 270, 425) and not is_comb_at(tab, 278, 425)
+}
+
 test "the arrows move a slider that has the focus, and not the comb" {
   tab = open_page()
   tab.press_in("Faucet", "right")

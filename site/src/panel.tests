@@ -51,6 +51,28 @@ test "a win is celebrated once, a pause adds nothing, and the best time stays un
   expect reading(tab, "best-little_only") == "Not won yet"
 }
 
+// Waits for "Little ones only" to be won, and returns its time and the words that announce it.
+fn wait_for_cheer(tab: BrowserTab) -> (Int, Text) {
+  time = wait_for_win(tab, 8s)
+  wait(500ms)
+  shown = tab.texts(css(".toast")).join("|")
+  (time, shown.strip_suffix(" ×") else panic("it has no button to close it"))
+}
+
+test "a first win is announced as the best time, and a slower one isn't" {
+  set_time_limit(300s)
+  tab = player.open_teased_stream()
+  tab.click("Little ones only")
+  (best, first_cheer) = wait_for_cheer(tab)
+  expect first_cheer.ends_with("{best / 10}.{best % 10} seconds! That's your best time.")
+  expect becomes_true(10s, () => tab.count(css(".toast")) == 0)
+  tab.click("Little ones only")
+  wait(3s)
+  tab.click("Empty it: blue glass")
+  (slower, second_cheer) = wait_for_cheer(tab)
+  expect slower > best and second_cheer.ends_with("{slower / 10}.{slower % 10} seconds!")
+}
+
 test "\"Sort them\" is won on the page, and giving up leaves no time" {
   set_time_limit(240s)
   tab = open_sorting_stream()

@@ -100,6 +100,27 @@ pub fn glass_places(tab: BrowserTab) -> (Text, Text) {
   (tab.value("Blue glass"), tab.value("Amber glass"))
 }
 
+// Picks the comb up from where it starts out, and drags it to each of these places in turn.
+pub fn drag_comb_by(tab: BrowserTab, stops: [(Int, Int)]) {
+  press_at(tab, 210.0, 425.0)
+  for (x, y) in stops {
+    tab.point_at(scene(), F64(x), F64(y))
+    wait(400ms)
+  }
+
+  tab.pointer_up()
+}
+
+// A tapped stream in slow motion, which a full comb has been bending for eight seconds.
+pub fn open_teased_stream() -> BrowserTab {
+  tab = open_flowing_page()
+  tab.click("Keep the beat")
+  charge_comb(tab)
+  hold_comb_at(tab, 325.0, 220.0)
+  wait(8s)
+  tab
+}
+
 // Under the strobe, its little drops pass the rims near x = 344, and its large ones near 452.
 pub fn open_sorting_stream() -> BrowserTab {
   tab = open_flowing_page()

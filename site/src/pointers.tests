@@ -1,4 +1,4 @@
-import test_tabs { BrowserTab, becomes_true, wait }
+import test_tabs { BrowserTab, becomes_true, css, wait }
 import ./player {
   charge_comb, click_at, drag, glass_places, hold_comb_at, is_comb_at, open_flowing_page, open_page,
   press_at, reading, scene, water_across,
@@ -28,6 +28,50 @@ test "a comb that's picked up by its end doesn't jump to the pointer" {
   tab.point_at(scene(), 370.0, 300.0)
   wait(500ms)
   expect is_comb_at(tab, 310, 300)
+}
+
+const style_sheet: Str = embed "../style.css"
+
+// A tab can't be asked for its cursor, so this goes by the style sheet's last rule that applies.
+fn cursor(tab: BrowserTab) -> Text {
+  var shape: Text = "auto"
+  for line in style_sheet.lines() {
+    (selector, some(rest)) = line.cut_text(" \{ cursor: ") else continue
+    if tab.count(css(selector)) > 0 { shape = rest.cut(' ').0 }
+  }
+
+  shape
+}
+
+test "the cursor shows what can be picked up or tapped, and closes on the comb" {
+  tab = open_page()
+  for (x, y, shape) in [
+    (210.0, 425.0, "grab"),
+    (540.0, 80.0, "pointer"),
+    (710.0, 125.0, "grab"),
+    (300.0, 250.0, "auto"),
+    (368.0, 790.0, "grab"),
+  ] {
+    tab.point_at(scene(), x, y)
+    expect cursor(tab) == shape
+  }
+
+  press_at(tab, 210.0, 425.0)
+  expect cursor(tab) == "grabbing"
+  tab.pointer_up()
+  expect cursor(tab) == "grab"
+}
+
+test "a right click on the picture leaves the comb where it is" {
+  tab = open_page()
+  tab.right_click(scene())
+  wait(500ms)
+  expect is_comb_at(tab, 210, 425)
+
+  // An ordinary click there does bring it.
+  tab.click(scene())
+  wait(500ms)
+  expect is_comb_at(tab, 390, 450)
 }
 
 test "the comb can't be dragged out of the picture" {
@@ -144,13 +188,7 @@ test "no click on the far side of the stream takes a dry comb through it" {
   (home, first_column) = each((210, 510), (650, 10))
 
   // It's dragged there over the top of the faucet.
-  press_at(tab, 210.0, 425.0)
-  for (x, y) in [(210, 60), (home, 60), (home, 430)] {
-    tab.point_at(scene(), F64(x), F64(y))
-    wait(400ms)
-  }
-
-  tab.pointer_up()
+  player.drag_comb_by(tab, [(210, 60), (home, 60), (home, 430)])
   for x in [first_column, first_column + 110, first_column + 260] {
     for y in [20, 170, 220, 400, 600, 850] {
       click_at(tab, F64(x), F64(y))

@@ -1,5 +1,8 @@
 import test_tabs { BrowserTab, becomes_true, css, open_blank_tab, wait }
+import ./drop { Drop }
+import ./kitchen { Kitchen }
 import ./player { charge_comb, hold_comb_at, open_flowing_page, open_page, reading, scene }
+import ./setups
 
 with test_tabs
 
@@ -13,6 +16,16 @@ test "the picture is described as it changes" {
   tab.type("Faucet", "0")
   wait(500ms)
   expect tab.name_of(scene()) == "A faucet that isn't running"
+}
+
+test "a comb that's carried over the faucet stays dry, and bends the stream to the right" {
+  set_time_limit(120s)
+  tab = open_flowing_page()
+  charge_comb(tab)
+  player.drag_comb_by(tab, [(210, 60), (665, 60), (665, 200)])
+  wait(3s)
+  expect reading(tab, "comb-words") == "100% charged"
+  expect tab.name_of(scene()) == "A stream that bends to the right, and breaks into drops"
 }
 
 test "on a phone it fits, a finger reaches the lever, and the picture stays above the controls" {
@@ -174,4 +187,41 @@ test "the comb's gauge and its glow show its charge" {
   expect 10 < percent < 90 and player.color(tab, 250, 360).a > 0
   share = tab.bounding_box(css(".gauge > div")).width / tab.bounding_box(css(".gauge")).width
   expect (100.0 * share).is_near(F64(percent), 0.5)
+}
+
+// Where the drops of `player.open_teased_stream` are, above the rims. Its water has run for 11.5
+// seconds since the page opened, and a tapped stream looks the same after each beat.
+fn teased_drops() -> List<Drop> {
+  var model = Kitchen(10)
+  model.flow(1500)
+  model.faucet.opening = 60
+  model.faucet.beat = 18
+  setups.tease(edit model, 325.0, 220.0)
+  model.flow(5750)
+  model.stream.drops.filter(drop => drop.at.y < 715.0)
+}
+
+// Plain water has 90 to 120 more blue than red. A plus sign is golden, and even a little drop's
+// faint one would leave only 60.
+fn has_plus_sign(tab: BrowserTab, drop: Drop) -> Bool {
+  seen = tab.color_at(scene(), drop.at.x, drop.at.y)
+  expect seen.a > 0
+  seen.b - seen.r < 75
+}
+
+test "each large drop has a plus sign and no little one has, but the naked eye sees none" {
+  set_time_limit(240s)
+  tab = player.open_teased_stream()
+  drops = teased_drops()
+  are_large = drops.map(drop => drop.radius() > 6.0)
+  expect drops.size == 10 and are_large.count(is_large => is_large) == 5
+  expect drops.map(drop => has_plus_sign(tab, drop)) == are_large
+
+  // That's just 25 beats, so the drops are in the same places.
+  tab.click("Naked eye")
+  wait(1200ms)
+  expect not drops.any(drop => has_plus_sign(tab, drop))
+  tab.click("Pause")
+  wait(100ms)
+  expect drops.map(drop => has_plus_sign(tab, drop)) == are_large
 }
