@@ -1,4 +1,5 @@
 // Things to try, in order, and how to tell that each has been done.
+import ./backing { Backing }
 import ./camera { Camera }
 import ./drop { Drop }
 import ./faucet { Faucet }
@@ -159,14 +160,10 @@ fn Snag.sign(self) -> Sign? {
   }
 }
 
-// Water takes this many ticks to fall from the spout to below the lowest break.
-const straightening_ticks = 1000
-
 pub type Progress {
   // The lessons can be done in any order, and one that's done stays done.
   done: List<Lesson> = [],
-  // The tick by which the water that the comb has bent will have fallen out of its way.
-  straight_at: Int = 0,
+  pub readonly backing: Backing = Backing(),
 }
 
 pub fn Progress.new() -> Progress { Progress {} }
@@ -180,16 +177,8 @@ fn Progress.lesson(self, scene: Kitchen) -> Lesson? {
   if scene.contest.attempt is none { @next() } else { none }
 }
 
-// A bent stream lies across the comb's way down to the break.
-fn Progress.must_back_away(self, scene: Kitchen) -> Bool { scene.ticks < @straight_at }
-
 pub fn Progress.note(edit self, scene: Kitchen, watcher: Camera) {
-  // Once the comb has been used for bending, the wait doesn't start until it has backed away.
-  (is_near, is_high) = (scene.comb.at.x > 280.0, scene.comb.at.y < 270.0)
-  if is_near and (is_high or not @has_done(:bend) or @must_back_away(scene)) {
-    @straight_at = scene.ticks + straightening_ticks
-  }
-
+  @backing.note(scene, @has_done(:bend))
   for lesson in Lesson.all {
     if not @has_done(lesson) and lesson.is_met(scene, watcher) { @done.push(lesson) }
   }
@@ -256,6 +245,6 @@ pub fn Progress.sign(self, scene: Kitchen, is_paused: Bool, break_level: F64) ->
 
   if @snag(scene, is_paused) is some(snag) { return snag.sign() }
   lesson = try @lesson(scene)
-  if lesson == :scatter and @must_back_away(scene) { return backing_sign }
+  if lesson == :scatter and not @backing.is_over(scene) { return backing_sign }
   lesson.sign(scene, break_level)
 }
