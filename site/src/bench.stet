@@ -1,5 +1,6 @@
 // The state of the experiment, and what the page can do to it.
 import widgets/toasts
+import ./advice
 import ./camera { Camera, Drift, Sight }
 import ./challenges { Challenge, Win }
 import ./comb { Weather }
@@ -12,6 +13,7 @@ import ./lessons { Progress }
 import ./loupe { Loupe }
 import ./meter { Meter }
 import ./rhythm { Rhythm }
+import ./signs
 import ./stopwatch { Stopwatch }
 import ./vector { Vector }
 
@@ -30,9 +32,8 @@ var rhythm = Rhythm()
 var stopwatch = Stopwatch()
 
 pub live challenge = @kitchen.contest.running()
-pub live lesson = @progress.next()
-pub live snag = @progress.snag(@kitchen, @is_paused)
-pub live sign = @progress.sign(@kitchen, @is_paused, @loupe.focus.y)
+pub live topic = advice.topic(@progress, @kitchen, @is_paused)
+pub live sign = signs.showing(@progress, @kitchen, @is_paused, @loupe.focus.y)
 
 // The beat that the spoon keeps, or will keep when it's next switched on.
 pub var beat: Beat = 18

@@ -1,3 +1,4 @@
+import ./advice
 import ./camera { Camera, Sight }
 import ./faucet { Beat }
 import ./glass { Catch, Place }
@@ -125,7 +126,7 @@ test "at any beat at which the coach gives a hint for little drops, following it
   for challenge in [Challenge.little_only, Challenge.sort] {
     var scene = copy ready
     scene.start(challenge)
-    is_hinting = Progress().snag(scene, false) is none
+    is_hinting = advice.snag(Progress(), scene, false) is none
     expect not is_hinting or play(edit scene, 7) is not none
 
     // That's every beat from 3.3 taps a second up.
@@ -136,7 +137,7 @@ test "at any beat at which the coach gives a hint for little drops, following it
 test "being asked for a faster beat doesn't stop a win" {
   var scene = sorting_stream(blue: 340, amber: 450, beat: 20)
   scene.start(:little_only)
-  expect Progress().snag(scene, false) == :too_slow and play(edit scene, 10) is not none
+  expect advice.snag(Progress(), scene, false) == :too_slow and play(edit scene, 10) is not none
 }
 
 test "a straight stream gives over 20 of each size in ten seconds, which wins nothing" {

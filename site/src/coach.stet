@@ -1,4 +1,5 @@
 // Says what to try next, or what has gone wrong.
+import ./advice
 import ./bench
 import ./challenges { Challenge }
 import ./glass { Tint }
@@ -11,28 +12,31 @@ pub view Coach() {
   <section
     class="coach"
     aria-label="What to try"
-    class.snag={bench.snag is not none}
+    class.snag={bench.topic is :snag(_)}
     class.challenged={bench.challenge is not none}
   >
     <div role="status">
-      if bench.snag is some(snag) {
-        <h2>{snag.title}</h2>
-        <p>
-          {snag.advice}
-          if snag == :too_close {
-            " " <b>"Empty {named(lessons.too_close(bench.kitchen))}."</b>
-          }
-        </p>
-      } else if bench.challenge is some(challenge) {
-        <Brief challenge={challenge}/>
-      } else if bench.lesson is some(lesson) {
-        <h2>{lesson.title}</h2>
-        <p>{lesson.advice}</p>
-      } else {
-        <h2>"The kitchen is yours"</h2>
-        <p>
-          "Race the clock in one of the three challenges below. Then go and try it at a real sink."
-        </p>
+      match bench.topic {
+        :snag(snag) => {
+          <h2>{snag.title}</h2>
+          <p>
+            {snag.advice}
+            if snag == :too_close {
+              " " <b>"Empty {named(advice.glasses_too_close(bench.kitchen))}."</b>
+            }
+          </p>
+        }
+        :challenge(challenge) => <Brief challenge={challenge}/>
+        :lesson(lesson) => {
+          <h2>{lesson.title}</h2>
+          <p>{lesson.advice}</p>
+        }
+        :free_play => {
+          <h2>"The kitchen is yours"</h2>
+          <p>
+            "Race the clock in one of the three challenges below. Then go and try it at a real sink."
+          </p>
+        }
       }
     </div>
     // These change too often to be read out, so they're outside the status.

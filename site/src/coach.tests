@@ -2,11 +2,11 @@ import test_tabs { BrowserTab, becomes_true, css, wait }
 import ./challenges { Challenge }
 import ./kitchen { Kitchen }
 import ./layout
-import ./lessons { Lesson }
 import ./player {
   charge_comb, click_at, coach_title, color, hold_comb_at, open_flowing_page, open_page, percent_in,
   press_at, reading, scene,
 }
+import ./signs
 import ./vector { Vector }
 
 with test_tabs
@@ -192,7 +192,7 @@ test "a glass that's filled under the spout doesn't count until it's emptied, wh
 
 test "the sign for tapping points at something that can be tapped" {
   tab = open_page()
-  spout = (Lesson.tap.sign(Kitchen(10), 0.0) else panic("it has no sign")).target
+  spout = (signs.for_lesson(:tap, Kitchen(10), 0.0) else panic("it has no sign")).target
   click_at(tab, spout.x, spout.y)
   wait(400ms)
   click_at(tab, spout.x, spout.y)
@@ -201,7 +201,7 @@ test "the sign for tapping points at something that can be tapped" {
 
 test "clicking the words of the first sign leaves the comb dry" {
   tab = open_page()
-  words = (Lesson.open.sign(Kitchen(10), 0.0) else panic("it has no sign")).at
+  words = (signs.for_lesson(:open, Kitchen(10), 0.0) else panic("it has no sign")).at
   hold_comb_at(tab, words.x, words.y)
   expect reading(tab, "comb-words") == "No charge"
 }

@@ -1,11 +1,17 @@
+import ./advice
 import ./faucet { Beat, Percent }
-import ./glass { Place }
+import ./glass { Place, Tint }
 import ./hand { Hand }
 import ./load { Load }
 import ./loupe { Loupe }
 import ./setups
+import ./signs { Sign }
+import ./vector { Vector }
 
 const frame_ms = 20
+
+// The progress of someone who has done this many lessons, in order.
+pub fn after_first(count: Int) -> Progress { Progress { done: Lesson.all[..count] } }
 
 // Someone who goes where the coach's signs point, in real time and with the water running.
 data Pupil {
@@ -46,7 +52,7 @@ fn Pupil.drag(edit self, to: Vector, ms: Int) {
 }
 
 fn Pupil.sign(self, lesson: Lesson) -> Vector {
-  (lesson.sign(@scene, @follower.focus.y) else panic("it has no sign")).target
+  (signs.for_lesson(lesson, @scene, @follower.focus.y) else panic("it has no sign")).target
 }
 
 fn Pupil.stroke(edit self, middle: Vector) {
@@ -62,7 +68,7 @@ fn Pupil.charge(edit self) {
 }
 
 fn Pupil.shown(self) -> Sign {
-  @progress.sign(@scene, false, @follower.focus.y) else panic("no sign is showing")
+  signs.showing(@progress, @scene, false, @follower.focus.y) else panic("no sign is showing")
 }
 
 // Goes to each new sign and waits there, until the lesson is done or ten seconds of waiting are up.
@@ -188,7 +194,7 @@ test "someone who has had to charge the comb again is led from the sleeve to a d
   pupil.scene.weather = :dry
   sleeve = pupil.shown().target
   pupil.drag(sleeve, 500)
-  while pupil.progress.snag(pupil.scene, false) == :uncharged { pupil.stroke(sleeve) }
+  while advice.snag(pupil.progress, pupil.scene, false) == :uncharged { pupil.stroke(sleeve) }
   pupil.follow(:scatter, each(frame_ms, 1000))
   expect pupil.progress.has_done(:scatter) and not pupil.has_got_wet
 }
@@ -322,9 +328,7 @@ test "at the coach's last sign for scattering, the drops fan out over 100 pixels
 }
 
 fn bend_sign(beat: Beat?) -> Vector {
-  var source = Faucet(60)
-  source.beat = beat
-  bending_place(source)
+  (signs.for_lesson(:bend, setups.opened(60, beat), 0.0) else panic("it has no sign")).target
 }
 
 // Whether a full comb that's kept still finishes the bend lesson. It's there before the water is.
@@ -377,29 +381,11 @@ test "the strobe's lessons need the strobe, a beat and running water" {
 test "rubbing a wet comb where its sign points dries it" {
   var pupil = Pupil()
   pupil.drag(Vector { x: 480.0, y: 230.0 }, 500)
-  expect pupil.progress.snag(pupil.scene, false) == :wet
-  towel = (Snag.wet.sign() else panic("it has no sign")).target
+  expect advice.snag(pupil.progress, pupil.scene, false) == :wet
+  towel = (signs.for_snag(:wet) else panic("it has no sign")).target
   pupil.drag(towel, 500)
   for _ in 0..8 { pupil.stroke(towel) }
-  expect pupil.progress.snag(pupil.scene, false) is none
-}
-
-test "a comb that has lost its charge is sent to the sleeve, but only by a lesson that needs it" {
-  done = each(0..=8)
-  progress = Progress { done: Lesson.all[..done] }
-  var scene = Kitchen(60)
-  setups.hold(edit scene, 0.0, 425.0)
-  setups.hold(edit scene, 0.0, 575.0)
-
-  // A stroke adds about 1%. Bending, scattering and filling come after 2, 3 and 7 lessons.
-  for stroke in 0..110 {
-    is_asking = done is 2 | 3 | 7 and scene.comb.percent_charged() < 100
-    expect progress.snag(scene, false) == if is_asking { some(Snag.uncharged) } else { none }
-    if is_asking { expect progress.sign(scene, false, 450.0) == sleeve_sign }
-    setups.hold(edit scene, 9.0 * F64(stroke % 2), 575.0)
-  }
-
-  expect scene.comb.percent_charged() == 100
+  expect advice.snag(pupil.progress, pupil.scene, false) is none
 }
 
 test "either glass counts for filling, if it's at least 130 from the spout's line" {
@@ -414,39 +400,6 @@ test "either glass counts for filling, if it's at least 130 from the spout's lin
   glasses.slide(tint, place)
   glasses.fill(tint, glass.Catch { water: glass.capacity }, 0)
   expect is_well_filled(glasses.get(tint)) == counts
-}
-
-test "a glass that only stands near the spout, or is slid past it, still counts" {
-  var scene = Kitchen(0)
-  scene.slide_glass(:blue, 500)
-  scene.flow(100)
-  expect too_close(scene).is_empty()
-}
-
-test "a glass that's too close is pointed out only before filling, and after every other snag" {
-  var scene = Kitchen(60)
-  scene.slide_glass(:blue, 500)
-  scene.flow(2000)
-  progress = Progress { done: Lesson.all[..7] }
-  expect progress.snag(scene, false) == :uncharged
-  setups.rub(edit scene, layout.sleeve)
-  expect progress.snag(scene, true) == :paused
-  done = each(0..=8)
-  expect Progress { done: Lesson.all[..done] }.snag(scene, false)
-    == if done == 7 { some(Snag.too_close) } else { none }
-}
-
-test "a challenge needs a full comb whichever lesson is next, and has no lesson's sign or warning" {
-  progress = Progress { done: Lesson.all[..each(0..=8)] }
-  var scene = Kitchen(60)
-  scene.slide_glass(:blue, 500)
-  scene.start(:little_only)
-  scene.flow(2000)
-  expect progress.snag(scene, false) == :uncharged and too_close(scene) == [:blue]
-  setups.rub(edit scene, layout.sleeve)
-  expect progress.snag(scene, false) is none and progress.sign(scene, false, 450.0) is none
-  setups.hold(edit scene, 480.0, 230.0)
-  expect progress.snag(scene, false) == :wet
 }
 
 // Lets the water run, and checks at every tick that it looks neither bent nor scattered.

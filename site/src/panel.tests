@@ -1,6 +1,7 @@
 import test_tabs { BoundingBox, BrowserTab, becomes_true, css, wait }
+import ./advice { Snag }
 import ./challenges { Challenge }
-import ./lessons { Lesson, Snag }
+import ./lessons { Lesson }
 import ./player {
   drag, glass_places, hold_comb_at, open_flowing_page, open_page, open_sorting_stream, reading,
 }

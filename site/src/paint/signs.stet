@@ -1,7 +1,7 @@
 // Paints the coach's sign.
 import browser
 import ../layout
-import ../lessons { Sign }
+import ../signs { Sign }
 import ../vector { Vector }
 import ./brush { Pen, fill_circle, fill_rounded, stroke_line }
 
