@@ -196,7 +196,7 @@ pub spec fn holds_the_same(one: Glasses, other: Glasses) -> Bool {
 }
 
 // Neither glass has taken in less than it had, and nor has less water passed them by.
-pub spec fn Glasses.follows(self, earlier: Glasses) -> Bool {
+pub spec fn Glasses.have_only_gained_since(self, earlier: Glasses) -> Bool {
   blue = @blue.emptied_out + @blue.water - earlier.blue.emptied_out - earlier.blue.water
   amber = @amber.emptied_out + @amber.water - earlier.amber.emptied_out - earlier.amber.water
   blue >= 0 and amber >= 0 and @total() - earlier.total() >= blue + amber
@@ -213,6 +213,7 @@ pub fn Glasses.fill(edit self, tint: Tint, caught: Catch, now: Int) {
   @drained += spilled
 }
 
+// Books water that has landed, but that neither glass has.
 pub fn Glasses.drain(edit self, amount: Int) {
   require amount >= 0
   claim identical(self, Glasses { ..old self, drained: old @drained + amount })

@@ -62,14 +62,14 @@ spec fn was_in_water(held: Comb, start: Vector, water: Stream) -> Bool {
     }
 }
 
-// The totals that a fresh count goes by only ever run forward.
-pub spec fn follows(
+// Whether each total that a fresh count goes by is at least what it used to be.
+pub spec fn totals_have_not_fallen(
   water: Stream,
   glasses: Glasses,
   old_water: Stream,
   old_glasses: Glasses,
 ) -> Bool {
-  water.landed.charge >= old_water.landed.charge and glasses.follows(old_glasses)
+  water.landed.charge >= old_water.landed.charge and glasses.have_only_gained_since(old_glasses)
 }
 
 spec fn is_cut_off(scene: Kitchen) -> Bool {
@@ -78,7 +78,7 @@ spec fn is_cut_off(scene: Kitchen) -> Bool {
 
 // Moves the water on.
 pub fn Kitchen.flow(edit self, ticks: Int) {
-  claim follows(@stream, @glasses, old @stream, old @glasses)
+  claim totals_have_not_fallen(@stream, @glasses, old @stream, old @glasses)
 
   // Once the faucet has run dry and the last thread has let go, the pipes give and take no charge.
   claim if is_cut_off(old self) { @stream.charge_drawn == old @stream.charge_drawn }
@@ -88,7 +88,7 @@ pub fn Kitchen.flow(edit self, ticks: Int) {
   claim if (old @comb).is_wet() { @stream.charge_drawn <= old @stream.charge_drawn }
 
   for _ in 0..ticks {
-    invariant follows(@stream, @glasses, old @stream, old @glasses)
+    invariant totals_have_not_fallen(@stream, @glasses, old @stream, old @glasses)
     invariant if is_cut_off(old self) {
       is_cut_off(self) and @stream.charge_drawn == old @stream.charge_drawn
     }
@@ -105,14 +105,14 @@ pub fn Kitchen.flow(edit self, ticks: Int) {
 // As a method of its own, it has to restore the kitchen's claims after every tick, and not just
 // once in a frame.
 fn Kitchen.tick(edit self) {
-  claim follows(@stream, @glasses, old @stream, old @glasses)
+  claim totals_have_not_fallen(@stream, @glasses, old @stream, old @glasses)
 
   if @ticks % ticks_per_slice == 0 { pour(edit @stream, edit @faucet) }
   if @ticks % ticks_per_push == 0 {
     push(edit @stream, @comb)
     locate(edit @stream, @glasses)
     @stream.collide()
-    collect(edit @stream, edit @glasses, @ticks)
+    land_in_glasses_and_sink(edit @stream, edit @glasses, @ticks)
     @contest.judge(@glasses, @ticks)
   }
 
@@ -145,7 +145,10 @@ fn wet(edit held: Comb, edit water: Stream, is_touched: fn(Vector, F64) -> Bool)
 
   if not water.touches(is_touched) { return 0 }
   held.soak()
-  water.collect_drops((at, side) => is_touched(at, 0.0) and not side.is_in_glass()).water
+
+  // A drop wets the comb with its skin, but only sticks once its middle is on the comb. So it's
+  // tried as a point here, and one that just grazes the comb falls on.
+  water.land_drops((at, side) => is_touched(at, 0.0) and not side.is_in_glass()).water
 }
 
 fn locate(edit water: Stream, glasses: Glasses) {
@@ -156,23 +159,23 @@ spec fn counted(glasses: Glasses) -> Int {
   glasses.blue.little + glasses.blue.large + glasses.amber.little + glasses.amber.large
 }
 
-fn collect(edit water: Stream, edit glasses: Glasses, now: Int) {
+fn land_in_glasses_and_sink(edit water: Stream, edit glasses: Glasses, now: Int) {
   // No drop is counted twice, in one glass or in both: each that's counted has left the air.
   claim counted(glasses) - counted(old glasses) <= (old water).drops.size - water.drops.size
   claim if water.is_attached() { (old water).is_attached() }
-  claim follows(water, glasses, old water, old glasses)
+  claim totals_have_not_fallen(water, glasses, old water, old glasses)
 
   for tint in Tint.all {
     tumbler = copy glasses.get(tint)
     water.bounce_off(tint, tumbler.area())
     glasses.fill(
       tint,
-      water.collect((at, side) => side == :inside(tint) and at.y > tumbler.surface()),
+      water.land_drops_and_ends((at, side) => side == :inside(tint) and at.y > tumbler.surface()),
       now,
     )
   }
 
-  glasses.drain(water.collect((at, _) => at.y > layout.sink_level).water)
+  glasses.drain(water.land_drops_and_ends((at, _) => at.y > layout.sink_level).water)
 }
 
 // No drop is left inside that glass to be counted later, and nor is a loose piece of thread.
@@ -187,7 +190,7 @@ spec fn is_tipped_out(scene: Kitchen, tint: Tint) -> Bool {
 
 // It also tips out the water that's still falling inside, which may only just have passed the rim.
 pub fn Kitchen.empty_glass(edit self, tint: Tint) {
-  claim follows(@stream, @glasses, old @stream, old @glasses)
+  claim totals_have_not_fallen(@stream, @glasses, old @stream, old @glasses)
 
   claim is_tipped_out(self, tint)
 
@@ -207,7 +210,7 @@ pub fn Kitchen.empty_glass(edit self, tint: Tint) {
 
   claim identical(@comb, old @comb)
 
-  tipped = @stream.take_out((at, was) => @glasses.side_of(at, was) == :inside(tint))
+  tipped = @stream.land_whole_pieces((at, was) => @glasses.side_of(at, was) == :inside(tint))
   @glasses.drain(tipped)
   @glasses.empty(tint)
 }
@@ -217,7 +220,7 @@ spec fn has_no_drop_in_glass(scene: Kitchen) -> Bool {
 }
 
 pub fn Kitchen.slide_glass(edit self, tint: Tint, toward: Place) {
-  claim follows(@stream, @glasses, old @stream, old @glasses)
+  claim totals_have_not_fallen(@stream, @glasses, old @stream, old @glasses)
 
   // It changes nothing that a glass holds, and cuts no thread.
   claim glass.holds_the_same(@glasses, old @glasses)
@@ -249,11 +252,14 @@ pub fn Kitchen.slide_glass(edit self, tint: Tint, toward: Place) {
 
   // A thread that's left behind no longer has the glass between it and the comb.
   locate(edit @stream, @glasses)
+
+  // `wet` would also take the drops that stick, and a slide has to leave as much in the air as
+  // there was. The next tick or frame takes them.
   if @stream.touches((at, radius) => @comb.touches(at, radius)) { @comb.soak() }
 }
 
 pub fn Kitchen.start(edit self, challenge: Challenge) {
-  claim follows(@stream, @glasses, old @stream, old @glasses)
+  claim totals_have_not_fallen(@stream, @glasses, old @stream, old @glasses)
 
   claim @contest.attempt == challenges.Attempt { challenge, started_at: @ticks }
   claim every tint: Tint {
@@ -283,7 +289,7 @@ pub fn Kitchen.give_up(edit self) { @contest.give_up() }
 
 // The comb is worked by hand, so it goes by real time and not by the water's.
 pub fn Kitchen.carry_comb(edit self, toward: Vector, ms: u16) {
-  claim follows(@stream, @glasses, old @stream, old @glasses)
+  claim totals_have_not_fallen(@stream, @glasses, old @stream, old @glasses)
 
   // It's soaked if there was water anywhere on its way. If there wasn't, it gets no wetter, and the
   // water is left alone.

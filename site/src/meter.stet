@@ -77,7 +77,7 @@ fn newer_water(tumbler: Glass, taken_in_then: Int) -> Int {
 // However the kitchen is used after a fresh count, no earlier try comes back, and none is taken off
 // a later one.
 pub proof fn counts_only_what_follows(first: Exposure, later: Exposure) {
-  require kitchen.follows(later.stream, later.glasses, first.stream, first.glasses)
+  require kitchen.totals_have_not_fallen(later.stream, later.glasses, first.stream, first.glasses)
 
   spec shown = afresh(first).figures(later)
   claim shown.water.landed == later.stream.landed.water - first.stream.landed.water >= 0

@@ -250,8 +250,9 @@ pub fn Stream.carry(edit self, side: Side, distance: F64) {
   }
 }
 
-// Takes out the drops that have reached somewhere, and counts them.
-pub fn Stream.collect_drops(edit self, has_landed: fn(Vector, Side) -> Bool) -> Catch {
+// Water leaves the air in three ways, each of which books it as landed. This one takes just the
+// drops that have reached somewhere, as the comb does, and counts them.
+pub fn Stream.land_drops(edit self, has_landed: fn(Vector, Side) -> Bool) -> Catch {
   claim result.water == @landed.water - old @landed.water and @landed.charge >= old @landed.charge
   claim identical(@drops, (old @drops).filter(drop => not has_landed(drop.at, drop.side)))
 
@@ -277,21 +278,21 @@ pub fn Stream.collect_drops(edit self, has_landed: fn(Vector, Side) -> Bool) -> 
   caught
 }
 
-// Takes out the water that has reached somewhere, and returns what it was. A thread is only ever
-// taken from its lower end, so this can't cut one in two.
-pub fn Stream.collect(edit self, has_landed: fn(Vector, Side) -> Bool) -> Catch {
+// Lands the drops and the threads' lower ends that have reached somewhere, as a glass or the sink
+// does, and returns what they were. It can't cut a thread in two.
+pub fn Stream.land_drops_and_ends(edit self, has_landed: fn(Vector, Side) -> Bool) -> Catch {
   claim result.water == @landed.water - old @landed.water and @landed.charge >= old @landed.charge
   claim if @is_attached() { (old self).is_attached() }
 
   before = @landed.water
-  as_drops = @collect_drops(has_landed)
+  as_drops = @land_drops(has_landed)
   for index in reverse 0..@threads.size { @land_lower_end(index, has_landed) }
   Catch { ..as_drops, water: @landed.water - before }
 }
 
-// Takes out the drops that are somewhere, and the loose threads that are wholly there. It returns
-// how much water they were.
-pub fn Stream.take_out(edit self, is_there: fn(Vector, Side) -> Bool) -> Int {
+// Lands the drops that are somewhere and the loose threads that are wholly there, as tipping out a
+// glass does. It returns how much water they were.
+pub fn Stream.land_whole_pieces(edit self, is_there: fn(Vector, Side) -> Bool) -> Int {
   claim result == @landed.water - old @landed.water and @landed.charge >= old @landed.charge
   claim identical(@drops, (old @drops).filter(drop => not is_there(drop.at, drop.side)))
   claim identical(
@@ -300,7 +301,7 @@ pub fn Stream.take_out(edit self, is_there: fn(Vector, Side) -> Bool) -> Int {
   )
 
   before = @landed.water
-  _ = @collect_drops(is_there)
+  _ = @land_drops(is_there)
   for index in reverse 0..@threads.size {
     invariant identical(
       @threads,
@@ -326,6 +327,6 @@ fn Stream.land_lower_end(edit self, index: Int, has_landed: fn(Vector, Side) -> 
       return
     }
 
-    @landed = @landed.plus(@threads[index].drain())
+    @landed = @landed.plus(@threads[index].take_lowest_slice())
   }
 }

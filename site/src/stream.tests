@@ -57,7 +57,7 @@ test "drops that meet gently bounce apart, and keep their momentum" {
 
 test "only what has reached the floor lands" {
   var stream = holding([drop_at(100.0, 0.0, 500, 3), drop_at(300.0, 0.0, 70, 2)])
-  expect stream.collect((at, _) => at.y > 200.0) == Catch { water: 70, little: 1 }
+  expect stream.land_drops_and_ends((at, _) => at.y > 200.0) == Catch { water: 70, little: 1 }
   expect stream.landed == Load { water: 70, charge: 2 }
   expect stream.falling() == Load { water: 500, charge: 3 }
 }
@@ -65,8 +65,8 @@ test "only what has reached the floor lands" {
 test "something in the middle of a thread takes no water from it" {
   var stream = Stream()
   pour_for(edit stream, 30)
-  expect stream.collect((at, _) => 20.0 < at.y < 40.0) == Catch {}
-  expect stream.collect((at, _) => at.y > 20.0).water > 0
+  expect stream.land_drops_and_ends((at, _) => 20.0 < at.y < 40.0) == Catch {}
+  expect stream.land_drops_and_ends((at, _) => at.y > 20.0).water > 0
   expect stream.threads.size == 1
 }
 
@@ -85,6 +85,7 @@ test "an uncharged drop isn't pushed" {
 
 test "a drop is large once its radius is over 6, which takes 9,048 units" {
   var stream = holding([9047, 9048, 50_000].map(water => drop_at(300.0, 0.0, water, 0)))
-  expect stream.collect((at, _) => at.y > 200.0) == Catch { water: 68_095, little: 1, large: 2 }
-  expect stream.collect((at, _) => at.y > 200.0) == Catch {}
+  expect stream.land_drops_and_ends((at, _) => at.y > 200.0)
+    == Catch { water: 68_095, little: 1, large: 2 }
+  expect stream.land_drops_and_ends((at, _) => at.y > 200.0) == Catch {}
 }

@@ -113,8 +113,8 @@ pub fn Thread.feed(edit self, top: Joint, slice: Load) {
   @joints.insert(0, top)
 }
 
-// Takes off the lowest slice, as the sink does.
-pub fn Thread.drain(edit self) -> Load {
+// This is how a thread lands, in a glass or in the sink.
+pub fn Thread.take_lowest_slice(edit self) -> Load {
   require @slices.size > 1
   claim water_in(self) + result.water == water_in(old self)
   claim charge_in(self) + result.charge == charge_in(old self)
