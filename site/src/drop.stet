@@ -18,6 +18,10 @@ const settling = 3.0
 const merging_speed = 110.0
 const bounciness = 0.55
 
+// Even a speck turns back this far from a glass's wall. Walls are only checked every few ticks, and
+// a fast one could otherwise step right through.
+const least_wall_gap = 5.0
+
 const repulsion = 7000.0
 
 // The push between two drops levels off within this distance, so that specks aren't shot away.
@@ -34,8 +38,7 @@ pub data Drop {
   stretch: F64 = 0.0,
   stretching: F64 = 0.0,
   side: Side = :above,
-  // The last of a thread that's landing gets short enough to be a ball, but isn't counted as a
-  // drop.
+  // A thread's remnant gets short enough to be a ball, but isn't counted as a drop.
   is_remnant: Bool = false,
   // Whether a glass has moved any of its water, so that its place isn't the comb's doing.
   was_carried: Bool = false,
@@ -69,7 +72,7 @@ pub fn from_thread(piece: Thread) -> Drop? {
     velocity: center.velocity,
     stretch,
     side: piece.bottom().side,
-    is_remnant: piece.bottom().is_landing,
+    is_remnant: piece.bottom().is_remnant,
     was_carried: piece.was_carried,
   }
 }
@@ -92,10 +95,10 @@ pub fn Drop.bounce_off(edit self, tint: Tint, walls: Area) {
   for (wall, outward) in [(walls.left, -1.0), (walls.right, 1.0)] {
     gap = wall - @at.x
 
-    // A drop that has come down on the wall itself is on the inner side of it.
+    // A drop that has come down on the wall itself is on the inner side of it. See `Glass.spans`.
     way_to_wall = if gap == 0.0 and @side == :inside(tint) { outward } else { gap }
     is_closing = way_to_wall * @velocity.x > 0.0
-    if @at.y > walls.top and is_closing and gap.abs() < max(@radius(), 5.0) {
+    if @at.y > walls.top and is_closing and gap.abs() < max(@radius(), least_wall_gap) {
       @velocity.x *= -bounciness
     }
   }

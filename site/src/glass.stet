@@ -114,6 +114,12 @@ pub fn Glass.surface(self) -> F64 {
   layout.glass_bottom - depth * F64(@water) / F64(capacity)
 }
 
+// A wall belongs to its glass, so a straight stream that falls onto one all goes in. That takes
+// four things:
+// - Here, the walls count as part of the glass.
+// - `Glasses.side_of` gives blue the water that falls where two walls meet.
+// - `motion.center_of_mass` keeps a straight stream's drops exactly on its line.
+// - `Drop.bounce_off` turns a drop that's right on a wall back into its glass.
 fn Glass.spans(self, x: F64) -> Bool { @area().left <= x <= @area().right }
 
 pub type Glasses {
@@ -166,10 +172,10 @@ pub fn Glasses.side_of(self, at: Vector, was: Side) -> Side {
   claim (result == :above) == not (at.y > layout.rim_level)
 
   if not (at.y > layout.rim_level) { return :above }
-  for tint in Tint.all {
-    if @get(tint).spans(at.x) and (was == :above or was == :inside(tint)) { return :inside(tint) }
-  }
 
+  // Blue is asked first, so a wall that both glasses span is blue's. See `Glass.spans`.
+  if was is :above | :inside(:blue) and @blue.spans(at.x) { return :inside(:blue) }
+  if was is :above | :inside(:amber) and @amber.spans(at.x) { return :inside(:amber) }
   :outside
 }
 

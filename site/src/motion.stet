@@ -108,6 +108,7 @@ pub fn center_of_mass(joints: [Joint], slices: [Load]) -> Joint {
 
   // A glass's wall can stand right under the spout, so rounding mustn't put the drops of a straight
   // stream to either side of it. A margin wouldn't do, since each bounce makes the error larger.
+  // `Glass.spans` has the whole rule.
   var at = moment / total
   if joints.all(joint => joint.at.x == joints[0].at.x) { at.x = joints[0].at.x }
   Joint { at, velocity: momentum / total }

@@ -18,8 +18,8 @@ pub data Joint {
   velocity: Vector = Vector {},
   // This goes for the slice above it too.
   side: Side = :above,
-  // Whether it's the lower end because the water below it has landed.
-  is_landing: Bool = false,
+  // Whether it's the lower end of a remnant: what's left of a thread once some of it has landed.
+  is_remnant: Bool = false,
 }
 
 // A stack of round slices, from the top down. Slice i lies between joints i and i + 1, and keeps
@@ -121,7 +121,7 @@ pub fn Thread.take_lowest_slice(edit self) -> Load {
   claim @slices + [result] == old @slices
 
   @joints.truncate(@slices.size)
-  @joints[@slices.size - 1].is_landing = true
+  @joints[@slices.size - 1].is_remnant = true
   @slices.remove(@slices.size - 1)
 }
 

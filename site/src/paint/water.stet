@@ -57,7 +57,7 @@ pub fn paint_glimpse(pen: Pen, stream: Stream) {
 pub fn paint_charges(pen: Pen, stream: Stream) {
   pen.line_width = 1.8
   for drop in stream.drops {
-    if drop.load.charge == 0 or drop.radius() < 6.0 { continue }
+    if drop.load.charge == 0 or not drop.is_large() { continue }
     pen.stroke_style = "rgb(255 214 120 / {min(F64(drop.load.charge) / 600.0, 1.0).to_fixed(2)})"
     for arm in [Vector { x: 3.6 }, Vector { y: 3.6 }] {
       brush.stroke_line(pen, drop.at - arm, drop.at + arm)
