@@ -15,7 +15,9 @@ pub table Sight | label: Str    | speed: F64 {
 
 // How many ticks late each flash of the strobe is. Late flashes catch each bead a little lower than
 // the one before it, and early ones a little higher.
-pub type Drift = Int where -8 <= it <= 8
+pub type Drift = Int where earliest_flash <= it <= latest_flash
+pub const earliest_flash = -8
+pub const latest_flash = 8
 
 // The eye blurs together this many glimpses, taken this many ticks apart.
 const glimpses = 12

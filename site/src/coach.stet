@@ -4,7 +4,6 @@ import ./bench
 import ./challenges { Challenge }
 import ./glass { Tint }
 import ./lessons { Lesson }
-import ./panel
 
 pub view Coach() {
   live done = Lesson.all.count(lesson => bench.progress.has_done(lesson))
@@ -45,7 +44,7 @@ pub view Coach() {
         for tint in Tint.all {
           <li class="tint-{tint.name}">
             <b>"{tint.label}: "</b>
-            {panel.counts(bench.kitchen.glasses.get(tint))}
+            {bench.kitchen.glasses.get(tint).counts_in_words()}
           </li>
         }
       </ul>

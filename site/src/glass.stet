@@ -100,6 +100,10 @@ pub fn Glass.percent_full(self) -> Int {
   if @water == 0 { 0 } else { max(@water * 100 / capacity, 1) }
 }
 
+pub fn Glass.counts_in_words(self) -> Text {
+  "{@little.with_commas()} little, {@large.with_commas()} large"
+}
+
 pub fn Glass.area(self) -> Area {
   Area {
     left: F64(@place - width / 2),

@@ -1,11 +1,11 @@
 // The controls beside the picture.
 import icons { Icon }
 import ./bench
-import ./camera { Drift, Sight }
+import ./camera { Drift, Sight, earliest_flash, latest_flash }
 import ./challenges { Challenge, seconds }
 import ./comb { Weather }
 import ./faucet { quickest_beat, slowest_beat }
-import ./glass { Glass, Tint }
+import ./glass { Tint }
 import ./keys
 
 pub view ChallengeControls() {
@@ -171,8 +171,8 @@ pub view SightControls() {
       <input
         id="drift"
         type="range"
-        min="-8"
-        max="8"
+        min={earliest_flash}
+        max={latest_flash}
         value={@drift}
         on.input={bench.set_drift(value)}
         on.keydown={keys.keep_arrows(event)}
@@ -199,7 +199,7 @@ pub view GlassControls(tint: Tint) {
     <div class="heading">
       <label for="place-{tint.name}">"{tint.label} glass"</label>
       <span id="holds-{tint.name}">
-        "{@tumbler.percent_full()}% full, " <span>{counts(@tumbler)}</span>
+        "{@tumbler.percent_full()}% full, " <span>{@tumbler.counts_in_words()}</span>
       </span>
     </div>
     <div class="controls">
@@ -222,8 +222,4 @@ pub view GlassControls(tint: Tint) {
       </button>
     </div>
   </section>
-}
-
-pub fn counts(tumbler: Glass) -> Text {
-  "{tumbler.little.with_commas()} little, {tumbler.large.with_commas()} large"
 }
