@@ -29,6 +29,20 @@ test "the coach moves on as things are done, and its sign moves with it" {
   expect coach_title(tab) == "Bend the stream" and tab.name_of(css(".beads")) == "2 of 8 done"
 }
 
+test "the example in README.md works just as it's shown" {
+  set_time_limit(120s)
+  tab = open_page()
+  wait(each(0s, 2s))
+  click_at(tab, 704.0, 152.0)
+  expect reading(tab, "opening-words") == "60% open"
+  tab.click("Rub on sleeve")
+  wait(3s)
+  expect reading(tab, "comb-words") == "100% charged" and has_sign_dot(tab, 325, 220)
+  click_at(tab, 325.0, 220.0)
+  expect becomes_true(5s, () => coach_title(tab) == "Scatter the drops")
+  expect tab.name_of(scene()) == "A stream that bends to the left, and breaks into drops"
+}
+
 test "the coach breaks off to explain a snag, and then goes back to its lesson" {
   tab = open_page()
   tab.click("Damp day")
